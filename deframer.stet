@@ -1,0 +1,3 @@
+// Recovers flag-delimited, bit-stuffed frames from a stream of bits.
+
+pub module
