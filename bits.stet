@@ -1,0 +1,171 @@
+// A run of bits of any length, packed into bytes.
+
+import cursor/low_bits
+
+// How many bits are read or written in one step. A 64-bit load has this many at any bit offset.
+pub const word_size = 56
+
+// The first bit is the lowest bit of the first byte.
+pub type Bits { pub readonly bytes: List<u8>, pub readonly size: Size }
+  claim @bytes.size == (@size + 7) / 8
+  // The last byte is filled up with zeros, so equal runs of bits are equal values.
+  claim every i in @size..8 * @bytes.size { not bit_of(@bytes, i) }
+
+pub type NotABit { pub readonly position: Size }
+
+NotABit is Shown {
+  fn text(self) -> Text {
+    "the character at byte {@position} isn't 0, 1 or white space"
+  }
+}
+
+// Bit `i` of some bytes, or false if they don't have that many.
+pub spec fn bit_of(bytes: [u8], i: Int) -> Bool { low_bits.bit_at(bytes, i) == 1 }
+
+// The first `count` bits of some bytes.
+pub spec fn unpacked(bytes: [u8], count: Int) -> List<Bool> {
+  opaque
+
+  claim result.size == max(count, 0)
+  claim every i in 0..count { result[i] == bit_of(bytes, i) }
+
+  range_list(0, count).map(i => bit_of(bytes, i))
+}
+
+// The bits, in the form that claims use.
+pub spec fn Bits.list(self) -> List<Bool> { unpacked(@bytes, @size) }
+
+pub fn Bits.new() -> Bits {
+  claim result.list() == []
+
+  Bits { bytes: [], size: 0 }
+}
+
+// Returns all the bits of some bytes, starting from the lowest bit of each.
+pub fn Bits.of(take bytes: List<u8>) -> Bits {
+  claim result.bytes == bytes and result.size == 8 * bytes.size
+
+  size = 8 * bytes.size
+  Bits { bytes, size }
+}
+
+// Reads bits that are written in order, as in "01111110 101". White space is ignored.
+pub fn Bits.parse(text: Str) -> Bits fails NotABit {
+  var bits = Bits.new()
+  for position, character in text.bytes {
+    if character is '0' | '1' {
+      bits.push(character == '1')
+    } else if not character.is_space() {
+      fail NotABit { position }
+    }
+  }
+
+  bits
+}
+
+Bits is Equal
+
+Bits is Shown {
+  fn text(self) -> Text {
+    var digits = ""
+    for i in 0..@size {
+      digits.push(if @at(i) { '1' } else { '0' })
+    }
+
+    digits
+  }
+}
+
+// Returns whether bit `i` is a one.
+pub inline fn Bits.at(self, i: Size) -> Bool {
+  require i < @size
+  claim result == @list()[i]
+
+  (@bytes[i / 8] >> (i % 8)) & 1 == 1
+}
+
+// Returns a copy of the bits from `from` up to `to`.
+pub fn Bits.slice(self, from: Size, to: Size) -> Bits {
+  require from <= to <= @size
+  claim result.list() == @list()[from..to]
+
+  var part = Bits.new()
+  part.extend_from(self, from, to)
+  part
+}
+
+pub fn Bits.push(edit self, bit: Bool) {
+  claim @list() == (old self).list() + [bit]
+
+  @push_word(if bit { 1 } else { 0 }, 1)
+}
+
+pub fn Bits.extend(edit self, more: Bits) {
+  claim @list() == (old self).list() + more.list()
+
+  @extend_from(more, 0, more.size)
+}
+
+fn Bits.extend_from(edit self, source: Bits, from: Size, to: Size) {
+  require from <= to <= source.size
+  claim @list() == (old self).list() + source.list()[from..to]
+
+  var at = from
+  while at < to {
+    invariant from <= at <= to and @list() == (old self).list() + source.list()[from..at]
+
+    count = min(to - at, word_size)
+    @push_word(source.word_at(at), count)
+    at += count
+  }
+}
+
+// Returns a word whose lowest `word_size` bits are those from `from` on, with zeros past the end.
+internal inline fn Bits.word_at(self, from: Size) -> u64 {
+  claim every k in 0..word_size {
+    has_bit(result, k) == (from + k < @size and @list()[from + k])
+  }
+
+  low_bits.peek_at(@bytes, from)
+}
+
+// Appends the lowest `count` bits of a word.
+internal inline fn Bits.push_word(edit self, word: u64, count: Size) {
+  require count <= word_size
+  claim @size == old @size + count
+  claim @list()[..old @size] == (old self).list()
+  claim every k in 0..count { @list()[old @size + k] == has_bit(word, k) }
+
+  (whole, used) = (@size / 8, @size % 8)
+  last = if used == 0 { u8(0) } else { @bytes[whole] }
+  prove every k in 0..used { has_bit(last, k) == bit_of(@bytes, 8 * whole + k) }
+
+  replace_end(edit @bytes, whole, joined(last, used, word, count), (used + count + 7) / 8)
+  @size += count
+}
+
+// Replaces the bytes from `from` on with the lowest `count` bytes of a word.
+inline fn replace_end(edit bytes: List<u8>, from: Size, word: u64, count: Size) {
+  require from <= bytes.size, count <= 8
+  claim bytes.size == from + count
+  claim every i in 0..8 * bytes.size {
+    bit_of(bytes, i)
+      == (if i < 8 * from { bit_of(old bytes, i) } else { has_bit(word, i - 8 * from) })
+  }
+
+  bytes.truncate(from)
+  bytes.put_le64(word)
+  proof low_bits.stored_word_matches(word, bytes, from)
+  bytes.truncate(from + count)
+}
+
+// Returns the lowest `used` bits of a byte, and above them the lowest `count` bits of a word.
+inline fn joined(byte: u8, used: Size, word: u64, count: Size) -> u64 {
+  require used < 8, count <= word_size
+  claim every k in 0..64 {
+    has_bit(result, k)
+      == (if k < used { has_bit(byte, k) } else { k < used + count and has_bit(word, k - used) })
+  }
+
+  (u64(byte) & ((u64(1) << used) - 1)) | ((word & ((u64(1) << count) - 1)) <<% used)
+}
