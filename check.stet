@@ -1,0 +1,56 @@
+// The link's sixteen-bit check, which follows a frame's payload, low byte first.
+
+import crc { Crc }
+
+// x^16 + x^14 + x^13 + x^11 + x^10 + x^8 + x^6 + x^5 + x^4 + x^3 + x + 1, which is 0x6d7b, with its
+// bits reversed. It's x + 1 times a primitive polynomial, so it catches any odd number of flipped
+// bits, and any two that are less than 32,767 bits apart.
+const polynomial: u32 = 0xdeb6
+const first_register: u32 = 0xffff
+
+// Without this, a good frame with zero bytes added to it would still pass.
+const final_mask: u16 = 0x5aa5
+
+const tables = Crc.of(polynomial)
+
+pub const check_size = 2
+
+// The check, as it's worked out one bit at a time.
+pub spec fn check_of(payload: [u8]) -> u16 {
+  opaque
+
+  u16.wrap(Crc.register_after(first_register, polynomial, payload, payload.size)) ^ final_mask
+}
+
+// A payload followed by its check.
+pub spec fn sealed(payload: [u8]) -> List<u8> {
+  payload + [u8.wrap(check_of(payload)), u8.wrap(check_of(payload) >> 8)]
+}
+
+// Whether some bytes are a payload followed by its check.
+pub spec fn is_sealed(bytes: [u8]) -> Bool {
+  bytes.size >= 2 and bytes == sealed(bytes[..bytes.size - 2])
+}
+
+pub fn seal(payload: [u8]) -> List<u8> {
+  claim result == sealed(payload)
+
+  var bytes = copy payload
+  bytes.put_le16(compute(payload))
+  bytes
+}
+
+pub fn passes(bytes: [u8]) -> Bool {
+  claim result == is_sealed(bytes)
+
+  if bytes.size < check_size { return false }
+  end = bytes.size - check_size
+  expected = compute(bytes[..end])
+  bytes[end] == u8.wrap(expected) and bytes[end + 1] == u8.wrap(expected >> 8)
+}
+
+fn compute(payload: [u8]) -> u16 {
+  claim result == check_of(payload)
+
+  u16.wrap(tables.update_portable(first_register, payload)) ^ final_mask
+}
