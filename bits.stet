@@ -35,6 +35,38 @@ pub spec fn unpacked(bytes: [u8], count: Int) -> List<Bool> {
 // The bits, in the form that claims use.
 pub spec fn Bits.list(self) -> List<Bool> { unpacked(@bytes, @size) }
 
+// The whole bytes that some bits make up. Any bits that are left over are ignored.
+pub spec fn packed(bits: [Bool]) -> List<u8> {
+  opaque
+
+  claim result.size == bits.size / 8
+  claim every i in 0..result.size { result[i] == byte_from(bits, 8 * i) }
+
+  range_list(0, bits.size / 8).map(i => byte_from(bits, 8 * i))
+}
+
+spec fn byte_from(bits: [Bool], at: Int) -> u8 {
+  weight(bits, at, 1)
+    | weight(bits, at + 1, 2)
+    | weight(bits, at + 2, 4)
+    | weight(bits, at + 3, 8)
+    | weight(bits, at + 4, 16)
+    | weight(bits, at + 5, 32)
+    | weight(bits, at + 6, 64)
+    | weight(bits, at + 7, 128)
+}
+
+spec fn weight(bits: [Bool], at: Int, value: u8) -> u8 {
+  if 0 <= at < bits.size and bits[at] { value } else { 0 }
+}
+
+pub proof fn packing_undoes_unpacking(bytes: [u8], count: Int) {
+  require 0 <= count <= 8 * bytes.size
+  claim packed(unpacked(bytes, count)) == bytes[..count / 8]
+
+  prove every i in 0..count / 8 { byte_from(unpacked(bytes, count), 8 * i) == bytes[i] }
+}
+
 pub fn Bits.new() -> Bits {
   claim result.list() == []
 
@@ -118,6 +150,17 @@ fn Bits.extend_from(edit self, source: Bits, from: Size, to: Size) {
     @push_word(source.word_at(at), count)
     at += count
   }
+}
+
+// Returns the whole bytes, without any bits that are left over.
+internal fn Bits.into_whole_bytes(take self) -> List<u8> {
+  claim result == packed(@list())
+
+  proof packing_undoes_unpacking(@bytes, @size)
+  count = @size / 8
+  var bytes = take @bytes
+  bytes.truncate(count)
+  bytes
 }
 
 // Returns a word whose lowest `word_size` bits are those from `from` on, with zeros past the end.

@@ -1,0 +1,97 @@
+// One frame: how it's put on the wire, and what's reported when it's read back.
+
+import ./bits { Bits, packed, unpacked }
+import ./check { check_size, is_sealed, sealed }
+import ./stuffing { stuff, stuffed, unstuff, unstuffed }
+
+// What became of one frame. Its bits on the wire, without the flags, are those from `offset` up to
+// `end`, counting from the first bit of the capture.
+pub data Report { offset: Int, end: Int, ending: Ending, contents: Contents }
+
+pub type StrayCount = Int where 1 <= it <= 7
+
+pub type Ending =
+  | flag                    // A flag came after a whole number of bytes, as it should.
+  | stray_bits(StrayCount)  // A flag came this many bits after the last whole byte.
+  | aborted                 // Seven ones came in place of a flag.
+  | cut_short               // The capture ended first.
+
+pub type Contents =
+  | checked(List<u8>)  // The check passed. This is the payload, without the check.
+  | dropped            // The check failed, so the bytes are withheld.
+
+// Returns the payload, but only if the frame passed its check and ended as it should.
+pub fn Report.payload(self) -> [u8]? {
+  claim (result is not none) == (@ending is :flag and @contents is :checked(_))
+  claim if result is some(payload) { @contents is :checked(bytes) and payload == bytes }
+
+  if @ending is :flag and @contents is :checked(bytes) { bytes[..] } else { none }
+}
+
+// What came just after a frame's bits.
+pub type Closer = flag | abort | end_of_capture
+
+// A frame as it was on the wire, with its padding still in it.
+pub spec data Span { offset: Int, wire: List<Bool>, closer: Closer }
+
+// Whether this is the one right report of a span.
+pub spec fn describes(report: Report, span: Span) -> Bool {
+  data = unstuffed(span.wire)
+  bytes = packed(data)
+  has_ending = match report.ending {
+    :flag => span.closer is :flag and data.size % 8 == 0
+    :stray_bits(count) => span.closer is :flag and data.size % 8 == count
+    :aborted => span.closer is :abort
+    :cut_short => span.closer is :end_of_capture
+  }
+
+  has_contents = match report.contents {
+    :checked(payload) => bytes == sealed(payload)
+    :dropped => not is_sealed(bytes)
+  }
+
+  report.offset == span.offset
+    and report.end == span.offset + span.wire.size
+    and has_ending
+    and has_contents
+}
+
+// Reads the frame that's in `buffer` from `from` up to `to`, and starts at `offset` in the capture.
+pub fn read(buffer: Bits, from: Size, to: Size, offset: Int, closer: Closer) -> Report {
+  require from <= to <= buffer.size
+  claim describes(result, Span { offset, wire: buffer.list()[from..to], closer })
+
+  data = unstuff(buffer, from, to)
+  ending: Ending = match closer {
+    :flag => if data.size % 8 == 0 { :flag } else { :stray_bits(data.size % 8) }
+    :abort => :aborted
+    :end_of_capture => :cut_short
+  }
+
+  Report { offset, end: offset + (to - from), ending, contents: judge(data.into_whole_bytes()) }
+}
+
+fn judge(take bytes: List<u8>) -> Contents {
+  if not check.passes(bytes) { return :dropped }
+  bytes.truncate(bytes.size - check_size)
+  :checked(bytes)
+}
+
+pub spec fn flag_bits() -> List<Bool> { [false, true, true, true, true, true, true, false] }
+
+// What goes between the flags.
+pub spec fn body_of(payload: [u8]) -> List<Bool> {
+  stuffed(unpacked(sealed(payload), 8 * sealed(payload).size))
+}
+
+pub fn encode(payload: [u8]) -> Bits {
+  claim result.list() == flag_bits() + body_of(payload) + flag_bits()
+
+  flag = Bits.of([0b0111_1110])
+  prove flag.list() == flag_bits()
+
+  var wire = copy flag
+  wire.extend(stuff(Bits.of(check.seal(payload))))
+  wire.extend(flag)
+  wire
+}
