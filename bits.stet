@@ -152,6 +152,16 @@ fn Bits.extend_from(edit self, source: Bits, from: Size, to: Size) {
   }
 }
 
+// Removes the first `8 * count` bits.
+internal fn Bits.drop_bytes(edit self, count: Size) {
+  require 8 * count <= @size
+  claim @list() == (old self).list()[8 * count..]
+
+  @bytes.remove_range(0, count)
+  @size -= 8 * count
+  prove every i in 0..8 * @bytes.size { bit_of(@bytes, i) == bit_of(old @bytes, i + 8 * count) }
+}
+
 // Returns the whole bytes, without any bits that are left over.
 internal fn Bits.into_whole_bytes(take self) -> List<u8> {
   claim result == packed(@list())

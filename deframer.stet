@@ -5,6 +5,175 @@ pub module
 must be proved
 
 import ./bits
+import ./frame { Span }
+import ./model { describe_all, ended, ended_before, open_frame, unfinished }
+import ./scanner { is_mark, mark_size, next_mark }
+
+pub type StrayCount = frame.StrayCount
 
 pub type Bits = bits.Bits
 pub type NotABit = bits.NotABit
+pub type Report = frame.Report
+pub type Ending = frame.Ending
+pub type Contents = frame.Contents
+
+// Returns a frame as it goes on the wire: a flag, the stuffed payload and check, and another flag.
+pub fn encode(payload: [u8]) -> Bits {
+  claim result.list() == frame.flag_bits() + frame.body_of(payload) + frame.flag_bits()
+
+  frame.encode(payload)
+}
+
+// Reports each frame of a whole capture, in order.
+pub fn deframe(capture: Bits) -> List<Report> {
+  claim describe_all(result, ended(capture.list()) + unfinished(capture.list()))
+
+  var link = Deframer.new()
+  var reports = link.push(capture)
+  reports.append(link.finish())
+  reports
+}
+
+// Deframes a capture that arrives in chunks.
+pub type Deframer {
+  // How many frames it has dropped because they failed their check, in all its captures.
+  pub readonly dropped_count: Int,
+  // The capture so far, which only the proofs keep.
+  pub readonly heard: ProofOnly<List<Bool>>,
+  // The end of the capture, from `buffer_offset` on. It has all of the open frame, and any bits
+  // that could be the start of a mark.
+  buffer: Bits,
+  buffer_offset: Int,
+  // Where the open frame starts in the buffer.
+  start: Size?,
+}
+  claim 0 <= @buffer_offset <= max(@heard.size - 7, 0)
+    and @buffer.list() == @heard[@buffer_offset..]
+  claim is_start(@start, @buffer_offset, open_frame(@heard, @heard.size))
+
+pub fn Deframer.new() -> Deframer {
+  claim result.heard == [] and result.dropped_count == 0
+
+  Deframer {
+    dropped_count: 0,
+    heard: proof_only([]),
+    buffer: Bits.new(),
+    buffer_offset: 0,
+    start: none,
+  }
+}
+
+// Adds the next bits of the capture, and reports each frame that ends in them.
+pub fn Deframer.push(edit self, chunk: Bits) -> List<Report> {
+  claim @heard == old @heard + chunk.list()
+  claim ended(old @heard).is_prefix_of(ended(@heard))
+  claim describe_all(result, ended(@heard)[ended(old @heard).size..])
+  claim @dropped_count == old @dropped_count + result.count(report => report.contents is :dropped)
+
+  from = first_unscanned(@buffer)
+  proof model.only_marks_matter(@heard, @buffer_offset + from, @heard.size)
+  proof model.later_bits_change_nothing(@heard, chunk.list(), @buffer_offset + from)
+
+  @buffer.extend(chunk)
+  @heard = proof_only(@heard + chunk.list())
+  reports = read_frames(@buffer, @buffer_offset, from, edit @start, @heard)
+  @dropped_count += reports.count(report => report.contents is :dropped)
+
+  spent_bytes = min(@start else @buffer.size, first_unscanned(@buffer)) / 8
+  @buffer.drop_bytes(spent_bytes)
+  @buffer_offset += 8 * spent_bytes
+  if @start is some(start) { @start = start - 8 * spent_bytes }
+  reports
+}
+
+// Ends the capture, and reports the frame that this cuts short, if there is one. The next `push`
+// begins a new capture, whose offsets start at 0.
+pub fn Deframer.finish(edit self) -> List<Report> {
+  claim @heard == []
+  claim describe_all(result, unfinished(old @heard))
+  claim @dropped_count == old @dropped_count + result.count(report => report.contents is :dropped)
+
+  var reports = List<Report>()
+  if @start is some(start) and not could_be_idle(@buffer, start) {
+    reports.push(frame.read(@buffer, start, @buffer.size, @buffer_offset + start, :end_of_capture))
+  }
+
+  @dropped_count += reports.count(report => report.contents is :dropped)
+  (@buffer, @buffer_offset, @start) = (Bits.new(), 0, none)
+  @heard = proof_only([])
+  reports
+}
+
+// Returns how many bits it's holding. That grows for as long as a frame stays open, as it does on a
+// line that's stuck at zero, so a caller that needs a limit can test this and call `finish`.
+pub fn Deframer.held_bits(self) -> Size { @buffer.size }
+
+// A mark that starts here or later hasn't all arrived yet.
+fn first_unscanned(buffer: Bits) -> Size { max(buffer.size - (mark_size - 1), 0) }
+
+// Whether the bits from `start` on could be the beginning of a flag or of a run of ones.
+fn could_be_idle(buffer: Bits, start: Size) -> Bool {
+  claim result == every i in start + 1..buffer.size { buffer.list()[i] }
+
+  for i in start + 1..buffer.size {
+    if not buffer.at(i) { return false }
+  }
+
+  true
+}
+
+// Reports the frames that are ended by the buffer's marks from `from` on, and moves `start` to the
+// frame that's open after them.
+fn read_frames(
+  buffer: Bits,
+  offset: Int,
+  from: Size,
+  edit start: Size?,
+  heard: ProofOnly<List<Bool>>,
+) -> List<Report> {
+  require from <= buffer.size
+  proved require 0 <= offset <= heard.size and buffer.list() == heard[offset..]
+  proved require is_start(start, offset, open_frame(heard, offset + from))
+  spec earlier = ended_before(heard, offset + from)
+  claim is_start(start, offset, open_frame(heard, heard.size))
+  claim earlier.is_prefix_of(ended(heard)) and describe_all(result, ended(heard)[earlier.size..])
+
+  var reports = List<Report>(), at = from
+  spec var found: List<Span> = []
+  while next_mark(buffer, at) is some(mark) {
+    invariant at <= buffer.size and is_start(start, offset, open_frame(heard, offset + at))
+    invariant ended_before(heard, offset + at) == earlier + found and describe_all(reports, found)
+    decreases buffer.size - at
+
+    prove every i in offset + at..offset + mark { not is_mark(heard, i) } by {
+      prove not is_mark(buffer.list(), i - offset)
+    }
+
+    prove is_mark(heard, offset + mark)
+    proof model.only_marks_matter(heard, offset + at, offset + mark)
+    spec found = found + model.ended_by(heard, offset + mark)
+
+    is_abort = buffer.at(mark + mark_size - 1)
+    end = if is_abort { mark + 1 } else { mark }
+    if start is some(first) and first < end {
+      reports.push(
+        frame.read(buffer, first, end, offset + first, if is_abort { :abort } else { :flag })
+      )
+    }
+
+    start = if is_abort { none } else { mark + mark_size }
+    at = mark + 1
+  }
+
+  prove every i in offset + at..heard.size { not is_mark(heard, i) } by {
+    prove not is_mark(buffer.list(), i - offset)
+  }
+
+  proof model.only_marks_matter(heard, offset + at, heard.size)
+  reports
+}
+
+// Whether a place in a buffer that begins at `offset` is the same as a place in the capture.
+spec fn is_start(in_buffer: Int?, offset: Int, in_capture: Int?) -> Bool {
+  if in_buffer is some(start) { in_capture == offset + start } else { in_capture is none }
+}

@@ -1,0 +1,75 @@
+const flag = "01111110"
+const hi = "00010010 10010110 01001111 00010000"      // "Hi" and its check.
+const bad_hi = "10010010 10010110 01001111 00010000"  // The same, with its first bit flipped.
+
+fn reports_of(text: Str) -> List<Report> { deframe(Bits.parse(text)) }
+
+fn hi_at(offset: Int) -> Report {
+  Report { offset, end: offset + 32, ending: :flag, contents: :checked(['H', 'i']) }
+}
+
+fn dropped(offset: Int, end: Int, ending: Ending) -> Report {
+  Report { offset, end, ending, contents: :dropped }
+}
+
+expect reports_of("") == []
+expect reports_of("{flag} {hi} {flag}") == [hi_at(8)]
+
+test "what comes before the first flag is skipped" {
+  expect reports_of("{hi} 101 {flag} {hi} {flag}") == [hi_at(43)]
+  expect reports_of("1111110 {hi} {flag}") == []
+}
+
+test "frames can share a flag, and flags can share a zero" {
+  expect reports_of("{flag} {hi} {flag} {hi} {flag}") == [hi_at(8), hi_at(48)]
+  expect reports_of("0111111 0111111 0 {hi} {flag}") == [hi_at(15)]
+}
+
+test "an idle line has no frames, wherever the capture stops" {
+  idle = each("{flag}{flag}{flag}", "{flag}11111111111{flag}1111111", "011111101111110111111")
+  expect reports_of(idle[..each(0..=idle.size)]) == []
+}
+
+test "after an abort, nothing is read until the next flag" {
+  expect reports_of("{flag} 1010 1111111 {hi} {flag} {hi} {flag}")
+    == [dropped(8, 12, :aborted), hi_at(59)]
+}
+
+expect reports_of("{flag} 101 {flag}") == [dropped(8, 11, :stray_bits(3))]
+expect reports_of("{flag} 10") == [dropped(8, 10, :cut_short)]
+
+test "a capture that stops inside the closing flag still has the checked bytes" {
+  count = each(0..8)
+  expect reports_of("{flag} {hi} {flag[..count]}")
+    == [Report { ..hi_at(8), end: 40 + count, ending: :cut_short }]
+}
+
+test "dropped frames are counted, and a new capture starts afresh" {
+  var link = Deframer.new()
+  expect link.push(Bits.parse("{flag} {bad_hi} {flag} {hi} {flag} 1010"))
+    == [dropped(8, 40, :flag), hi_at(48)]
+  expect link.dropped_count == 1
+  expect link.finish() == [dropped(88, 92, :cut_short)]
+  expect link.push(Bits.parse("{hi} {flag} {hi} {flag}")) == [hi_at(40)]
+  expect link.finish() == [] and link.dropped_count == 2
+}
+
+test "a frame is reported as soon as the last bit of its flag comes" {
+  var link = Deframer.new()
+  wire = encode("Hi")
+  for i in 0..wire.size {
+    expect link.push(wire.slice(i, i + 1)) == if i == wire.size - 1 { [hi_at(8)] } else { [] }
+  }
+}
+
+test "only the open frame is held" {
+  var link = Deframer.new()
+  chunk = each(encode("Hi"), Bits.parse("11111111111"), Bits.parse("0101010"), Bits.parse(flag))
+  for _ in 0..100 {
+    _ = link.push(chunk)
+    expect link.held_bits() < 16
+  }
+
+  _ = link.push(Bits.parse(flag + "0".repeat(1000)))
+  expect 1000 <= link.held_bits() < 1008
+}
