@@ -26,7 +26,7 @@ pub fn encode(payload: [u8]) -> Bits {
 
 // Reports each frame of a whole capture, in order.
 pub fn deframe(capture: Bits) -> List<Report> {
-  claim describe_all(result, ended(capture.list()) + unfinished(capture.list()))
+  claim describe_all(result, ended(capture.list()) + unfinished(capture.list()), false)
 
   var link = Deframer.new()
   var reports = link.push(capture)
@@ -36,6 +36,7 @@ pub fn deframe(capture: Bits) -> List<Report> {
 
 // Deframes a capture that arrives in chunks.
 pub type Deframer {
+  pub readonly accepts_damaged: Bool,
   // How many frames it has dropped because they failed their check, in all its captures.
   pub readonly dropped_count: Int,
   // The capture so far, which only the proofs keep.
@@ -50,11 +51,27 @@ pub type Deframer {
   claim 0 <= @buffer_offset <= max(@heard.size - 7, 0)
     and @buffer.list() == @heard[@buffer_offset..]
   claim is_start(@start, @buffer_offset, open_frame(@heard, @heard.size))
+  claim every method { @accepts_damaged == old @accepts_damaged }
 
+// Returns a deframer that drops the bytes of each frame that fails its check.
 pub fn Deframer.new() -> Deframer {
-  claim result.heard == [] and result.dropped_count == 0
+  claim not result.accepts_damaged and result.heard == [] and result.dropped_count == 0
 
+  fresh(accepts_damaged: false)
+}
+
+// Returns a deframer for diagnosing a link. Where another would report `:dropped`, this one reports
+// `:damaged`, with the bytes.
+pub restricted fn accepting_damaged() -> Deframer {
+  weakens "Frames that fail their check are returned, so their bytes may not be what was sent."
+  claim result.accepts_damaged and result.heard == [] and result.dropped_count == 0
+
+  fresh(accepts_damaged: true)
+}
+
+fn fresh(accepts_damaged: Bool) -> Deframer {
   Deframer {
+    accepts_damaged,
     dropped_count: 0,
     heard: proof_only([]),
     buffer: Bits.new(),
@@ -67,7 +84,7 @@ pub fn Deframer.new() -> Deframer {
 pub fn Deframer.push(edit self, chunk: Bits) -> List<Report> {
   claim @heard == old @heard + chunk.list()
   claim ended(old @heard).is_prefix_of(ended(@heard))
-  claim describe_all(result, ended(@heard)[ended(old @heard).size..])
+  claim describe_all(result, ended(@heard)[ended(old @heard).size..], @accepts_damaged)
   claim @dropped_count == old @dropped_count + result.count(report => report.contents is :dropped)
 
   from = first_unscanned(@buffer)
@@ -76,7 +93,7 @@ pub fn Deframer.push(edit self, chunk: Bits) -> List<Report> {
 
   @buffer.extend(chunk)
   @heard = proof_only(@heard + chunk.list())
-  reports = read_frames(@buffer, @buffer_offset, from, edit @start, @heard)
+  reports = read_frames(@buffer, @buffer_offset, from, edit @start, @accepts_damaged, @heard)
   @dropped_count += reports.count(report => report.contents is :dropped)
 
   spent_bytes = min(@start else @buffer.size, first_unscanned(@buffer)) / 8
@@ -90,12 +107,15 @@ pub fn Deframer.push(edit self, chunk: Bits) -> List<Report> {
 // begins a new capture, whose offsets start at 0.
 pub fn Deframer.finish(edit self) -> List<Report> {
   claim @heard == []
-  claim describe_all(result, unfinished(old @heard))
+  claim describe_all(result, unfinished(old @heard), @accepts_damaged)
   claim @dropped_count == old @dropped_count + result.count(report => report.contents is :dropped)
 
   var reports = List<Report>()
   if @start is some(start) and not could_be_idle(@buffer, start) {
-    reports.push(frame.read(@buffer, start, @buffer.size, @buffer_offset + start, :end_of_capture))
+    offset = @buffer_offset + start
+    reports.push(
+      frame.read(@buffer, start, @buffer.size, offset, :end_of_capture, @accepts_damaged)
+    )
   }
 
   @dropped_count += reports.count(report => report.contents is :dropped)
@@ -129,6 +149,7 @@ fn read_frames(
   offset: Int,
   from: Size,
   edit start: Size?,
+  accepts_damaged: Bool,
   heard: ProofOnly<List<Bool>>,
 ) -> List<Report> {
   require from <= buffer.size
@@ -136,13 +157,15 @@ fn read_frames(
   proved require is_start(start, offset, open_frame(heard, offset + from))
   spec earlier = ended_before(heard, offset + from)
   claim is_start(start, offset, open_frame(heard, heard.size))
-  claim earlier.is_prefix_of(ended(heard)) and describe_all(result, ended(heard)[earlier.size..])
+  claim earlier.is_prefix_of(ended(heard))
+    and describe_all(result, ended(heard)[earlier.size..], accepts_damaged)
 
   var reports = List<Report>(), at = from
   spec var found: List<Span> = []
   while next_mark(buffer, at) is some(mark) {
     invariant at <= buffer.size and is_start(start, offset, open_frame(heard, offset + at))
-    invariant ended_before(heard, offset + at) == earlier + found and describe_all(reports, found)
+    invariant ended_before(heard, offset + at) == earlier + found
+      and describe_all(reports, found, accepts_damaged)
     decreases buffer.size - at
 
     prove every i in offset + at..offset + mark { not is_mark(heard, i) } by {
@@ -156,9 +179,8 @@ fn read_frames(
     is_abort = buffer.at(mark + mark_size - 1)
     end = if is_abort { mark + 1 } else { mark }
     if start is some(first) and first < end {
-      reports.push(
-        frame.read(buffer, first, end, offset + first, if is_abort { :abort } else { :flag })
-      )
+      closer: frame.Closer = if is_abort { :abort } else { :flag }
+      reports.push(frame.read(buffer, first, end, offset + first, closer, accepts_damaged))
     }
 
     start = if is_abort { none } else { mark + mark_size }

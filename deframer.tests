@@ -73,3 +73,19 @@ test "only the open frame is held" {
   _ = link.push(Bits.parse(flag + "0".repeat(1000)))
   expect 1000 <= link.held_bits() < 1008
 }
+
+test "the marked call gives damaged frames, tagged, and drops none" {
+  var link = accepting_damaged()
+  wire = Bits.parse("{flag} {bad_hi} {flag} {hi} {flag} 00010010 0 1111111 {flag} 00010010 1")
+  var reports = link.push(wire)
+  reports.append(link.finish())
+  expect reports == [
+    Report { offset: 8, end: 40, ending: :flag, contents: :damaged(['I', 'i', 0xf2, 0x08]) },
+    hi_at(48),
+    Report { offset: 88, end: 97, ending: :aborted, contents: :damaged(['H']) },
+    Report { offset: 112, end: 121, ending: :cut_short, contents: :damaged(['H']) },
+  ]
+
+  expect reports[0].payload() is none
+  expect link.dropped_count == 0 and link.accepts_damaged
+}

@@ -18,6 +18,7 @@ pub type Ending =
 
 pub type Contents =
   | checked(List<u8>)  // The check passed. This is the payload, without the check.
+  | damaged(List<u8>)  // The check failed. These are all the whole bytes, even those of the check.
   | dropped            // The check failed, so the bytes are withheld.
 
 // Returns the payload, but only if the frame passed its check and ended as it should.
@@ -35,7 +36,7 @@ pub type Closer = flag | abort | end_of_capture
 pub spec data Span { offset: Int, wire: List<Bool>, closer: Closer }
 
 // Whether this is the one right report of a span.
-pub spec fn describes(report: Report, span: Span) -> Bool {
+pub spec fn describes(report: Report, span: Span, accepts_damaged: Bool) -> Bool {
   data = unstuffed(span.wire)
   bytes = packed(data)
   has_ending = match report.ending {
@@ -47,7 +48,8 @@ pub spec fn describes(report: Report, span: Span) -> Bool {
 
   has_contents = match report.contents {
     :checked(payload) => bytes == sealed(payload)
-    :dropped => not is_sealed(bytes)
+    :damaged(recovered) => not is_sealed(bytes) and accepts_damaged and recovered == bytes
+    :dropped => not is_sealed(bytes) and not accepts_damaged
   }
 
   report.offset == span.offset
@@ -57,9 +59,16 @@ pub spec fn describes(report: Report, span: Span) -> Bool {
 }
 
 // Reads the frame that's in `buffer` from `from` up to `to`, and starts at `offset` in the capture.
-pub fn read(buffer: Bits, from: Size, to: Size, offset: Int, closer: Closer) -> Report {
+pub fn read(
+  buffer: Bits,
+  from: Size,
+  to: Size,
+  offset: Int,
+  closer: Closer,
+  accepts_damaged: Bool,
+) -> Report {
   require from <= to <= buffer.size
-  claim describes(result, Span { offset, wire: buffer.list()[from..to], closer })
+  claim describes(result, Span { offset, wire: buffer.list()[from..to], closer }, accepts_damaged)
 
   data = unstuff(buffer, from, to)
   ending: Ending = match closer {
@@ -68,11 +77,15 @@ pub fn read(buffer: Bits, from: Size, to: Size, offset: Int, closer: Closer) -> 
     :end_of_capture => :cut_short
   }
 
-  Report { offset, end: offset + (to - from), ending, contents: judge(data.into_whole_bytes()) }
+  contents = judge(data.into_whole_bytes(), accepts_damaged)
+  Report { offset, end: offset + (to - from), ending, contents }
 }
 
-fn judge(take bytes: List<u8>) -> Contents {
-  if not check.passes(bytes) { return :dropped }
+fn judge(take bytes: List<u8>, accepts_damaged: Bool) -> Contents {
+  if not check.passes(bytes) {
+    return if accepts_damaged { :damaged(bytes) } else { :dropped }
+  }
+
   bytes.truncate(bytes.size - check_size)
   :checked(bytes)
 }

@@ -42,8 +42,9 @@ pub spec fn unfinished(stream: [Bool]) -> List<Span> {
 }
 
 // Whether there's a right report of each span, in order, and no other.
-pub spec fn describe_all(reports: [Report], spans: [Span]) -> Bool {
-  reports.size == spans.size and every i in 0..spans.size { describes(reports[i], spans[i]) }
+pub spec fn describe_all(reports: [Report], spans: [Span], accepts_damaged: Bool) -> Bool {
+  reports.size == spans.size
+    and every i in 0..spans.size { describes(reports[i], spans[i], accepts_damaged) }
 }
 
 // The rest of this file is lemmas.
@@ -64,4 +65,18 @@ pub proof fn later_bits_change_nothing(stream: [Bool], later: [Bool], at: Int) {
     prove is_mark(stream + later, at - 1) == is_mark(stream, at - 1)
     prove ended_by(stream + later, at - 1) == ended_by(stream, at - 1)
   }
+}
+
+pub proof fn found_frames_stay(stream: [Bool], from: Int, to: Int) {
+  require from <= to
+  claim ended_before(stream, from).is_prefix_of(ended_before(stream, to))
+}
+
+pub spec fn is_in(span: Span, stream: [Bool]) -> Bool {
+  end = span.offset + span.wire.size
+  0 <= span.offset and end <= stream.size and span.wire == stream[span.offset..end]
+}
+
+pub proof fn spans_are_in_the_stream(stream: [Bool], at: Int) {
+  claim every span in ended_before(stream, at) { is_in(span, stream) }
 }

@@ -1,0 +1,172 @@
+// The package's laws. Each is a function that makes the real calls, with a claim about what they
+// return. This file has no "pub module" line, so the package's users can't import it.
+
+must be proved
+
+import ./bits { Bits, packed, unpacked }
+import ./check { sealed }
+import ./deframer { Deframer, Report, deframe, encode }
+import ./frame { Span, body_of, describes, flag_bits }
+import ./model { describe_all, ended, ended_before, open_frame, unfinished }
+import ./scanner { is_mark }
+import ./stuffing { follows_five_ones, unstuffed }
+
+// Deframes a capture that has one encoded payload between any other bits.
+pub fn round_trip(before: Bits, payload: [u8], after: Bits) -> List<Report> {
+  // The payload comes back exactly, at its offset.
+  claim any report in result { is_intact(report, before.size + 8, payload) }
+
+  // Nothing else is reported, if the capture ends there and has no earlier flag.
+  claim if after.size == 0 and has_no_mark(before.list()) { result.size == 1 }
+
+  var capture = copy before
+  capture.extend(encode(payload))
+  capture.extend(after)
+  reports = deframe(capture)
+
+  spec stream = capture.list()
+  spec body = body_of(payload)
+  spec span = Span { offset: before.size + 8, wire: body, closer: :flag }
+  spec index = ended_before(stream, before.size + 1).size
+  proof frame_is_found(stream, before.list(), body, after.list())
+  proof model.found_frames_stay(stream, before.size + 9 + body.size, stream.size)
+  prove index < ended(stream).size and ended(stream)[index] == span
+  proof body_reads_back(reports[index], before.size + 8, payload)
+  proof if after.size == 0 and has_no_mark(before.list()) {
+    frame_is_alone(stream, before.list(), body)
+  }
+
+  reports
+}
+
+// Pushes each chunk in turn, and then ends the capture.
+fn deframe_chunks(take link: Deframer, chunks: [Bits]) -> List<Report> {
+  proved require link.heard == []
+  claim describe_all(
+    result,
+    ended(joined(chunks)) + unfinished(joined(chunks)),
+    link.accepts_damaged,
+  )
+
+  var reports = List<Report>()
+  for i, chunk in chunks {
+    invariant link.heard == joined(chunks[..i]) and link.accepts_damaged == old link.accepts_damaged
+    invariant describe_all(reports, ended(link.heard), link.accepts_damaged)
+
+    reports.append(link.push(chunk))
+  }
+
+  reports.append(link.finish())
+  reports
+}
+
+// However a capture is split, its chunks give the reports that it gives whole, with or without the
+// marked call.
+pub fn chunks_make_no_difference(chunks: [Bits], accepts_damaged: Bool) -> Bool {
+  claim result
+
+  var whole = Bits.new()
+  for i, chunk in chunks {
+    invariant whole.list() == joined(chunks[..i])
+
+    whole.extend(chunk)
+  }
+
+  link = if accepts_damaged { deframer.accepting_damaged() } else { Deframer.new() }
+  var at_once = copy link
+  var expected = at_once.push(whole)
+  expected.append(at_once.finish())
+
+  reports = deframe_chunks(link, chunks)
+  spec spans = ended(joined(chunks)) + unfinished(joined(chunks))
+  prove every i in 0..reports.size { reports[i] == expected[i] } by {
+    only_one_report(reports[i], expected[i], spans[i], accepts_damaged)
+  }
+
+  reports == expected
+}
+
+// Deframes any chunks without the marked call.
+pub fn without_the_marked_call(chunks: [Bits]) -> List<Report> {
+  // The only bytes that come out are those that were on the wire at that place, with their check.
+  claim every report in result {
+    match report.contents {
+      :checked(payload) => 0 <= report.offset <= report.end <= joined(chunks).size
+        and packed(unstuffed(joined(chunks)[report.offset..report.end])) == sealed(payload)
+      :damaged(_) => false
+      :dropped => true
+    }
+  }
+
+  spec stream = joined(chunks)
+  proof model.spans_are_in_the_stream(stream, stream.size)
+  prove every span in ended(stream) + unfinished(stream) { model.is_in(span, stream) }
+  deframe_chunks(Deframer.new(), chunks)
+}
+
+spec fn is_intact(report: Report, offset: Int, payload: [u8]) -> Bool {
+  report.offset == offset
+    and report.ending is :flag
+    and report.contents is :checked(bytes)
+    and bytes == payload
+}
+
+// Whether the bits never have a zero and then six ones.
+spec fn has_no_mark(bits: [Bool]) -> Bool {
+  every at in 0..bits.size - 6 {
+    bits[at] or not (follows_five_ones(bits, at + 6) and bits[at + 6])
+  }
+}
+
+spec fn joined(chunks: [Bits]) -> List<Bool> { chunks.flat_map(chunk => chunk.list()) }
+
+// The rest of this file is lemmas.
+
+proof fn only_one_report(a: Report, b: Report, span: Span, accepts_damaged: Bool) {
+  require describes(a, span, accepts_damaged), describes(b, span, accepts_damaged)
+  claim a == b
+}
+
+proof fn body_reads_back(report: Report, offset: Int, payload: [u8]) {
+  require describes(report, Span { offset, wire: body_of(payload), closer: :flag }, false)
+  claim is_intact(report, offset, payload)
+
+  bytes = sealed(payload)
+  stuffing.unstuffing_undoes_stuffing(unpacked(bytes, 8 * bytes.size))
+  bits.packing_undoes_unpacking(bytes, 8 * bytes.size)
+}
+
+// A body that never has six ones is found whole between its flags.
+proof fn frame_is_found(stream: [Bool], before: [Bool], body: [Bool], after: [Bool]) {
+  require stream == before + flag_bits() + body + flag_bits() + after
+  require body.size > 0, every at in 0..body.size { not (follows_five_ones(body, at) and body[at]) }
+
+  spec start = before.size + 8
+  claim ended_before(stream, start + body.size + 1)
+    == ended_before(stream, before.size + 1) + [Span { offset: start, wire: body, closer: :flag }]
+  claim open_frame(stream, start + body.size + 1) == start + body.size + 8
+
+  close = start + body.size
+  prove is_mark(stream, before.size) and not stream[start - 1]
+  prove is_mark(stream, close) and not stream[close + 7]
+  prove stream[start..close] == body
+  prove every at in before.size + 1..close { not is_mark(stream, at) } by {
+    prove at + 6 >= close
+      or at + 1 < start
+      or not (follows_five_ones(body, at + 6 - start) and body[at + 6 - start])
+  }
+
+  model.only_marks_matter(stream, before.size + 1, close)
+}
+
+proof fn frame_is_alone(stream: [Bool], before: [Bool], body: [Bool]) {
+  require stream == before + flag_bits() + body + flag_bits(), has_no_mark(before)
+  require body.size > 0, every at in 0..body.size { not (follows_five_ones(body, at) and body[at]) }
+  claim ended(stream).size == 1 and unfinished(stream) == []
+
+  frame_is_found(stream, before, body, [])
+  prove not stream[before.size]
+  prove every at in 0..before.size { not is_mark(stream, at) }
+  model.only_marks_matter(stream, 0, before.size)
+  model.only_marks_matter(stream, stream.size - 7, stream.size)
+}

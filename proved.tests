@@ -1,0 +1,50 @@
+// The laws are proved. Running them shows that their calls return, which a proof leaves out.
+
+test "a payload comes back from between any bits" (noise: List<u8>, payload: List<u8>, skip: u8) {
+  all = Bits.of(noise + [0x7e])
+  before = all.slice(0, all.size - skip % 8)
+  reports = round_trip(before, payload, Bits.of(noise))
+  expect reports.any(
+    report => report.offset == before.size + 8
+      and report.payload() is some(bytes)
+      and bytes == payload
+  )
+}
+
+test "every byte comes back, at every offset in a word" {
+  payload = List.filled_by(256, i => u8(i))
+  before = Bits.parse("1".repeat(each(0..=64)))
+  expect round_trip(before, payload, Bits.new()).map(report => report.contents)
+    == [:checked(payload)]
+}
+
+test "a capture can be split at any two places" {
+  var capture = Bits.parse("101 01111110 1010 1111111 0")
+  capture.extend(encode([0xff, 0x7e]))
+  capture.extend(Bits.parse("1111110 111110 101"))
+  for second in 0..=capture.size {
+    for first in 0..=second {
+      chunks = [
+        capture.slice(0, first),
+        capture.slice(first, second),
+        capture.slice(second, capture.size),
+      ]
+      expect chunks_make_no_difference(chunks, accepts_damaged: first % 2 == 0)
+    }
+  }
+}
+
+test "one flipped bit never gives a wrong payload" {
+  payload: List<u8> = [0x7e, 0xff, 0xff, 0x00, 0x3e, 0x1f]
+  wire = encode(payload)
+  at = each(0..wire.size)
+  flipped = Bits.parse(if wire.at(at) { "0" } else { "1" })
+  for report in without_the_marked_call([
+    wire.slice(0, at),
+    flipped,
+    wire.slice(at + 1, wire.size),
+  ]) {
+    expect report.payload() is none
+    expect report.contents == :dropped or report.contents == :checked(payload)
+  }
+}

@@ -1,0 +1,52 @@
+#!/bin/sh
+# Adds the package to another project, and shows that a program there can forbid the marked call.
+set -e
+
+package=$PWD
+host=$(mktemp -d)
+trap 'rm -rf "$host"' EXIT
+cd "$host"
+mkdir src
+head -n 1 "$package/package.stet" > package.stet
+stet add "$package" lab/deframer
+
+# Writes a program that gives a bad frame to the deframer that $1 makes.
+write_program() {
+  cat > src/main.stet <<END
+import lab/deframer { Bits }
+
+fn main() {
+  var link = $1
+  for report in link.push(Bits.parse("01111110 00010010 01111110")) {
+    Console.print(if report.contents is :damaged(_) { "damaged" } else { "withheld" })
+  }
+}
+END
+}
+
+expect_output() {
+  stet build src/main.stet --dev -o program
+  test "$(./program)" = "$1"
+}
+
+expect_refusal() {
+  if stet build src/main.stet --dev -o program > refusal 2>&1; then
+    echo "this should have been refused:" >&2
+    cat src/main.stet >&2
+    exit 1
+  fi
+  grep "$1" refusal
+}
+
+write_program 'deframer.accepting_damaged()'
+expect_output damaged
+
+printf '\nlimits\n  nobody may use lab/deframer.accepting_damaged\n' >> package.stet
+expect_refusal 'over-limits: .*accepting_damaged, which nobody may use'
+
+write_program 'deframer.Deframer.new()'
+expect_output withheld
+
+# The ban can't be dodged by setting the field.
+write_program 'deframer.Deframer.new(); link.accepts_damaged = true'
+expect_refusal 'error: private-field: .*Deframer'
