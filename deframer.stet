@@ -4,8 +4,12 @@ pub module
 
 must be proved
 
+// The bits come from a noisy cable, so no input may crash the package.
+must only panic explicitly
+must terminate
+
 import ./bits
-import ./frame { Span }
+import ./frame { Span, counted_on }
 import ./model { describe_all, ended, ended_before, open_frame, unfinished }
 import ./scanner { is_mark, mark_size, next_mark }
 
@@ -94,11 +98,11 @@ pub fn Deframer.push(edit self, chunk: Bits) -> List<Report> {
   @buffer.extend(chunk)
   @heard = proof_only(@heard + chunk.list())
   reports = read_frames(@buffer, @buffer_offset, from, edit @start, @accepts_damaged, @heard)
-  @dropped_count += reports.count(report => report.contents is :dropped)
+  @count_dropped(reports)
 
   spent_bytes = min(@start else @buffer.size, first_unscanned(@buffer)) / 8
   @buffer.drop_bytes(spent_bytes)
-  @buffer_offset += 8 * spent_bytes
+  @buffer_offset = counted_on(@buffer_offset, 8 * spent_bytes)
   if @start is some(start) { @start = start - 8 * spent_bytes }
   reports
 }
@@ -112,13 +116,13 @@ pub fn Deframer.finish(edit self) -> List<Report> {
 
   var reports = List<Report>()
   if @start is some(start) and not could_be_idle(@buffer, start) {
-    offset = @buffer_offset + start
+    offset = counted_on(@buffer_offset, start)
     reports.push(
       frame.read(@buffer, start, @buffer.size, offset, :end_of_capture, @accepts_damaged)
     )
   }
 
-  @dropped_count += reports.count(report => report.contents is :dropped)
+  @count_dropped(reports)
   (@buffer, @buffer_offset, @start) = (Bits.new(), 0, none)
   @heard = proof_only([])
   reports
@@ -127,6 +131,10 @@ pub fn Deframer.finish(edit self) -> List<Report> {
 // Returns how many bits it's holding. That grows for as long as a frame stays open, as it does on a
 // line that's stuck at zero, so a caller that needs a limit can test this and call `finish`.
 pub fn Deframer.held_bits(self) -> Size { @buffer.size }
+
+fn Deframer.count_dropped(edit self, reports: [Report]) {
+  @dropped_count = counted_on(@dropped_count, reports.count(report => report.contents is :dropped))
+}
 
 // A mark that starts here or later hasn't all arrived yet.
 fn first_unscanned(buffer: Bits) -> Size { max(buffer.size - (mark_size - 1), 0) }
@@ -180,7 +188,8 @@ fn read_frames(
     end = if is_abort { mark + 1 } else { mark }
     if start is some(first) and first < end {
       closer: frame.Closer = if is_abort { :abort } else { :flag }
-      reports.push(frame.read(buffer, first, end, offset + first, closer, accepts_damaged))
+      frame_offset = counted_on(offset, first)
+      reports.push(frame.read(buffer, first, end, frame_offset, closer, accepts_damaged))
     }
 
     start = if is_abort { none } else { mark + mark_size }

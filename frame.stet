@@ -78,7 +78,12 @@ pub fn read(
   }
 
   contents = judge(data.into_whole_bytes(), accepts_damaged)
-  Report { offset, end: offset + (to - from), ending, contents }
+  Report { offset, end: counted_on(offset, to - from), ending, contents }
+}
+
+// Adds to a count of bits or frames. At 10 Gbit/s, it takes 29 years to overflow one.
+pub fn counted_on(count: Int, more: Size) -> Int {
+  count.checked_add(more) else panic("the deframer has counted 2^63 bits or frames")
 }
 
 fn judge(take bytes: List<u8>, accepts_damaged: Bool) -> Contents {
