@@ -1,5 +1,6 @@
 // One frame: how it's put on the wire, and what's reported when it's read back.
 
+import codec
 import ./bits { Bits, packed, unpacked }
 import ./check { check_size, is_sealed, sealed }
 import ./stuffing { stuff, stuffed, unstuff, unstuffed }
@@ -27,6 +28,25 @@ pub fn Report.payload(self) -> [u8]? {
   claim if result is some(payload) { @contents is :checked(bytes) and payload == bytes }
 
   if @ending is :flag and @contents is :checked(bytes) { bytes[..] } else { none }
+}
+
+Report is Shown {
+  fn text(self) -> Text {
+    ending = match @ending {
+      :flag => "closed by a flag"
+      :stray_bits(count) => count.with_noun("stray bit", "stray bits")
+      :aborted => "aborted"
+      :cut_short => "cut short"
+    }
+
+    contents = match @contents {
+      :checked(payload) => "check passed [{codec.hex(payload)}]"
+      :damaged(bytes) => "DAMAGED [{codec.hex(bytes)}]"
+      :dropped => "dropped"
+    }
+
+    "bits {@offset}..{@end}: {ending}, {contents}"
+  }
 }
 
 // What came just after a frame's bits.

@@ -32,3 +32,6 @@ test "a frame is dropped if its check is wrong or missing" {
   expect report.ending == :flag and report.contents == :dropped
   expect report.payload() is none
 }
+
+expect "{read_text(hi, :flag)}" == "bits 100..132: closed by a flag, check passed [4869]"
+expect "{read_text("1", :flag)}" == "bits 100..101: 1 stray bit, dropped"
