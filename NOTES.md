@@ -17,3 +17,18 @@
 4. Damaged bytes are always tagged as damaged, and a frame that didn't end properly says so.
 5. No frame goes missing silently: each is reported, and each that's dropped is counted.
 6. The fast scanner finds just the flags that a bit-by-bit scan finds.
+
+## Other rules
+- Bits before the first flag, or between an abort and the next flag, aren't a frame, and aren't
+  reported or counted. With no start, their bytes can't be lined up.
+- Frames may share a flag, and flags may share a zero. Nothing is reported between two flags that
+  touch, or for a flag that's followed at once by seven ones, which is an idle line.
+- Any other bits between flags are a frame. One with fewer than two bytes fails its check. A payload
+  may be empty.
+- A capture that stops in what could be the start of a flag or of an idle line, just after a flag,
+  has no frame that's cut short.
+- A frame that's cut short keeps any part of its closing flag that arrived. An aborted frame stops
+  before the whole run of ones, so it loses any ones that its data ended in.
+- The check of a frame that ended badly is taken to be its last two whole bytes. If that passes, the
+  frame is `:checked` and isn't counted as dropped, but `payload()` still gives none.
+- `finish` starts the offsets again at 0, and keeps `dropped_count`.

@@ -1,2 +1,98 @@
 # deframer
-A Stet package that recovers flag-delimited, bit-stuffed frames from a stream of bits.
+A Stet package that recovers frames from a bit-stuffed serial link. Give it the bits from a logic
+probe, starting anywhere and in chunks of any size, and it reports each frame between the flags.
+
+Add it to your project with `stet add PATH_TO_THIS_FOLDER lab/deframer`. It needs no grants.
+
+```stet
+import lab/deframer { Bits, Deframer }
+
+fn main() {
+  var capture = Bits.parse("101")  // The probe started in the middle of something.
+  capture.extend(deframer.encode("hello"))
+
+  var link = Deframer.new()
+  for chunk in [capture.slice(0, 20), capture.slice(20, capture.size)] {
+    for report in link.push(chunk) {
+      if report.payload() is some(bytes) {
+        Console.print("{bytes.utf8_lossy()} at bit {report.offset}")  // hello at bit 11
+      }
+    }
+  }
+
+  for report in link.finish() { Console.print("{report}") }
+  Console.print("{link.dropped_count} dropped")  // 0 dropped
+}
+```
+
+demo/main.stet reads a noisy capture as a gateway and as a bench tool. Build it with
+`stet build demo/main.stet -o tmp/demo`, and run `tmp/demo`.
+
+| Call | What it does |
+|-|-|
+| `Bits.of(bytes)`, `Bits.parse("0111 1110")` | Makes a run of bits, which has `size`, `bytes`, `at`, `slice`, `push` and `extend`. |
+| `deframe(bits)` | Reports the frames of a whole capture. |
+| `Deframer.new()` | Starts a capture that comes in chunks. |
+| `link.push(bits)` | Reports the frames that end in this chunk. |
+| `link.finish()` | Reports the frame that the end of the capture cuts short, if any. The next `push` starts a new capture. |
+| `link.dropped_count` | Counts the frames that were dropped for failing their check. |
+| `link.held_bits()` | Says how much is buffered. A frame can be any size, so to limit memory, test this and call `finish`. |
+| `encode(payload)` | Returns a frame as it goes on the wire, with both flags. |
+
+## Reports
+A frame's bits are those from `report.offset` up to `report.end`, without the flags, counting from
+the start of the capture. `report.payload()` gives its bytes only if nothing at all was wrong. To
+learn what was, match on these fields:
+
+| `ending` | The frame was followed by |
+|-|-|
+| `:flag` | a flag, after a whole number of bytes |
+| `:stray_bits(n)` | a flag, `n` bits after its last whole byte |
+| `:aborted` | seven ones |
+| `:cut_short` | the end of the capture |
+
+| `contents` | Its whole bytes |
+|-|-|
+| `:checked(payload)` | passed the check, which has been taken off |
+| `:dropped` | failed the check, and are withheld |
+| `:damaged(bytes)` | failed the check, and are all here, with whatever stood in the check's place |
+
+## Damaged frames
+Only a deframer from `deframer.accepting_damaged()` reports `:damaged`, which it does in place of
+`:dropped`. A gateway can forbid that call in its package.stet, and a use then stops the build:
+
+    limits
+      nobody may use lab/deframer.accepting_damaged
+
+## The link
+- A frame is the flag `01111110`, the payload, the check and another flag. Between the flags, a zero
+  is put after every five ones.
+- Each byte goes lowest bit first, and `Bits.of` reads bytes that way. If your probe packs them the
+  other way, call `reverse_bits()` on each.
+- The check is a 16-bit CRC of the payload, sent low byte first. Its polynomial is 0x6d7b, reflected,
+  its initial value is 0xffff, and its final XOR is 0x5aa5. For "123456789" it's 0x8e4c. About one
+  garbled frame in 65,536 passes it by chance, and it doesn't stop forgery.
+
+## What's proved
+- An encoded payload is recovered exactly, at the right offset, whatever bits come before and after
+  it.
+- Splitting a capture into chunks, at any places, gives the same reports as pushing it whole.
+- Without the marked call, no report is `:damaged`, and any bytes in a report were on the wire at
+  that place, followed by their check.
+- The reports are those of the frames that model.stet defines, each once and in order, with the
+  right ending. With the marked call, just the frames that fail their check are tagged `:damaged`.
+  Without it, each of those adds one to `dropped_count`.
+- The word-at-a-time scanner finds the same flags and aborts as a bit-by-bit scan.
+- Deframing always ends, and no index or sum in the package can fail. It can still run out of
+  memory, and it panics if a count reaches 2^63.
+
+The first three are in proved.stet. `Bits.at` and `Bits.slice` check their range as they run.
+
+## What's only tested
+- That model.stet is a fair reading of the link. Noisy captures are compared with a slow receiver
+  that shares no code with it.
+- That the check catches one, two or three flipped bits, which is tried on one short frame.
+- That the ban stops a build, and that little more than the open frame stays buffered.
+- Reading and printing bits and reports as text.
+- Speed. On 16 MB captures, test/large.stet measured 1.2 to 1.8 Gbit/s on one core for random data,
+  and 0.6 Gbit/s for payloads that are all ones.

@@ -1,4 +1,4 @@
-// These values come from a separate bit-by-bit program, written from README.md's description.
+// These values come from a separate bit-by-bit program.
 expect compute("123456789") == 0x8e4c
 expect compute("") == 0xa55a
 expect compute(List.filled_by(256, i => u8(i))) == 0x3adb

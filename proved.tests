@@ -34,7 +34,7 @@ test "a capture can be split at any two places" {
   }
 }
 
-test "one flipped bit never gives a wrong payload" {
+test "no single flipped bit in this frame gives a wrong payload" {
   payload: List<u8> = [0x7e, 0xff, 0xff, 0x00, 0x3e, 0x1f]
   wire = encode(payload)
   at = each(0..wire.size)
