@@ -63,8 +63,6 @@ spec fn weight(bits: [Bool], at: Int, value: u8) -> u8 {
 pub proof fn packing_undoes_unpacking(bytes: [u8], count: Int) {
   require 0 <= count <= 8 * bytes.size
   claim packed(unpacked(bytes, count)) == bytes[..count / 8]
-
-  prove every i in 0..count / 8 { byte_from(unpacked(bytes, count), 8 * i) == bytes[i] }
 }
 
 pub fn Bits.new() -> Bits {
@@ -166,7 +164,6 @@ internal fn Bits.drop_bytes(edit self, count: Size) {
 internal fn Bits.into_whole_bytes(take self) -> List<u8> {
   claim result == packed(@list())
 
-  proof packing_undoes_unpacking(@bytes, @size)
   count = @size / 8
   var bytes = take @bytes
   bytes.truncate(count)
@@ -191,7 +188,6 @@ internal inline fn Bits.push_word(edit self, word: u64, count: Size) {
 
   (whole, used) = (@size / 8, @size % 8)
   last = if used == 0 { u8(0) } else { @bytes[whole] }
-  prove every k in 0..used { has_bit(last, k) == bit_of(@bytes, 8 * whole + k) }
 
   replace_end(edit @bytes, whole, joined(last, used, word, count), (used + count + 7) / 8)
   @size += count

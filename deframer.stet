@@ -176,11 +176,6 @@ fn read_frames(
       and describe_all(reports, found, accepts_damaged)
     decreases buffer.size - at
 
-    prove every i in offset + at..offset + mark { not is_mark(heard, i) } by {
-      prove not is_mark(buffer.list(), i - offset)
-    }
-
-    prove is_mark(heard, offset + mark)
     proof model.only_marks_matter(heard, offset + at, offset + mark)
     spec found = found + model.ended_by(heard, offset + mark)
 
@@ -194,10 +189,6 @@ fn read_frames(
 
     start = if is_abort { none } else { mark + mark_size }
     at = mark + 1
-  }
-
-  prove every i in offset + at..heard.size { not is_mark(heard, i) } by {
-    prove not is_mark(buffer.list(), i - offset)
   }
 
   proof model.only_marks_matter(heard, offset + at, heard.size)

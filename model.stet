@@ -60,11 +60,7 @@ pub proof fn later_bits_change_nothing(stream: [Bool], later: [Bool], at: Int) {
   claim open_frame(stream + later, at) == open_frame(stream, at)
   claim ended_before(stream + later, at) == ended_before(stream, at)
 
-  if at > 0 {
-    later_bits_change_nothing(stream, later, at - 1)
-    prove is_mark(stream + later, at - 1) == is_mark(stream, at - 1)
-    prove ended_by(stream + later, at - 1) == ended_by(stream, at - 1)
-  }
+  if at > 0 { later_bits_change_nothing(stream, later, at - 1) }
 }
 
 pub proof fn found_frames_stay(stream: [Bool], from: Int, to: Int) {

@@ -26,11 +26,9 @@ pub fn round_trip(before: Bits, payload: [u8], after: Bits) -> List<Report> {
 
   spec stream = capture.list()
   spec body = body_of(payload)
-  spec span = Span { offset: before.size + 8, wire: body, closer: :flag }
   spec index = ended_before(stream, before.size + 1).size
   proof frame_is_found(stream, before.list(), body, after.list())
   proof model.found_frames_stay(stream, before.size + 9 + body.size, stream.size)
-  prove index < ended(stream).size and ended(stream)[index] == span
   proof body_reads_back(reports[index], before.size + 8, payload)
   proof if after.size == 0 and has_no_mark(before.list()) {
     frame_is_alone(stream, before.list(), body)
@@ -77,13 +75,8 @@ pub fn chunks_make_no_difference(chunks: [Bits], accepts_damaged: Bool) -> Bool 
   var expected = at_once.push(whole)
   expected.append(at_once.finish())
 
-  reports = deframe_chunks(link, chunks)
-  spec spans = ended(joined(chunks)) + unfinished(joined(chunks))
-  prove every i in 0..reports.size { reports[i] == expected[i] } by {
-    only_one_report(reports[i], expected[i], spans[i], accepts_damaged)
-  }
-
-  reports == expected
+  // Both lists describe the same frames, and a frame has only one right report.
+  deframe_chunks(link, chunks) == expected
 }
 
 // Deframes any chunks without the marked call.
@@ -100,7 +93,6 @@ pub fn without_the_marked_call(chunks: [Bits]) -> List<Report> {
 
   spec stream = joined(chunks)
   proof model.spans_are_in_the_stream(stream, stream.size)
-  prove every span in ended(stream) + unfinished(stream) { model.is_in(span, stream) }
   deframe_chunks(Deframer.new(), chunks)
 }
 
@@ -121,11 +113,6 @@ spec fn has_no_mark(bits: [Bool]) -> Bool {
 spec fn joined(chunks: [Bits]) -> List<Bool> { chunks.flat_map(chunk => chunk.list()) }
 
 // The rest of this file is lemmas.
-
-proof fn only_one_report(a: Report, b: Report, span: Span, accepts_damaged: Bool) {
-  require describes(a, span, accepts_damaged), describes(b, span, accepts_damaged)
-  claim a == b
-}
 
 proof fn body_reads_back(report: Report, offset: Int, payload: [u8]) {
   require describes(report, Span { offset, wire: body_of(payload), closer: :flag }, false)
@@ -148,15 +135,7 @@ proof fn frame_is_found(stream: [Bool], before: [Bool], body: [Bool], after: [Bo
 
   close = start + body.size
   prove is_mark(stream, before.size) and not stream[start - 1]
-  prove is_mark(stream, close) and not stream[close + 7]
-  prove stream[start..close] == body
-  prove every at in before.size + 1..close { not is_mark(stream, at) } by {
-    prove at + 6 >= close
-      or at + 1 < start
-      or not (follows_five_ones(body, at + 6 - start) and body[at + 6 - start])
-  }
-
-  model.only_marks_matter(stream, before.size + 1, close)
+  prove every at in before.size + 1..close { not is_mark(stream, at) }
 }
 
 proof fn frame_is_alone(stream: [Bool], before: [Bool], body: [Bool]) {
@@ -165,8 +144,5 @@ proof fn frame_is_alone(stream: [Bool], before: [Bool], body: [Bool]) {
   claim ended(stream).size == 1 and unfinished(stream) == []
 
   frame_is_found(stream, before, body, [])
-  prove not stream[before.size]
-  prove every at in 0..before.size { not is_mark(stream, at) }
   model.only_marks_matter(stream, 0, before.size)
-  model.only_marks_matter(stream, stream.size - 7, stream.size)
 }

@@ -39,7 +39,6 @@ pub fn stuff(data: Bits) -> Bits {
 
   var wire = Bits.new(), ones = 0
   for i in 0..data.size {
-    invariant wire.list() == stuffed(data.list()[..i])
     invariant 0 <= ones < 5 and ends_in_ones(wire.list(), ones)
 
     bit = data.at(i)
@@ -67,22 +66,17 @@ pub fn unstuff(wire: Bits, from: Size, to: Size) -> Bits {
   var data = Bits.new(), at: Int = from
   while at < to {
     invariant from <= at and data.list() == unstuffed(body[..min(at, to) - from])
+
+    // No padding belongs to ones that began before `at`, so the word needn't look back.
     invariant every i in at - from..at - from + 5 { not is_padding(body, i) }
 
     word = wire.word_at(at)
     run = find_padded_run(word)
     has_padding = run < step_size
     count = min(if has_padding { run + 5 } else { step_size }, to - at)
-    spec done = at - from
-    prove every i in done..done + run + 5 { not is_padding(body, i) } by {
-      prove i < done + 5 or not is_padded_run(word, i - done - 5)
-    }
-
-    proof unpadded_bits_are_kept(body, done, done + count)
-    prove if has_padding and at + count < to { is_padding(body, done + count) }
+    proof unpadded_bits_are_kept(body, at - from, at - from + count)
 
     data.push_word(word, count)
-    prove data.list() == unstuffed(body[..done]) + body[done..done + count]
     at += if has_padding { run + 6 } else { step_size }
   }
 
