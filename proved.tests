@@ -48,3 +48,8 @@ test "no single flipped bit in this frame gives a wrong payload" {
     expect report.contents == :dropped or report.contents == :checked(payload)
   }
 }
+
+test "without the marked call, a good frame still comes out after a bad one" {
+  reports = without_the_marked_call([Bits.parse("01111110 00010010"), encode("Hi")])
+  expect reports.map(report => report.contents) == [:dropped, :checked(['H', 'i'])]
+}
