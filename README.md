@@ -88,6 +88,12 @@ Only a deframer from `deframer.accepting_damaged()` reports `:damaged`, which it
 
 The first three are in proved.stet. `Bits.at` and `Bits.slice` check their range as they run.
 
+## What the compiler checks
+The marked call is the only way to damaged bytes. Whatever an importer can call, a frame's bytes are
+recovered in one place, which withholds damaged ones unless it has a `Policy` that only the marked
+call makes. A change that opens another way doesn't compile, as test/other_routes.sh shows. That
+trusts policy.stet to offer no second way to make one, and no constant to hold one.
+
 ## What's only tested
 - That model.stet is a fair reading of the link. Noisy captures are compared with a slow receiver
   that shares no code with it.

@@ -11,7 +11,16 @@ must terminate
 import ./bits
 import ./frame { Span, counted_on }
 import ./model { describe_all, ended, ended_before, open_frame, unfinished }
+import ./policy { Policy }
 import ./scanner { is_mark, mark_size, next_mark }
+import ./stuffing
+
+// The marked call is the only way to damaged bytes. Whatever an importer can call, a frame's bytes
+// are only recovered by `frame.read`, which withholds damaged ones unless its policy accepts them,
+// and only the marked call makes such a policy. These claims don't see into a constant, so don't
+// keep a Policy in one.
+claim never uses stuffing.unstuff except [frame.read]
+claim never uses Policy.accepting except [accepting_damaged]
 
 pub type StrayCount = frame.StrayCount
 
@@ -45,6 +54,7 @@ pub type Deframer {
   pub readonly dropped_count: Int,
   // The capture so far, which only the proofs keep.
   pub readonly heard: ProofOnly<List<Bool>>,
+  policy: Policy,
   // The end of the capture, from `buffer_offset` on. It has all of the open frame, and any bits
   // that could be the start of a mark.
   buffer: Bits,
@@ -55,13 +65,14 @@ pub type Deframer {
   claim 0 <= @buffer_offset <= max(@heard.size - 7, 0)
     and @buffer.list() == @heard[@buffer_offset..]
   claim is_start(@start, @buffer_offset, open_frame(@heard, @heard.size))
+  claim @accepts_damaged == @policy.accepts_damaged
   claim every method { @accepts_damaged == old @accepts_damaged }
 
 // Returns a deframer that drops the bytes of each frame that fails its check.
 pub fn Deframer.new() -> Deframer {
   claim not result.accepts_damaged and result.heard == [] and result.dropped_count == 0
 
-  fresh(accepts_damaged: false)
+  fresh(Policy.dropping())
 }
 
 // Returns a deframer for diagnosing a link. Where another would report `:dropped`, this one reports
@@ -70,14 +81,15 @@ pub restricted fn accepting_damaged() -> Deframer {
   weakens "Frames that fail their check are returned, so their bytes may not be what was sent."
   claim result.accepts_damaged and result.heard == [] and result.dropped_count == 0
 
-  fresh(accepts_damaged: true)
+  fresh(Policy.accepting())
 }
 
-fn fresh(accepts_damaged: Bool) -> Deframer {
+fn fresh(policy: Policy) -> Deframer {
   Deframer {
-    accepts_damaged,
+    accepts_damaged: policy.accepts_damaged,
     dropped_count: 0,
     heard: proof_only([]),
+    policy,
     buffer: Bits.new(),
     buffer_offset: 0,
     start: none,
@@ -97,7 +109,7 @@ pub fn Deframer.push(edit self, chunk: Bits) -> List<Report> {
 
   @buffer.extend(chunk)
   @heard = proof_only(@heard + chunk.list())
-  reports = read_frames(@buffer, @buffer_offset, from, edit @start, @accepts_damaged, @heard)
+  reports = read_frames(@buffer, @buffer_offset, from, edit @start, @policy, @heard)
   @count_dropped(reports)
 
   spent_bytes = min(@start else @buffer.size, first_unscanned(@buffer)) / 8
@@ -117,9 +129,7 @@ pub fn Deframer.finish(edit self) -> List<Report> {
   var reports = List<Report>()
   if @start is some(start) and not could_be_idle(@buffer, start) {
     offset = counted_on(@buffer_offset, start)
-    reports.push(
-      frame.read(@buffer, start, @buffer.size, offset, :end_of_capture, @accepts_damaged)
-    )
+    reports.push(frame.read(@buffer, start, @buffer.size, offset, :end_of_capture, @policy))
   }
 
   @count_dropped(reports)
@@ -157,7 +167,7 @@ fn read_frames(
   offset: Int,
   from: Size,
   edit start: Size?,
-  accepts_damaged: Bool,
+  policy: Policy,
   heard: ProofOnly<List<Bool>>,
 ) -> List<Report> {
   require from <= buffer.size
@@ -166,14 +176,14 @@ fn read_frames(
   spec earlier = ended_before(heard, offset + from)
   claim is_start(start, offset, open_frame(heard, heard.size))
   claim earlier.is_prefix_of(ended(heard))
-    and describe_all(result, ended(heard)[earlier.size..], accepts_damaged)
+    and describe_all(result, ended(heard)[earlier.size..], policy.accepts_damaged)
 
   var reports = List<Report>(), at = from
   spec var found: List<Span> = []
   while next_mark(buffer, at) is some(mark) {
     invariant at <= buffer.size and is_start(start, offset, open_frame(heard, offset + at))
     invariant ended_before(heard, offset + at) == earlier + found
-      and describe_all(reports, found, accepts_damaged)
+      and describe_all(reports, found, policy.accepts_damaged)
     decreases buffer.size - at
 
     proof model.only_marks_matter(heard, offset + at, offset + mark)
@@ -184,7 +194,7 @@ fn read_frames(
     if start is some(first) and first < end {
       closer: frame.Closer = if is_abort { :abort } else { :flag }
       frame_offset = counted_on(offset, first)
-      reports.push(frame.read(buffer, first, end, frame_offset, closer, accepts_damaged))
+      reports.push(frame.read(buffer, first, end, frame_offset, closer, policy))
     }
 
     start = if is_abort { none } else { mark + mark_size }

@@ -3,6 +3,7 @@
 import codec
 import ./bits { Bits, packed, unpacked }
 import ./check { check_size, is_sealed, sealed }
+import ./policy { Policy }
 import ./stuffing { stuff, stuffed, unstuff, unstuffed }
 
 // What became of one frame. Its bits on the wire, without the flags, are those from `offset` up to
@@ -85,10 +86,11 @@ pub fn read(
   to: Size,
   offset: Int,
   closer: Closer,
-  accepts_damaged: Bool,
+  policy: Policy,
 ) -> Report {
   require from <= to <= buffer.size
-  claim describes(result, Span { offset, wire: buffer.list()[from..to], closer }, accepts_damaged)
+  spec span = Span { offset, wire: buffer.list()[from..to], closer }
+  claim describes(result, span, policy.accepts_damaged)
 
   data = unstuff(buffer, from, to)
   ending: Ending = match closer {
@@ -97,7 +99,7 @@ pub fn read(
     :end_of_capture => :cut_short
   }
 
-  contents = judge(data.into_whole_bytes(), accepts_damaged)
+  contents = judge(data.into_whole_bytes(), policy)
   Report { offset, end: counted_on(offset, to - from), ending, contents }
 }
 
@@ -106,9 +108,9 @@ pub fn counted_on(count: Int, more: Size) -> Int {
   count.checked_add(more) else panic("the deframer has counted 2^63 bits or frames")
 }
 
-fn judge(take bytes: List<u8>, accepts_damaged: Bool) -> Contents {
+fn judge(take bytes: List<u8>, policy: Policy) -> Contents {
   if not check.passes(bytes) {
-    return if accepts_damaged { :damaged(bytes) } else { :dropped }
+    return if policy.accepts_damaged { :damaged(bytes) } else { :dropped }
   }
 
   bytes.truncate(bytes.size - check_size)

@@ -6,7 +6,7 @@ const hi = "00010010 10010110 01001111 00010000"
 
 fn read_text(text: Str, closer: Closer) -> Report {
   wire = Bits.parse(text)
-  read(wire, 0, wire.size, 100, closer, accepts_damaged: false)
+  read(wire, 0, wire.size, 100, closer, Policy.dropping())
 }
 
 test "a good frame has its payload" {

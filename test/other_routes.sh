@@ -1,0 +1,37 @@
+#!/bin/sh
+# Shows that a change to the package can't open a second way to damaged bytes. Each case adds one
+# line to a copy of deframer.stet, and expects the compiler to refuse it.
+set -e
+
+package=$PWD
+copy=$(mktemp -d)
+trap 'rm -rf "$copy"' EXIT
+cd "$copy"
+
+# Adds the line $1, and expects a refusal that matches $2.
+expect_refusal() {
+  cp "$package"/*.stet .
+  printf '\n%s\n' "$1" >> deframer.stet
+  if stet check deframer.stet > refusal 2>&1 || ! grep -q "$2" refusal; then
+    echo "this should have been refused with '$2': $1" >&2
+    cat refusal >&2
+    exit 1
+  fi
+}
+
+# The importer chooses, as it could if a private constructor were made public.
+expect_refusal 'pub fn leak(policy: Policy) -> Deframer { fresh(policy) }' \
+  'error: not-listed: .*Policy'
+expect_refusal 'pub type Leak = Policy' 'error: other-route: .*Policy.accepting'
+
+# The package chooses for it, in a call that isn't marked.
+expect_refusal 'pub fn leak() -> Deframer { fresh(Policy.accepting()) }' \
+  'error: other-route: .*Policy.accepting'
+expect_refusal 'pub fn leak() -> Deframer { fresh(Policy { accepts_damaged: true }) }' \
+  'error: private-field: .*Policy'
+expect_refusal 'pub fn leak() -> Deframer { accepting_damaged() }' \
+  'error: missing-uses: .*accepting_damaged'
+
+# The bytes are recovered without the check.
+expect_refusal 'pub fn leak(wire: Bits) -> Bits { stuffing.unstuff(wire, 0, wire.size) }' \
+  'error: other-route: .*unstuff'
