@@ -11,7 +11,7 @@
 
 ## Rules that must always hold
 1. The bytes that were sent are the bytes that come out, whatever bit the capture starts at.
-2. How the capture is cut into chunks makes no difference to what's reported.
+2. How the capture is cut into chunks makes no difference to what's reported or counted.
 3. Nobody gets bytes that fail their check without making the marked call, and a program can forbid
    that call.
 4. Damaged bytes are always tagged as damaged, and a frame that didn't end properly says so.

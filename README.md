@@ -76,7 +76,8 @@ Only a deframer from `deframer.accepting_damaged()` reports `:damaged`, which it
 ## What's proved
 - An encoded payload is recovered exactly, at the right offset, whatever bits come before and after
   it.
-- Splitting a capture into chunks, at any places, gives the same reports as pushing it whole.
+- Splitting a capture into chunks, at any places, gives the same reports and the same
+  `dropped_count` as pushing it whole.
 - Without the marked call, no report is `:damaged`, and any bytes in a report were on the wire at
   that place, followed by their check.
 - The reports are those of the frames that model.stet defines, each once and in order, with the

@@ -38,18 +38,20 @@ pub fn round_trip(before: Bits, payload: [u8], after: Bits) -> List<Report> {
 }
 
 // Pushes each chunk in turn, and then ends the capture.
-fn deframe_chunks(take link: Deframer, chunks: [Bits]) -> List<Report> {
+fn deframe_chunks(edit link: Deframer, chunks: [Bits]) -> List<Report> {
   proved require link.heard == []
   claim describe_all(
     result,
     ended(joined(chunks)) + unfinished(joined(chunks)),
-    link.accepts_damaged,
+    old link.accepts_damaged,
   )
+  claim link.dropped_count == old link.dropped_count + dropped_in(result)
 
   var reports = List<Report>()
   for i, chunk in chunks {
     invariant link.heard == joined(chunks[..i]) and link.accepts_damaged == old link.accepts_damaged
     invariant describe_all(reports, ended(link.heard), link.accepts_damaged)
+    invariant link.dropped_count == old link.dropped_count + dropped_in(reports)
 
     reports.append(link.push(chunk))
   }
@@ -58,8 +60,8 @@ fn deframe_chunks(take link: Deframer, chunks: [Bits]) -> List<Report> {
   reports
 }
 
-// However a capture is split, its chunks give the reports that it gives whole, with or without the
-// marked call.
+// However a capture is split, its chunks give the reports and the count of dropped frames that it
+// gives whole, with or without the marked call.
 pub fn chunks_make_no_difference(chunks: [Bits], accepts_damaged: Bool) -> Bool {
   claim result
 
@@ -70,13 +72,13 @@ pub fn chunks_make_no_difference(chunks: [Bits], accepts_damaged: Bool) -> Bool 
     whole.extend(chunk)
   }
 
-  link = if accepts_damaged { deframer.accepting_damaged() } else { Deframer.new() }
+  var link = if accepts_damaged { deframer.accepting_damaged() } else { Deframer.new() }
   var at_once = copy link
   var expected = at_once.push(whole)
   expected.append(at_once.finish())
 
   // Both lists describe the same frames, and a frame has only one right report.
-  deframe_chunks(link, chunks) == expected
+  deframe_chunks(edit link, chunks) == expected and link.dropped_count == at_once.dropped_count
 }
 
 // Deframes any chunks without the marked call.
@@ -93,7 +95,8 @@ pub fn without_the_marked_call(chunks: [Bits]) -> List<Report> {
 
   spec stream = joined(chunks)
   proof model.spans_are_in_the_stream(stream, stream.size)
-  deframe_chunks(Deframer.new(), chunks)
+  var link = Deframer.new()
+  deframe_chunks(edit link, chunks)
 }
 
 spec fn is_intact(report: Report, offset: Int, payload: [u8]) -> Bool {
@@ -108,6 +111,10 @@ spec fn has_no_mark(bits: [Bool]) -> Bool {
   every at in 0..bits.size - 6 {
     bits[at] or not (follows_five_ones(bits, at + 6) and bits[at + 6])
   }
+}
+
+spec fn dropped_in(reports: [Report]) -> Int {
+  reports.count(report => report.contents is :dropped)
 }
 
 spec fn joined(chunks: [Bits]) -> List<Bool> { chunks.flat_map(chunk => chunk.list()) }
