@@ -36,7 +36,7 @@ demo/main.stet reads a noisy capture as a gateway and as a bench tool. Build it 
 | `link.push(bits)` | Reports the frames that end in this chunk. |
 | `link.finish()` | Reports the frame that the end of the capture cuts short, if any. The next `push` starts a new capture. |
 | `link.dropped_count` | Counts the frames that were dropped for failing their check. |
-| `link.held_bits()` | Says how much is buffered. A frame can be any size, so to limit memory, test this and call `finish`. |
+| `link.held_bits()` | Says how much is buffered, so that you can limit memory. |
 | `encode(payload)` | Returns a frame as it goes on the wire, with both flags. |
 
 ## Reports
@@ -64,6 +64,16 @@ Only a deframer from `deframer.accepting_damaged()` reports `:damaged`, which it
     limits
       nobody may use lab/deframer.accepting_damaged
 
+## Limiting memory
+A frame can be any size, so a line that sticks at zero after a flag is buffered without end. To stop
+that, call `finish` after any `push` that leaves `held_bits()` over a limit of yours. The encoded
+size of your longest frame is high enough. The deframer then never holds more than the limit and one
+chunk.
+
+`held_bits()` doesn't count the buffer's spare room, which stays allocated until `finish`. And
+`finish` begins a new capture, so offsets restart. If it falls inside a flag, the frame which that
+flag opens is skipped, as at the start of any capture.
+
 ## The link
 - A frame is the flag `01111110`, the payload, the check and another flag. Between the flags, a zero
   is put after every five ones.
@@ -83,6 +93,9 @@ Only a deframer from `deframer.accepting_damaged()` reports `:damaged`, which it
 - The reports are those of the frames that model.stet defines, each once and in order, with the
   right ending. With the marked call, just the frames that fail their check are tagged `:damaged`.
   Without it, each of those adds one to `dropped_count`.
+- `held_bits()` counts all that's buffered. That's the open frame so far, or the last seven bits if
+  that's more, and at most seven others. A caller that limits it as above never holds more than its
+  limit and one chunk.
 - The word-at-a-time scanner finds the same flags and aborts as a bit-by-bit scan.
 - Deframing always ends, and no index or sum in the package can fail. It can still run out of
   memory, and it panics if a count reaches 2^63.
@@ -99,7 +112,8 @@ trusts policy.stet to offer no second way to make one, and no constant to hold o
 - That model.stet is a fair reading of the link. Noisy captures are compared with a slow receiver
   that shares no code with it.
 - That the check catches one, two or three flipped bits, which is tried on one short frame.
-- That the ban stops a build, and that little more than the open frame stays buffered.
+- That the ban stops a build.
+- That a limit of a frame's encoded size never cuts that frame off.
 - Reading and printing bits and reports as text.
 - Speed. On 16 MB captures, test/large.stet measured 1.2 to 1.8 Gbit/s on one core for random data,
   and 0.6 Gbit/s for payloads that are all ones.

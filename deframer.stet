@@ -10,7 +10,7 @@ must terminate
 
 import ./bits
 import ./frame { Span, counted_on }
-import ./model { describe_all, ended, ended_before, open_frame, unfinished }
+import ./model { describe_all, ended, ended_before, needed_bits, open_frame, unfinished }
 import ./policy { Policy }
 import ./scanner { is_mark, mark_size, next_mark }
 import ./stuffing
@@ -65,6 +65,7 @@ pub type Deframer {
   claim 0 <= @buffer_offset <= max(@heard.size - 7, 0)
     and @buffer.list() == @heard[@buffer_offset..]
   claim is_start(@start, @buffer_offset, open_frame(@heard, @heard.size))
+  claim @buffer.size <= needed_bits(@heard) + 7
   claim @accepts_damaged == @policy.accepts_damaged
   claim every method { @accepts_damaged == old @accepts_damaged }
 
@@ -102,6 +103,7 @@ pub fn Deframer.push(edit self, chunk: Bits) -> List<Report> {
   claim ended(old @heard).is_prefix_of(ended(@heard))
   claim describe_all(result, ended(@heard)[ended(old @heard).size..], @accepts_damaged)
   claim @dropped_count == old @dropped_count + result.count(report => report.contents is :dropped)
+  claim @held_bits() <= (old self).held_bits() + chunk.size
 
   from = first_unscanned(@buffer)
   proof model.only_marks_matter(@heard, @buffer_offset + from, @heard.size)
@@ -110,19 +112,20 @@ pub fn Deframer.push(edit self, chunk: Bits) -> List<Report> {
   @buffer.extend(chunk)
   @heard = proof_only(@heard + chunk.list())
   reports = read_frames(@buffer, @buffer_offset, from, edit @start, @policy, @heard)
-  @count_dropped(reports)
 
   spent_bytes = min(@start else @buffer.size, first_unscanned(@buffer)) / 8
   @buffer.drop_bytes(spent_bytes)
   @buffer_offset = counted_on(@buffer_offset, 8 * spent_bytes)
   if @start is some(start) { @start = start - 8 * spent_bytes }
+
+  @count_dropped(reports)
   reports
 }
 
 // Ends the capture, and reports the frame that this cuts short, if there is one. The next `push`
 // begins a new capture, whose offsets start at 0.
 pub fn Deframer.finish(edit self) -> List<Report> {
-  claim @heard == []
+  claim @heard == [] and @held_bits() == 0
   claim describe_all(result, unfinished(old @heard), @accepts_damaged)
   claim @dropped_count == old @dropped_count + result.count(report => report.contents is :dropped)
 
@@ -140,7 +143,15 @@ pub fn Deframer.finish(edit self) -> List<Report> {
 
 // Returns how many bits it's holding. That grows for as long as a frame stays open, as it does on a
 // line that's stuck at zero, so a caller that needs a limit can test this and call `finish`.
-pub fn Deframer.held_bits(self) -> Size { @buffer.size }
+pub fn Deframer.held_bits(self) -> Size {
+  // It counts all that's in the buffer.
+  claim @buffer.bytes.size == (result + 7) / 8
+
+  // That's only the bits that are still needed, and the rest of the byte that they start in.
+  claim needed_bits(@heard) <= result <= needed_bits(@heard) + 7
+
+  @buffer.size
+}
 
 fn Deframer.count_dropped(edit self, reports: [Report]) {
   @dropped_count = counted_on(@dropped_count, reports.count(report => report.contents is :dropped))

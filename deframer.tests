@@ -74,6 +74,23 @@ test "only the open frame is held" {
   expect 1000 <= link.held_bits() < 1008
 }
 
+test "a limit of a frame's encoded size never cuts that frame off" (payload: List<u8>, skip: u8) {
+  wire = encode(payload)
+  var link = Deframer.new()
+  _ = link.push(Bits.parse("0".repeat(skip % 8)))
+  for i in 0..2 * wire.size {
+    _ = link.push(wire.slice(i % wire.size, i % wire.size + 1))
+    expect link.held_bits() <= wire.size
+  }
+}
+
+test "finishing forgets a flag that has partly come, and so skips the frame that it opens" {
+  var link = Deframer.new()
+  _ = link.push(Bits.parse("{flag} {"0".repeat(100)} 0111"))
+  expect link.finish() == [dropped(8, 112, :cut_short)] and link.held_bits() == 0
+  expect link.push(Bits.parse("1110 {hi} {flag} {hi} {flag}")) == [hi_at(44)]
+}
+
 test "the marked call gives damaged frames, tagged, and drops none" {
   var link = accepting_damaged()
   wire = Bits.parse("{flag} {bad_hi} {flag} {hi} {flag} 00010010 0 1111111 {flag} 00010010 1")

@@ -41,6 +41,12 @@ pub spec fn unfinished(stream: [Bool]) -> List<Span> {
   [Span { offset: start, wire: stream[start..], closer: :end_of_capture }]
 }
 
+// How many of the stream's last bits a receiver still needs: all those of the open frame, and the
+// last seven, which could be the start of a mark.
+pub spec fn needed_bits(stream: [Bool]) -> Int {
+  max(stream.size - (open_frame(stream, stream.size) else stream.size), min(stream.size, 7))
+}
+
 // Whether there's a right report of each span, in order, and no other.
 pub spec fn describe_all(reports: [Report], spans: [Span], accepts_damaged: Bool) -> Bool {
   reports.size == spans.size

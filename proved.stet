@@ -99,6 +99,23 @@ pub fn without_the_marked_call(chunks: [Bits]) -> List<Report> {
   deframe_chunks(edit link, chunks)
 }
 
+// Limits memory as README.md says to, and returns the most bits that were ever held.
+pub fn most_held(chunks: [Bits], limit: Size, largest_chunk: Size) -> Size {
+  require every chunk in chunks { chunk.size <= largest_chunk }
+  claim result <= limit + largest_chunk
+
+  var link = Deframer.new(), most: Size = 0
+  for chunk in chunks {
+    invariant link.held_bits() <= limit and most <= limit + largest_chunk
+
+    _ = link.push(chunk)
+    most = max(most, link.held_bits())
+    if link.held_bits() > limit { _ = link.finish() }
+  }
+
+  most
+}
+
 spec fn is_intact(report: Report, offset: Int, payload: [u8]) -> Bool {
   report.offset == offset
     and report.ending is :flag

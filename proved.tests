@@ -53,3 +53,8 @@ test "without the marked call, a good frame still comes out after a bad one" {
   reports = without_the_marked_call([Bits.parse("01111110 00010010"), encode("Hi")])
   expect reports.map(report => report.contents) == [:dropped, :checked(['H', 'i'])]
 }
+
+test "a line that's stuck at zero is cut off at the first chunk past the limit" {
+  chunks = [Bits.parse("01111110")] + List.filled(100, Bits.parse("0".repeat(10)))
+  expect most_held(chunks, limit: 200, largest_chunk: 10) == 210
+}

@@ -42,6 +42,27 @@ fn time_line(name: Str, take bytes: List<u8>, has_frames: Bool) {
   print_rate(name, capture.size, start)
 }
 
+// Reads a line that sticks at zero after each flag, as a caller that limits its memory would.
+fn time_stuck_line(name: Str) {
+  (limit, chunks_per_flag) = (1 << 20, 64)
+  zeros = Bits.of(List.filled(4096, u8(0)))
+  count = 8 * capture_bytes / zeros.size
+  var link = Deframer.new()
+  start = Clock.monotonic()
+  for i in 0..count {
+    if i % chunks_per_flag == 0 { _ = link.push(Bits.of([0x7e])) }
+    _ = link.push(zeros)
+    if link.held_bits() > limit + zeros.size { panic("{name}: too much is held") }
+    if link.held_bits() > limit { _ = link.finish() }
+  }
+
+  if link.dropped_count != count / chunks_per_flag {
+    panic("{name}: {link.dropped_count} frames were dropped")
+  }
+
+  print_rate(name, count * zeros.size, start)
+}
+
 fn print_rate(name: Str, bits: Size, start: MonotonicTime) {
   seconds = (Clock.monotonic() - start).float_seconds()
   Console.print("{name.pad_end(34)} {(F64(bits) / seconds / 1e9).to_fixed(2)} Gbit/s")
@@ -57,5 +78,6 @@ fn main() {
   time_frames("one 16 MB frame, in tiny chunks", noise, 61)
   time_line("idle flags", List.filled(capture_bytes, u8(0x7e)), has_frames: false)
   time_line("idle ones", List.filled(capture_bytes, u8(0xff)), has_frames: false)
+  time_stuck_line("stuck at zero, with a limit")
   time_line("noise", noise, has_frames: true)
 }
