@@ -80,8 +80,23 @@ flag opens is skipped, as at the start of any capture.
 - Each byte goes lowest bit first, and `Bits.of` reads bytes that way. If your probe packs them the
   other way, call `reverse_bits()` on each.
 - The check is a 16-bit CRC of the payload, sent low byte first. Its polynomial is 0x6d7b, reflected,
-  its initial value is 0xffff, and its final XOR is 0x5aa5. For "123456789" it's 0x8e4c. About one
-  garbled frame in 65,536 passes it by chance, and it doesn't stop forgery.
+  its initial value is 0xffff, and its final XOR is 0x5aa5. For "123456789" it's 0x8e4c.
+
+## What the check catches
+The check is about a frame's bytes, after the padding is taken out. If the right number of bytes
+arrive, it always catches these errors in the payload and the check together:
+- any odd number of flipped bits
+- any flipped bits that lie within 16 in a row
+- two flipped bits that are less than 32,767 apart, as any two are with a payload of up to 4,093 bytes
+
+On the cable, that covers flips between the flags **only if they make or break no run of five ones.**
+Any other flip changes the padding or where the frame ends, and so does a lost or extra bit. Then
+nothing is guaranteed, even for one bit. These both deliver a wrong payload as good:
+- Flip bit 43 of the encoded payload `48 69 f2 08 76 21`. That makes a flag, and `48 69` comes out,
+  since `f2 08` is its check.
+- Flip bits 8 and 32,775 of an encoded payload of 4,200 zero bytes. They're 32,767 apart.
+
+About one randomly garbled frame in 65,536 passes by chance, and the check doesn't stop forgery.
 
 ## What's proved
 - An encoded payload is recovered exactly, at the right offset, whatever bits come before and after
@@ -111,7 +126,8 @@ trusts policy.stet to offer no second way to make one, and no constant to hold o
 ## What's only tested
 - That model.stet is a fair reading of the link. Noisy captures are compared with a slow receiver
   that shares no code with it.
-- That the check catches one, two or three flipped bits, which is tried on one short frame.
+- What the check catches, on generated payloads and one of 4,094 bytes, and the two errors that
+  it misses.
 - That the ban stops a build.
 - That a limit of a frame's encoded size never cuts that frame off.
 - Reading and printing bits and reports as text.

@@ -35,3 +35,49 @@ test "one, two or three flipped bits are caught" {
     flip(edit bytes, a)
   }
 }
+
+test "any odd number of flipped bits is caught" (
+  payload: List<u8>,
+  first: u16,
+  pairs: [(u16, u16)],
+) {
+  var bytes = seal(payload)
+  size = 8 * bytes.size
+  flip(edit bytes, first % size)
+  for (a, b) in pairs {
+    flip(edit bytes, a % size)
+    flip(edit bytes, b % size)
+  }
+
+  expect not passes(bytes)
+}
+
+test "flipped bits are caught if they lie within 16 in a row" (
+  payload: List<u8>,
+  at: u16,
+  mask: u16,
+) {
+  var bytes = seal(payload)
+  from = at % (8 * bytes.size - 15)
+  for i in 0..16 {
+    if (mask >> i) & 1 == 1 { flip(edit bytes, from + i) }
+  }
+
+  expect passes(bytes) == (mask == 0)
+}
+
+test "the polynomial's own 17 bits are a burst that passes" {
+  var bytes = seal("link")
+  for i in [0, 2, 3, 5, 6, 8, 10, 11, 12, 13, 15, 16] { flip(edit bytes, 5 + i) }
+  expect passes(bytes)
+}
+
+test "two flipped bits are caught at every distance but 32,767, in the shortest frame that has it" {
+  var bytes = seal(List.filled_by(4094, i => u8.wrap(i * 73 + 41)))
+  flip(edit bytes, 0)
+  for distance in 1..8 * bytes.size {
+    flip(edit bytes, distance)
+    expect passes(bytes) == (distance == 32_767)
+    flip(edit bytes, distance)
+  }
+}

@@ -1,0 +1,55 @@
+// Flips bits on the cable, to show which errors the check catches and which get past it.
+
+import deframer { Bits, Contents, Report, deframe, encode }
+
+// Flips the bit at each place. A place that's named twice is flipped back.
+fn flipped(wire: Bits, places: [Int]) -> Bits {
+  var bytes = copy wire.bytes
+  for at in places { bytes[at / 8] ^= u8(1) << (at % 8) }
+  Bits.of(bytes).slice(0, wire.size)
+}
+
+fn payloads_in(capture: Bits) -> List<List<u8>> {
+  deframe(capture).filter_map(report => report.payload().map(bytes => copy bytes))
+}
+
+// Where each run of five ones starts.
+fn runs_in(wire: Bits) -> List<Int> {
+  var starts = List<Int>(), ones = 0
+  for at in 0..wire.size {
+    ones = if wire.at(at) { ones + 1 } else { 0 }
+    if ones >= 5 { starts.push(at - 4) }
+  }
+
+  starts
+}
+
+fn is_dropped_whole(capture: Bits) -> Bool {
+  deframe(capture)
+    == [Report { offset: 8, end: capture.size - 8, ending: :flag, contents: :dropped }]
+}
+
+test "up to three flips are caught, if they make or break no run of five ones" (
+  payload: List<u8>,
+  picks: [u16; 3],
+) {
+  wire = encode(payload)
+  places = picks.map(pick => 8 + pick % (wire.size - 16))
+  for count in 1..=3 {
+    damaged = flipped(wire, places[..count])
+    if damaged != wire and runs_in(damaged) == runs_in(wire) { expect is_dropped_whole(damaged) }
+  }
+}
+
+test "one flip can make a flag, and deliver the start of a payload that holds its own check" {
+  wire = encode([0x48, 0x69, 0xf2, 0x08, 0x76, 0x21])
+  expect payloads_in(flipped(wire, [43])) == [[0x48, 0x69]]
+}
+
+test "two flips pass if they're 32,767 bits apart" {
+  wire = encode(List.filled(4200, u8(0)))
+  var wrong = List.filled(4200, u8(0))
+  (wrong[0], wrong[4095]) = (0x01, 0x80)
+  expect payloads_in(flipped(wire, [8, 32_775])) == [wrong]
+  expect is_dropped_whole(flipped(wire, [8, each(32_774, 32_776)]))
+}
