@@ -108,6 +108,8 @@ About one randomly garbled frame in 65,536 passes by chance, and the check doesn
 - The reports are those of the frames that model.stet defines, each once and in order, with the
   right ending. With the marked call, just the frames that fail their check are tagged `:damaged`.
   Without it, each of those adds one to `dropped_count`.
+- The check catches the three kinds of error in a frame's bytes that are listed above, for every
+  payload.
 - `held_bits()` counts all that's buffered. That's the open frame so far, or the last seven bits if
   that's more, and at most seven others. A caller that limits it as above never holds more than its
   limit and one chunk.
@@ -126,8 +128,7 @@ trusts policy.stet to offer no second way to make one, and no constant to hold o
 ## What's only tested
 - That model.stet is a fair reading of the link. Noisy captures are compared with a slow receiver
   that shares no code with it.
-- What the check catches, on generated payloads and one of 4,094 bytes, and the two errors that
-  it misses.
+- Which flips on the cable the check catches, and the two errors that it misses.
 - That the ban stops a build.
 - That a limit of a frame's encoded size never cuts that frame off.
 - Reading and printing bits and reports as text.

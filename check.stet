@@ -3,13 +3,12 @@
 import crc { Crc }
 
 // x^16 + x^14 + x^13 + x^11 + x^10 + x^8 + x^6 + x^5 + x^4 + x^3 + x + 1, which is 0x6d7b, with its
-// bits reversed. It's x + 1 times a primitive polynomial, so it catches any odd number of flipped
-// bits, and any two that are less than 32,767 bits apart.
-const polynomial: u32 = 0xdeb6
-const first_register: u32 = 0xffff
+// bits reversed. It's x + 1 times a primitive polynomial. errors.stet proves what that catches.
+pub const polynomial: u32 = 0xdeb6
+pub const first_register: u32 = 0xffff
 
 // Without this, a good frame with zero bytes added to it would still pass.
-const final_mask: u16 = 0x5aa5
+pub const final_mask: u16 = 0x5aa5
 
 const tables = Crc.of(polynomial)
 

@@ -6,6 +6,7 @@ must be proved
 import ./bits { Bits, packed, unpacked }
 import ./check { sealed }
 import ./deframer { Deframer, Report, deframe, encode }
+import ./errors { flips_in_bytes, is_sure_to_be_caught }
 import ./frame { Span, body_of, describes, flag_bits }
 import ./model { describe_all, ended, ended_before, open_frame, unfinished }
 import ./scanner { is_mark }
@@ -97,6 +98,16 @@ pub fn without_the_marked_call(chunks: [Bits]) -> List<Report> {
   proof model.spans_are_in_the_stream(stream, stream.size)
   var link = Deframer.new()
   deframe_chunks(edit link, chunks)
+}
+
+// If a frame's bytes arrive with an error of a kind that README.md lists, they fail the check.
+pub fn passes_in_place_of(payload: [u8], received: [u8]) -> Bool {
+  require received.size == payload.size + 2
+  spec is_listed = is_sure_to_be_caught(flips_in_bytes(sealed(payload), received))
+  claim if is_listed { not result }
+
+  proof if is_listed { errors.errors_are_caught(sealed(payload), received) }
+  check.passes(received)
 }
 
 // Limits memory as README.md says to, and returns the most bits that were ever held.

@@ -58,3 +58,6 @@ test "a line that's stuck at zero is cut off at the first chunk past the limit" 
   chunks = [Bits.parse("01111110")] + List.filled(100, Bits.parse("0".repeat(10)))
   expect most_held(chunks, limit: 200, largest_chunk: 10) == 210
 }
+
+expect passes_in_place_of("Hi", [0x48, 0x69, 0xf2, 0x08])
+expect not passes_in_place_of("Hi", [0x49, 0x69, 0xf2, 0x08])
