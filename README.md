@@ -105,6 +105,7 @@ About one randomly garbled frame in 65,536 passes by chance, and the check doesn
   `dropped_count` as pushing it whole.
 - Without the marked call, no report is `:damaged`, and any bytes in a report were on the wire at
   that place, followed by their check.
+- Any bits between two flags are reported, however garbled, if they never have six ones in a row.
 - The reports are those of the frames that model.stet defines, each once and in order, with the
   right ending. With the marked call, just the frames that fail their check are tagged `:damaged`.
   Without it, each of those adds one to `dropped_count`.
@@ -117,7 +118,7 @@ About one randomly garbled frame in 65,536 passes by chance, and the check doesn
 - Deframing always ends, and no index or sum in the package can fail. It can still run out of
   memory, and it panics if a count reaches 2^63.
 
-The first three are in proved.stet. `Bits.at` and `Bits.slice` check their range as they run.
+The laws about several calls are in proved.stet. `Bits.at` and `Bits.slice` check their range as they run.
 
 ## What the compiler checks
 The marked call is the only way to damaged bytes. Whatever an importer can call, a frame's bytes are

@@ -38,6 +38,35 @@ pub fn round_trip(before: Bits, payload: [u8], after: Bits) -> List<Report> {
   reports
 }
 
+// Deframes a capture that has some bits between two flags, with any others before and after.
+pub fn between_flags(before: Bits, body: Bits, after: Bits) -> List<Report> {
+  // No frame goes missing, however garbled it is. It just mustn't hold a flag or an abort.
+  spec span = Span { offset: before.size + 8, wire: body.list(), closer: :flag }
+  spec is_frame = body.size > 0 and never_has_six_ones(body.list())
+  claim if is_frame {
+    any report in result { describes(report, span, false) }
+  }
+
+  flag = Bits.of([0b0111_1110])
+  prove flag.list() == flag_bits()
+
+  var capture = copy before
+  capture.extend(flag)
+  capture.extend(body)
+  capture.extend(flag)
+  capture.extend(after)
+  reports = deframe(capture)
+
+  spec stream = capture.list()
+  proof if is_frame {
+    frame_is_found(stream, before.list(), body.list(), after.list())
+    model.found_frames_stay(stream, before.size + 9 + body.size, stream.size)
+    prove describes(reports[ended_before(stream, before.size + 1).size], span, false)
+  }
+
+  reports
+}
+
 // Pushes each chunk in turn, and then ends the capture.
 fn deframe_chunks(edit link: Deframer, chunks: [Bits]) -> List<Report> {
   proved require link.heard == []
@@ -141,6 +170,10 @@ spec fn has_no_mark(bits: [Bool]) -> Bool {
   }
 }
 
+spec fn never_has_six_ones(bits: [Bool]) -> Bool {
+  every at in 0..bits.size { not (follows_five_ones(bits, at) and bits[at]) }
+}
+
 spec fn dropped_in(reports: [Report]) -> Int {
   reports.count(report => report.contents is :dropped)
 }
@@ -161,7 +194,7 @@ proof fn body_reads_back(report: Report, offset: Int, payload: [u8]) {
 // A body that never has six ones is found whole between its flags.
 proof fn frame_is_found(stream: [Bool], before: [Bool], body: [Bool], after: [Bool]) {
   require stream == before + flag_bits() + body + flag_bits() + after
-  require body.size > 0, every at in 0..body.size { not (follows_five_ones(body, at) and body[at]) }
+  require body.size > 0, never_has_six_ones(body)
 
   spec start = before.size + 8
   claim ended_before(stream, start + body.size + 1)
@@ -175,7 +208,7 @@ proof fn frame_is_found(stream: [Bool], before: [Bool], body: [Bool], after: [Bo
 
 proof fn frame_is_alone(stream: [Bool], before: [Bool], body: [Bool]) {
   require stream == before + flag_bits() + body + flag_bits(), has_no_mark(before)
-  require body.size > 0, every at in 0..body.size { not (follows_five_ones(body, at) and body[at]) }
+  require body.size > 0, never_has_six_ones(body)
   claim ended(stream).size == 1 and unfinished(stream) == []
 
   frame_is_found(stream, before, body, [])

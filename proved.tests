@@ -61,3 +61,15 @@ test "a line that's stuck at zero is cut off at the first chunk past the limit" 
 
 expect passes_in_place_of("Hi", [0x48, 0x69, 0xf2, 0x08])
 expect not passes_in_place_of("Hi", [0x49, 0x69, 0xf2, 0x08])
+
+test "garbled bits between flags are reported, whatever is around them" (
+  before: List<u8>,
+  bytes: List<u8>,
+  after: List<u8>,
+) {
+  body = Bits.parse("1{Bits.of(bytes)}".replace("11111", "111110"))
+  offset = 8 * before.size + 8
+  expect between_flags(Bits.of(before), body, Bits.of(after))
+      .count(report => report.offset == offset and report.end == offset + body.size)
+    == 1
+}
