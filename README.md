@@ -110,7 +110,8 @@ About one randomly garbled frame in 65,536 passes by chance, and the check doesn
   right ending. With the marked call, just the frames that fail their check are tagged `:damaged`.
   Without it, each of those adds one to `dropped_count`.
 - The check catches the three kinds of error in a frame's bytes that are listed above, for every
-  payload.
+  payload. If they're flips on the cable that make or break no run of five ones, and the marked call
+  wasn't made, the frame is reported as `:dropped`.
 - `held_bits()` counts all that's buffered. That's the open frame so far, or the last seven bits if
   that's more, and at most seven others. A caller that limits it as above never holds more than its
   limit and one chunk.
@@ -129,7 +130,7 @@ trusts policy.stet to offer no second way to make one, and no constant to hold o
 ## What's only tested
 - That model.stet is a fair reading of the link. Noisy captures are compared with a slow receiver
   that shares no code with it.
-- Which flips on the cable the check catches, and the two errors that it misses.
+- The two errors above that the check misses.
 - That the ban stops a build.
 - That a limit of a frame's encoded size never cuts that frame off.
 - Reading and printing bits and reports as text.

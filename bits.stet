@@ -65,6 +65,13 @@ pub proof fn packing_undoes_unpacking(bytes: [u8], count: Int) {
   claim packed(unpacked(bytes, count)) == bytes[..count / 8]
 }
 
+pub proof fn unpacking_undoes_packing(bits: [Bool]) {
+  require bits.size % 8 == 0
+  claim unpacked(packed(bits), bits.size) == bits
+
+  prove every i in 0..bits.size { bit_of(packed(bits), i) == bits[i] } by { cases i % 8 }
+}
+
 pub fn Bits.new() -> Bits {
   claim result.list() == []
 

@@ -10,7 +10,9 @@ pub const period = 32_767
 // The places where two runs of bits differ, among their first `count`, in order.
 pub spec fn flips(sent: [Bool], received: [Bool], count: Int) -> List<Int> {
   require count <= sent.size, count <= received.size
-  claim every at in result { 0 <= at < count }
+  claim every at in result { 0 <= at < count and sent[at] != received[at] }
+  claim every at in 0..count { sent[at] == received[at] or result.has(at) }
+  claim every i in 1..result.size { result[i - 1] < result[i] }
 
   if count <= 0 { return [] }
   earlier = flips(sent, received, count - 1)

@@ -4,13 +4,14 @@
 must be proved
 
 import ./bits { Bits, packed, unpacked }
+import ./cable { is_listed_error }
 import ./check { sealed }
 import ./deframer { Deframer, Report, deframe, encode }
 import ./errors { flips_in_bytes, is_sure_to_be_caught }
 import ./frame { Span, body_of, describes, flag_bits }
 import ./model { describe_all, ended, ended_before, open_frame, unfinished }
 import ./scanner { is_mark }
-import ./stuffing { follows_five_ones, unstuffed }
+import ./stuffing { follows_five_ones, never_has_six_ones, unstuffed }
 
 // Deframes a capture that has one encoded payload between any other bits.
 pub fn round_trip(before: Bits, payload: [u8], after: Bits) -> List<Report> {
@@ -139,6 +140,22 @@ pub fn passes_in_place_of(payload: [u8], received: [u8]) -> Bool {
   check.passes(received)
 }
 
+// Deframes a capture in which `received` came between the flags, where `payload` was sent.
+pub fn flipped_on_cable(before: Bits, payload: [u8], received: Bits, after: Bits) -> List<Report> {
+  // If the error is of a kind that README.md lists, the frame is reported whole, and dropped.
+  spec is_listed = is_listed_error(payload, received.list())
+  claim if is_listed {
+    any report in result {
+      report.offset == before.size + 8
+        and report.end == report.offset + received.size
+        and report.contents is :dropped
+    }
+  }
+
+  proof if is_listed { cable.listed_errors_are_caught(payload, received.list()) }
+  between_flags(before, received, after)
+}
+
 // Limits memory as README.md says to, and returns the most bits that were ever held.
 pub fn most_held(chunks: [Bits], limit: Size, largest_chunk: Size) -> Size {
   require every chunk in chunks { chunk.size <= largest_chunk }
@@ -168,10 +185,6 @@ spec fn has_no_mark(bits: [Bool]) -> Bool {
   every at in 0..bits.size - 6 {
     bits[at] or not (follows_five_ones(bits, at + 6) and bits[at + 6])
   }
-}
-
-spec fn never_has_six_ones(bits: [Bool]) -> Bool {
-  every at in 0..bits.size { not (follows_five_ones(bits, at) and bits[at]) }
 }
 
 spec fn dropped_in(reports: [Report]) -> Int {

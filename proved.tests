@@ -73,3 +73,9 @@ test "garbled bits between flags are reported, whatever is around them" (
       .count(report => report.offset == offset and report.end == offset + body.size)
     == 1
 }
+
+test "a frame with a flipped bit is dropped, and the next one still comes" {
+  received = Bits.parse("10010010 10010110 01001111 00010000")
+  reports = flipped_on_cable(Bits.parse("101"), "Hi", received, encode("Hi"))
+  expect reports.map(report => report.contents) == [:dropped, :checked(['H', 'i'])]
+}

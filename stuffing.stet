@@ -13,6 +13,10 @@ pub spec fn follows_five_ones(wire: [Bool], at: Int) -> Bool {
     and wire[at - 1]
 }
 
+pub spec fn never_has_six_ones(bits: [Bool]) -> Bool {
+  every at in 0..bits.size { not (follows_five_ones(bits, at) and bits[at]) }
+}
+
 spec fn is_padding(wire: [Bool], at: Int) -> Bool {
   at < wire.size and follows_five_ones(wire, at) and not wire[at]
 }
