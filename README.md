@@ -129,7 +129,7 @@ trusts policy.stet to offer no second way to make one, and no constant to hold o
 
 ## What's only tested
 - That model.stet is a fair reading of the link. Noisy captures are compared with a slow receiver
-  that shares no code with it.
+  that shares no code with it, and `encode` with a slow sender.
 - The two errors above that the check misses.
 - That the ban stops a build.
 - That a limit of a frame's encoded size never cuts that frame off.

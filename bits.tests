@@ -8,6 +8,7 @@ expect "{Bits.of([0x01, 0xc0])}" == "1000000000000011"
 expect Bits.parse("1000 0000\n011").bytes == [0x01, 0x06]
 expect Bits.parse("").size == 0
 expect Bits.parse("01x") fails NotABit { position: 2 }
+expect "{NotABit { position: 2 }}" == "the character at byte 2 isn't 0, 1 or white space"
 
 test "bits read back as they were pushed, and as text" (list: List<Bool>) {
   bits = from_list(list)

@@ -17,7 +17,9 @@ expect marks(Bits.parse("00 0111111")) == []  // Its last bit hasn't come yet.
 
 test "a flag is found at every place in a word" {
   at = each(0..130)
-  expect marks(Bits.parse("{each("0", "1").repeat(at)} 01111110")) == [at]
+  stream = Bits.parse("{each("0", "1").repeat(at)} 01111110")
+  expect marks(stream) == [at]
+  expect plain_next_mark(stream, 0) == at
 }
 
 test "both scanners find the marks that a text search does" (runs: List<u8>, start: u16) {

@@ -61,6 +61,22 @@ fn slow_deframe(capture: Str, accepts_damaged: Bool) -> List<Report> {
   reports
 }
 
+// How many bits have come since the last flag, or 0 if there's none or an abort came after it.
+fn slow_open_bits(capture: Str) -> Int {
+  for heard in reverse 1..capture.size + 1 {
+    if capture[..heard].ends_with("01111110") { return capture.size - heard }
+    if capture[..heard].ends_with("1111111") { return 0 }
+  }
+
+  0
+}
+
+fn slow_encode(payload: [u8]) -> Text {
+  bytes = payload + slow_check(payload)
+  data = bytes.map(byte => Int(byte).to_radix(2, 8).bytes.reversed().utf8_lossy()).join("")
+  "01111110" + data.replace("11111", "111110") + "01111110"
+}
+
 // Something that the line does.
 type Piece = frame(List<u8>) | unclosed(List<u8>, u8) | flag | ones(u8) | noise(List<u8>) | zero
 
@@ -97,6 +113,38 @@ test "a noisy capture in chunks gives what the slow receiver does" (
   reports.append(link.finish())
   expect reports == slow_deframe(text, accepts_damaged)
   expect link.dropped_count == reports.count(report => report.contents is :dropped)
+}
+
+test "a frame is encoded as the slow sender does it" (payload: List<u8>) {
+  expect "{deframer.encode(payload)}" == slow_encode(payload)
+}
+
+type Step = push(Piece) | finish
+
+test "one deframer follows the slow receiver at each step, through several captures" (
+  steps: List<Step>,
+  accepts_damaged: Bool,
+) {
+  var link = if accepts_damaged { deframer.accepting_damaged() } else { Deframer.new() }
+  var capture = "", reports = List<Report>(), dropped = 0
+  for step in steps + [:finish] {
+    match step {
+      :push(piece) => {
+        capture += text_of(piece)
+        reports.append(link.push(Bits.parse(text_of(piece))))
+        needed = max(slow_open_bits(capture), min(capture.size, 7))
+        expect needed <= link.held_bits() <= needed + 7
+      }
+      :finish => {
+        reports.append(link.finish())
+        expected = slow_deframe(capture, accepts_damaged)
+        dropped += expected.count(report => report.contents is :dropped)
+        expect reports == expected
+        expect link.dropped_count == dropped and link.held_bits() == 0
+        (capture, reports) = ("", [])
+      }
+    }
+  }
 }
 
 test "every run of up to 12 bits after a flag gives what the slow receiver does" {
