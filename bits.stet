@@ -69,7 +69,7 @@ pub proof fn unpacking_undoes_packing(bits: [Bool]) {
   require bits.size % 8 == 0
   claim unpacked(packed(bits), bits.size) == bits
 
-  prove every i in 0..bits.size { bit_of(packed(bits), i) == bits[i] } by { cases i % 8 }
+  prove every i in 0..bits.size { bit_of(packed(bits), i) == bits[i] }
 }
 
 pub fn Bits.new() -> Bits {

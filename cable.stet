@@ -29,29 +29,14 @@ pub proof fn listed_errors_are_caught(payload: [u8], received: [Bool]) {
   (bytes, sent) = (sealed(payload), body_of(payload))
   count = 8 * bytes.size
   stuffing.unstuffing_undoes_stuffing(unpacked(bytes, count))
-  prove never_has_six_ones(sent)
-  no_run_grows(sent, received)
   flips_only_move_closer(sent, received, sent.size)
-  prove sent[..sent.size] == sent and received[..sent.size] == received
 
   data = unstuffed(received)
   bits.unpacking_undoes_packing(data)
-  prove flips_in_bytes(bytes, packed(data)) == flips(unstuffed(sent), data, count)
-  prove is_sure_to_be_caught(flips(unstuffed(sent), data, count))
   errors.errors_are_caught(bytes, packed(data))
 }
 
 // The rest of this file is the proof.
-
-proof fn no_run_grows(sent: [Bool], received: [Bool]) {
-  require keeps_runs(sent, received), never_has_six_ones(sent)
-  claim never_has_six_ones(received)
-
-  prove every at in 0..sent.size { not (follows_five_ones(received, at) and received[at]) } by {
-    prove follows_five_ones(sent, at) == follows_five_ones(received, at)
-    prove follows_five_ones(sent, at + 1) == follows_five_ones(received, at + 1)
-  }
-}
 
 // The padding is in the same places, so taking it out loses no flip and moves none further apart.
 proof fn flips_only_move_closer(sent: [Bool], received: [Bool], count: Int) {
@@ -71,9 +56,6 @@ proof fn flips_only_move_closer(sent: [Bool], received: [Bool], count: Int) {
   if count > 0 {
     last = count - 1
     flips_only_move_closer(sent, received, last)
-    unstuffing_takes_one_bit(sent, last)
-    unstuffing_takes_one_bit(received, last)
-    prove follows_five_ones(sent, last) == follows_five_ones(received, last)
     (sent_before, received_before) = (unstuffed(sent[..last]), unstuffed(received[..last]))
     if not follows_five_ones(sent, last) {
       later_bits_add_no_flips(
@@ -99,16 +81,6 @@ spec fn are_no_further_apart(
   last < 0
     or data_size - in_data[0] <= wire_size - on_wire[0]
       and in_data[last] - in_data[0] <= on_wire[last] - on_wire[0]
-}
-
-proof fn unstuffing_takes_one_bit(wire: [Bool], at: Int) {
-  require 0 <= at < wire.size, never_has_six_ones(wire)
-  claim unstuffed(wire[..at + 1])
-    == if follows_five_ones(wire, at) {
-      unstuffed(wire[..at])
-    } else {
-      unstuffed(wire[..at]) + [wire[at]]
-    }
 }
 
 proof fn later_bits_add_no_flips(a: [Bool], a_bit: Bool, b: [Bool], b_bit: Bool, count: Int) {

@@ -105,7 +105,6 @@ proof fn gap_stays_open(sent: [Bool], received: [Bool], count: Int) {
     gap_outlasts_burst(sent, received, count)
     gap_after_one_flip(sent, received, count - 1)
     one_returns_late()
-    only_one_cancels(gap(sent, received, count - 1), true)
   }
 }
 
@@ -188,6 +187,8 @@ fn find_cycle() -> Cycle {
   var register: u32 = 1
   for shifts in 1..0x1_0000 {
     invariant register == Crc.shift_bits(1, polynomial, shifts - 1)
+
+    // This is what becomes the claim on Cycle.
     invariant every fewer in 1..shifts { Crc.shift_bits(1, polynomial, fewer) != 1 }
 
     register = (register >> 1) ^ (if register & 1 == 1 { polynomial } else { 0 })
@@ -212,7 +213,6 @@ proof fn bytes_are_fed_by_bits(bytes: [u8], count: Int) {
     bits = unpacked(bytes, 8 * bytes.size)
     (byte, at) = (bytes[count - 1], 8 * (count - 1))
     bytes_are_fed_by_bits(bytes, count - 1)
-    prove every k in 0..8 { bits[at + k] == has_bit(byte, k) }
     byte_is_fed_by_bits(bits, at, byte, 8)
   }
 }
@@ -246,10 +246,7 @@ proof fn sealed_bytes_leave_residue(bytes: [u8]) {
   register_is_narrow(bytes, end)
   register = Crc.register_after(first_register, polynomial, bytes, end)
   sum = check.check_of(bytes[..end])
-  prove sum == u16.wrap(register) ^ final_mask by { unfold check.check_of(bytes[..end]) }
-  prove bytes[end] == u8.wrap(sum) and bytes[end + 1] == u8.wrap(sum >> 8)
   check_cancels_register(register, sum)
-  unfold Crc.register_after(first_register, polynomial, bytes, bytes.size) 2
 }
 
 spec fn byte_fed(register: u32, byte: u8) -> u32 {

@@ -82,7 +82,6 @@ fn deframe_chunks(edit link: Deframer, chunks: [Bits]) -> List<Report> {
   for i, chunk in chunks {
     invariant link.heard == joined(chunks[..i]) and link.accepts_damaged == old link.accepts_damaged
     invariant describe_all(reports, ended(link.heard), link.accepts_damaged)
-    invariant link.dropped_count == old link.dropped_count + dropped_in(reports)
 
     reports.append(link.push(chunk))
   }
