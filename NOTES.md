@@ -13,10 +13,12 @@
 1. The bytes that were sent are the bytes that come out, whatever bit the capture starts at.
 2. How the capture is cut into chunks makes no difference to what's reported or counted.
 3. Nobody gets bytes that fail their check without making the marked call, and a program can forbid
-   that call.
+   that call. The package offers no other way to them.
 4. Damaged bytes are always tagged as damaged, and a frame that didn't end properly says so.
 5. No frame goes missing silently: each is reported, and each that's dropped is counted.
 6. The fast scanner finds just the flags that a bit-by-bit scan finds.
+7. The errors that README.md lists under "What the check catches" always fail the check.
+8. `held_bits()` counts all that's buffered, so a caller that tests it can limit memory.
 
 ## Other rules
 - Bits before the first flag, or between an abort and the next flag, aren't a frame, and aren't

@@ -91,12 +91,15 @@ arrive, it always catches these errors in the payload and the check together:
 
 On the cable, that covers flips between the flags **only if they make or break no run of five ones.**
 Any other flip changes the padding or where the frame ends, and so does a lost or extra bit. Then
-nothing is guaranteed, even for one bit. These both deliver a wrong payload as good:
+nothing is guaranteed, even for one bit.
+
+Each of these errors is outside the guarantee, and delivers a wrong payload as good:
 - Flip bit 43 of the encoded payload `48 69 f2 08 76 21`. That makes a flag, and `48 69` comes out,
   since `f2 08` is its check.
 - Flip bits 8 and 32,775 of an encoded payload of 4,200 zero bytes. They're 32,767 apart.
 
-About one randomly garbled frame in 65,536 passes by chance, and the check doesn't stop forgery.
+As an estimate, one randomly garbled frame in 65,536 passes by chance. The check doesn't stop
+forgery.
 
 ## What's proved
 - An encoded payload is recovered exactly, at the right offset, whatever bits come before and after
@@ -119,7 +122,9 @@ About one randomly garbled frame in 65,536 passes by chance, and the check doesn
 - Deframing always ends, and no index or sum in the package can fail. It can still run out of
   memory, and it panics if a count reaches 2^63.
 
-The laws about several calls are in proved.stet. `Bits.at` and `Bits.slice` check their range as they run.
+The laws about several calls are in proved.stet. The proofs assume the claims of Stet's own
+libraries, such as its CRC. Those about memory count buffered bits, and not what's allocated or the
+reports that are returned. `Bits.at` and `Bits.slice` check their range as they run.
 
 ## What the compiler checks
 The marked call is the only way to damaged bytes. Whatever an importer can call, a frame's bytes are
@@ -130,9 +135,9 @@ trusts policy.stet to offer no second way to make one, and no constant to hold o
 ## What's only tested
 - That model.stet is a fair reading of the link. Noisy captures are compared with a slow receiver
   that shares no code with it, and `encode` with a slow sender.
-- The two errors above that the check misses.
+- That the check is the CRC described above, and that it misses the two errors shown there.
 - That the ban stops a build.
 - That a limit of a frame's encoded size never cuts that frame off.
 - Reading and printing bits and reports as text.
-- Speed. On 16 MB captures, test/large.stet measured 1.2 to 1.8 Gbit/s on one core for random data,
-  and 0.6 Gbit/s for payloads that are all ones.
+- Speed. On 16 MB captures, test/large.stet measured 1 to 2 Gbit/s on one core for random data, and
+  0.7 Gbit/s for 61-bit chunks or payloads that are all ones.
