@@ -87,7 +87,8 @@ The check is about a frame's bytes, after the padding is taken out. If the right
 arrive, it always catches these errors in the payload and the check together:
 - any odd number of flipped bits
 - any flipped bits that lie within 16 in a row
-- two flipped bits that are less than 32,767 apart, as any two are with a payload of up to 4,093 bytes
+- two flipped bits that are less than 32,767 apart, as any two are if the payload has at most
+  4,093 bytes
 
 On the cable, that covers flips between the flags **only if they make or break no run of five ones.**
 Any other flip changes the padding or where the frame ends, and so does a lost or extra bit. Then
@@ -129,8 +130,9 @@ reports that are returned. `Bits.at` and `Bits.slice` check their range as they 
 ## What the compiler checks
 The marked call is the only way to damaged bytes. Whatever an importer can call, a frame's bytes are
 recovered in one place, which withholds damaged ones unless it has a `Policy` that only the marked
-call makes. A change that opens another way doesn't compile, as test/other_routes.sh shows. That
-trusts policy.stet to offer no second way to make one, and no constant to hold one.
+call makes. A change that exposes a Policy, or makes that one or unstuffs a frame anywhere else,
+doesn't compile, as test/other_routes.sh shows. The compiler wouldn't notice a second way to make
+one in policy.stet, a constant that holds one, or new code that unstuffs bits by itself.
 
 ## What's only tested
 - That model.stet is a fair reading of the link. Noisy captures are compared with a slow receiver
