@@ -155,6 +155,18 @@ pub fn flipped_on_cable(before: Bits, payload: [u8], received: Bits, after: Bits
   between_flags(before, received, after)
 }
 
+// Deframes a capture, and limits memory as README.md says to.
+pub fn within_limit(chunks: [Bits], limit: Size) -> List<Report> {
+  var link = Deframer.new(), reports = List<Report>()
+  for chunk in chunks {
+    reports.append(link.push(chunk))
+    if link.held_bits() > limit { reports.append(link.finish()) }
+  }
+
+  reports.append(link.finish())
+  reports
+}
+
 // Limits memory as README.md says to, and returns the most bits that were ever held.
 pub fn most_held(chunks: [Bits], limit: Size, largest_chunk: Size) -> Size {
   require every chunk in chunks { chunk.size <= largest_chunk }

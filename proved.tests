@@ -59,6 +59,18 @@ test "a line that's stuck at zero is cut off at the first chunk past the limit" 
   expect most_held(chunks, limit: 200, largest_chunk: 10) == 210
 }
 
+test "the frames after a stuck line still come, if the limit is passed inside a flag" {
+  var capture = Bits.parse("01111110 {"0".repeat(115)}")
+  capture.extend(encode("one"))
+  capture.extend(encode("two"))
+  chunks = [capture.slice(0, 64), capture.slice(64, 128), capture.slice(128, capture.size)]
+  expect within_limit(chunks, limit: 100) == [
+    Report { offset: 8, end: 128, ending: :cut_short, contents: :dropped },
+    Report { offset: 131, end: 171, ending: :flag, contents: :checked(['o', 'n', 'e']) },
+    Report { offset: 187, end: 227, ending: :flag, contents: :checked(['t', 'w', 'o']) },
+  ]
+}
+
 expect passes_in_place_of("Hi", [0x48, 0x69, 0xf2, 0x08])
 expect not passes_in_place_of("Hi", [0x49, 0x69, 0xf2, 0x08])
 
