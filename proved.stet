@@ -157,6 +157,9 @@ pub fn flipped_on_cable(before: Bits, payload: [u8], received: Bits, after: Bits
 
 // Deframes a capture, and limits memory as README.md says to.
 pub fn within_limit(chunks: [Bits], limit: Size) -> List<Report> {
+  // Each frame is reported once, at its offset, and only one that's over the limit is cut short.
+  claim account_for_all(result, ended(joined(chunks)) + unfinished(joined(chunks)), limit)
+
   var link = Deframer.new(), reports = List<Report>()
   for chunk in chunks {
     reports.append(link.push(chunk))
@@ -189,6 +192,17 @@ spec fn is_intact(report: Report, offset: Int, payload: [u8]) -> Bool {
     and report.ending is :flag
     and report.contents is :checked(bytes)
     and bytes == payload
+}
+
+// Whether there's a report for each span, in order, and no other. It has to be the right report,
+// unless the span and its two flags come to more than the limit.
+spec fn account_for_all(reports: [Report], spans: [Span], limit: Int) -> Bool {
+  reports.size == spans.size and every i in 0..spans.size {
+    describes(reports[i], spans[i], false)
+      or spans[i].wire.size + 16 > limit
+        and reports[i].offset == spans[i].offset
+        and reports[i].ending is :cut_short
+  }
 }
 
 // Whether the bits never have a zero and then six ones.

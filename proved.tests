@@ -71,6 +71,30 @@ test "the frames after a stuck line still come, if the limit is passed inside a 
   ]
 }
 
+test "any limit keeps every frame's offset, and the frames that fit it" (
+  parts: List<(List<u8>, u8)>,
+  step: u8,
+  limit: u8,
+) {
+  var capture = Bits.new()
+  for (payload, zeros) in parts {
+    capture.extend(encode(payload))
+    capture.extend(Bits.parse("0".repeat(zeros)))
+  }
+
+  size = 1 + step % 64
+  chunks = List.filled_by(
+    capture.size.ceil_div(size),
+    i => capture.slice(size * i, min(size * (i + 1), capture.size)),
+  )
+
+  (reports, expected) = (within_limit(chunks, limit), deframe(capture))
+  expect reports.map(report => report.offset) == expected.map(report => report.offset)
+  for i, report in expected {
+    if report.end - report.offset + 16 <= limit { expect reports[i] == report }
+  }
+}
+
 expect passes_in_place_of("Hi", [0x48, 0x69, 0xf2, 0x08])
 expect not passes_in_place_of("Hi", [0x49, 0x69, 0xf2, 0x08])
 
