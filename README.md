@@ -37,6 +37,7 @@ demo/main.stet reads a noisy capture as a gateway and as a bench tool. Build it 
 | `link.finish()` | Reports the frame that the end of the capture cuts short, if any. The next `push` starts a new capture. |
 | `link.dropped_count` | Counts the frames that were dropped for failing their check. |
 | `link.held_bits()` | Says how much is buffered, so that you can limit memory. |
+| `link.cut_short()` | Gives up on the frame that's arriving, if any, and reports it. The capture goes on. |
 | `encode(payload)` | Returns a frame as it goes on the wire, with both flags. |
 
 ## Reports
@@ -49,7 +50,7 @@ learn what was, match on these fields:
 | `:flag` | a flag, after a whole number of bytes |
 | `:stray_bits(n)` | a flag, `n` bits after its last whole byte |
 | `:aborted` | seven ones |
-| `:cut_short` | the end of the capture |
+| `:cut_short` | the end of the capture, or your call of `cut_short` |
 
 | `contents` | Its whole bytes |
 |-|-|
@@ -66,13 +67,15 @@ Only a deframer from `deframer.accepting_damaged()` reports `:damaged`, which it
 
 ## Limiting memory
 A frame can be any size, so a line that sticks at zero after a flag is buffered without end. To stop
-that, call `finish` after any `push` that leaves `held_bits()` over a limit of yours. The encoded
-size of your longest frame is high enough. The deframer then never holds more than the limit and one
-chunk.
+that, choose a limit in bits, and do this after each `push`:
 
-`held_bits()` doesn't count the buffer's spare room, which stays allocated until `finish`. And
-`finish` begins a new capture, so offsets restart. If it falls inside a flag, the frame which that
-flag opens is skipped, as at the start of any capture.
+    if link.held_bits() > limit { reports.append(link.cut_short()) }
+
+The deframer then never holds more than the limit and one chunk. A frame is only cut short if it's
+over the limit as encoded, with its flags, and the frames after it come as usual.
+
+`held_bits()` doesn't count the buffer's spare room, which stays allocated until a frame is cut
+short or you call `finish`.
 
 ## The link
 - A frame is the flag `01111110`, the payload, the check and another flag. Between the flags, a zero
@@ -118,7 +121,9 @@ forgery.
   wasn't made, the frame is reported as `:dropped`.
 - `held_bits()` counts all that's buffered. That's the open frame so far, or the last seven bits if
   that's more, and at most seven others. A caller that limits it as above never holds more than its
-  limit and one chunk.
+  limit and one chunk. A limit under 14 bits counts as 14.
+- With a limit, and without the marked call, each frame is still reported once, at its offset. Any
+  frame whose encoded size is within the limit is reported just as it would be with no limit.
 - The word-at-a-time scanner finds the same flags and aborts as a bit-by-bit scan.
 - Deframing always ends, and no index or sum in the package can fail. It can still run out of
   memory, and it panics if a count reaches 2^63.
@@ -139,7 +144,6 @@ one in policy.stet, a constant that holds one, or new code that unstuffs bits by
   that shares no code with it, and `encode` with a slow sender.
 - That the check is the CRC described above, and that it misses the two errors shown there.
 - That the ban stops a build.
-- That a limit of a frame's encoded size never cuts that frame off.
 - Reading and printing bits and reports as text.
 - Speed. On 16 MB captures, test/large.stet measured 1 to 2 Gbit/s on one core for random data, and
   0.7 Gbit/s for 61-bit chunks or payloads that are all ones.

@@ -10,7 +10,9 @@ must terminate
 
 import ./bits
 import ./frame { Span, counted_on }
-import ./model { describe_all, ended, ended_before, needed_bits, open_frame, unfinished }
+import ./model {
+  describe_all, ended, ended_before, frames, idled, needed_bits, open_frame, unfinished,
+}
 import ./policy { Policy }
 import ./scanner { is_mark, mark_size, next_mark }
 import ./stuffing
@@ -39,7 +41,7 @@ pub fn encode(payload: [u8]) -> Bits {
 
 // Reports each frame of a whole capture, in order.
 pub fn deframe(capture: Bits) -> List<Report> {
-  claim describe_all(result, ended(capture.list()) + unfinished(capture.list()), false)
+  claim describe_all(result, frames(capture.list()), false)
 
   var link = Deframer.new()
   var reports = link.push(capture)
@@ -52,7 +54,7 @@ pub type Deframer {
   pub readonly accepts_damaged: Bool,
   // How many frames it has dropped because they failed their check, in all its captures.
   pub readonly dropped_count: Int,
-  // The capture so far, which only the proofs keep.
+  // The capture so far, which only the proofs keep. What `cut_short` gave up on counts as idle.
   pub readonly heard: ProofOnly<List<Bool>>,
   policy: Policy,
   // The end of the capture, from `buffer_offset` on. It has all of the open frame, and any bits
@@ -122,6 +124,31 @@ pub fn Deframer.push(edit self, chunk: Bits) -> List<Report> {
   reports
 }
 
+// Gives up on the frame that's arriving, if there is one, and reports it as cut short. The capture
+// goes on, so the rest of that frame is skipped, and the frames after it come as they would have.
+pub fn Deframer.cut_short(edit self) -> List<Report> {
+  claim @heard
+    == if result.is_empty() { old @heard } else { idled(old @heard, old @heard.size - 7) }
+  claim describe_all(result, unfinished(old @heard), @accepts_damaged)
+  claim @dropped_count == old @dropped_count + result.count(report => report.contents is :dropped)
+  claim @held_bits() <= 14
+
+  start = @start else return []
+  if could_be_idle(@buffer, start) { return [] }
+  offset = counted_on(@buffer_offset, start)
+  reports: List<Report> = [frame.read(@buffer, start, @buffer.size, offset, :cut, @policy)]
+
+  // The last bits are kept, since they could be the start of the next frame's flag.
+  spent = first_unscanned(@buffer)
+  @buffer = @buffer.slice(spent, @buffer.size)
+  (@buffer_offset, @start) = (counted_on(@buffer_offset, spent), none)
+  @heard = proof_only(idled(@heard, @heard.size - 7))
+  proof model.only_marks_matter(@heard, 0, @heard.size)
+
+  @count_dropped(reports)
+  reports
+}
+
 // Ends the capture, and reports the frame that this cuts short, if there is one. The next `push`
 // begins a new capture, whose offsets start at 0.
 pub fn Deframer.finish(edit self) -> List<Report> {
@@ -129,20 +156,14 @@ pub fn Deframer.finish(edit self) -> List<Report> {
   claim describe_all(result, unfinished(old @heard), @accepts_damaged)
   claim @dropped_count == old @dropped_count + result.count(report => report.contents is :dropped)
 
-  var reports = List<Report>()
-  if @start is some(start) and not could_be_idle(@buffer, start) {
-    offset = counted_on(@buffer_offset, start)
-    reports.push(frame.read(@buffer, start, @buffer.size, offset, :end_of_capture, @policy))
-  }
-
-  @count_dropped(reports)
+  reports = @cut_short()
   (@buffer, @buffer_offset, @start) = (Bits.new(), 0, none)
   @heard = proof_only([])
   reports
 }
 
 // Returns how many bits it's holding. That grows for as long as a frame stays open, as it does on a
-// line that's stuck at zero, so a caller that needs a limit can test this and call `finish`.
+// line that's stuck at zero, so a caller that needs a limit can test this and call `cut_short`.
 pub fn Deframer.held_bits(self) -> Size {
   // It counts all that's in the buffer.
   claim @buffer.bytes.size == (result + 7) / 8

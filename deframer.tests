@@ -91,6 +91,32 @@ test "finishing forgets a flag that has partly come, and so skips the frame that
   expect link.push(Bits.parse("1110 {hi} {flag} {hi} {flag}")) == [hi_at(44)]
 }
 
+test "cutting a frame short keeps a flag that has partly come, and the offsets" {
+  count = each(0..8)
+  var link = Deframer.new()
+  _ = link.push(Bits.parse("{flag} {"0".repeat(100)} {flag[..count]}"))
+  expect link.cut_short() == [dropped(8, 108 + count, :cut_short)] and link.held_bits() == 7
+  expect link.cut_short() == []
+  expect link.push(Bits.parse("{flag[count..]} {hi} {flag}")) == [hi_at(116)]
+  expect link.finish() == [] and link.dropped_count == 1
+}
+
+test "just after a flag, there's no frame to cut short" {
+  var link = Deframer.new()
+  _ = link.push(Bits.parse(flag))
+  expect link.cut_short() == []
+  expect link.push(Bits.parse("{hi} {flag}")) == [hi_at(8)]
+}
+
+test "the marked call still gives damaged frames after one is cut short" {
+  var link = accepting_damaged()
+  _ = link.push(Bits.parse("{flag} 00010010 1"))
+  expect link.cut_short().map(report => report.contents) == [:damaged(['H'])]
+  expect link.push(Bits.parse("0010 {flag} 10010110 {flag}")).map(report => report.contents)
+    == [:damaged(['i'])]
+  expect link.dropped_count == 0
+}
+
 test "the marked call gives damaged frames, tagged, and drops none" {
   var link = accepting_damaged()
   wire = Bits.parse("{flag} {bad_hi} {flag} {hi} {flag} 00010010 0 1111111 {flag} 00010010 1")

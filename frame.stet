@@ -16,7 +16,7 @@ pub type Ending =
   | flag                    // A flag came after a whole number of bytes, as it should.
   | stray_bits(StrayCount)  // A flag came this many bits after the last whole byte.
   | aborted                 // Seven ones came in place of a flag.
-  | cut_short               // The capture ended first.
+  | cut_short               // The capture ended first, or the caller gave up on the frame.
 
 pub type Contents =
   | checked(List<u8>)  // The check passed. This is the payload, without the check.
@@ -51,7 +51,7 @@ Report is Shown {
 }
 
 // What came just after a frame's bits.
-pub type Closer = flag | abort | end_of_capture
+pub type Closer = flag | abort | cut
 
 // A frame as it was on the wire, with its padding still in it.
 pub spec data Span { offset: Int, wire: List<Bool>, closer: Closer }
@@ -64,7 +64,7 @@ pub spec fn describes(report: Report, span: Span, accepts_damaged: Bool) -> Bool
     :flag => span.closer is :flag and data.size % 8 == 0
     :stray_bits(count) => span.closer is :flag and data.size % 8 == count
     :aborted => span.closer is :abort
-    :cut_short => span.closer is :end_of_capture
+    :cut_short => span.closer is :cut
   }
 
   has_contents = match report.contents {
@@ -96,7 +96,7 @@ pub fn read(
   ending: Ending = match closer {
     :flag => if data.size % 8 == 0 { :flag } else { :stray_bits(data.size % 8) }
     :abort => :aborted
-    :end_of_capture => :cut_short
+    :cut => :cut_short
   }
 
   contents = judge(data.into_whole_bytes(), policy)

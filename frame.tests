@@ -19,7 +19,7 @@ test "a frame that ends badly says so, and has no payload even if its check pass
   (closer, ending) = each(
     (Closer.flag, Ending.stray_bits(3)),
     (Closer.abort, Ending.aborted),
-    (Closer.end_of_capture, Ending.cut_short),
+    (Closer.cut, Ending.cut_short),
   )
 
   report = read_text("{hi} 010", closer)

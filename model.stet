@@ -38,13 +38,26 @@ pub spec fn ended(stream: [Bool]) -> List<Span> { ended_before(stream, stream.si
 pub spec fn unfinished(stream: [Bool]) -> List<Span> {
   start = open_frame(stream, stream.size) else return []
   if every i in start + 1..stream.size { stream[i] } { return [] }
-  [Span { offset: start, wire: stream[start..], closer: :end_of_capture }]
+  [Span { offset: start, wire: stream[start..], closer: :cut }]
 }
+
+// All the frames of a capture that stops here.
+pub spec fn frames(stream: [Bool]) -> List<Span> { ended(stream) + unfinished(stream) }
 
 // How many of the stream's last bits a receiver still needs: all those of the open frame, and the
 // last seven, which could be the start of a mark.
 pub spec fn needed_bits(stream: [Bool]) -> Int {
   max(stream.size - (open_frame(stream, stream.size) else stream.size), min(stream.size, 7))
+}
+
+// The stream, as if the line had been idle before `at`.
+pub spec fn idled(stream: [Bool], at: Int) -> List<Bool> {
+  opaque
+
+  claim result.size == stream.size
+  claim every i in 0..stream.size { result[i] == (i < at or stream[i]) }
+
+  range_list(0, stream.size).map(i => i < at or stream[i])
 }
 
 // Whether there's a right report of each span, in order, and no other.

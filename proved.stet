@@ -6,10 +6,11 @@ must be proved
 import ./bits { Bits, packed, unpacked }
 import ./cable { is_listed_error }
 import ./check { sealed }
+import ./cutting
 import ./deframer { Deframer, Report, deframe, encode }
 import ./errors { flips_in_bytes, is_sure_to_be_caught }
 import ./frame { Span, body_of, describes, flag_bits }
-import ./model { describe_all, ended, ended_before, open_frame, unfinished }
+import ./model { describe_all, ended, ended_before, frames, open_frame, unfinished }
 import ./scanner { is_mark }
 import ./stuffing { follows_five_ones, never_has_six_ones, unstuffed }
 
@@ -71,11 +72,7 @@ pub fn between_flags(before: Bits, body: Bits, after: Bits) -> List<Report> {
 // Pushes each chunk in turn, and then ends the capture.
 fn deframe_chunks(edit link: Deframer, chunks: [Bits]) -> List<Report> {
   proved require link.heard == []
-  claim describe_all(
-    result,
-    ended(joined(chunks)) + unfinished(joined(chunks)),
-    old link.accepts_damaged,
-  )
+  claim describe_all(result, frames(joined(chunks)), old link.accepts_damaged)
   claim link.dropped_count == old link.dropped_count + dropped_in(result)
 
   var reports = List<Report>()
@@ -158,12 +155,29 @@ pub fn flipped_on_cable(before: Bits, payload: [u8], received: Bits, after: Bits
 // Deframes a capture, and limits memory as README.md says to.
 pub fn within_limit(chunks: [Bits], limit: Size) -> List<Report> {
   // Each frame is reported once, at its offset, and only one that's over the limit is cut short.
-  claim account_for_all(result, ended(joined(chunks)) + unfinished(joined(chunks)), limit)
+  claim account_for_all(result, frames(joined(chunks)), limit)
 
   var link = Deframer.new(), reports = List<Report>()
-  for chunk in chunks {
+  spec var past: List<Span> = []  // The frames up to the last one that was cut short.
+  for i, chunk in chunks {
+    invariant not link.accepts_damaged
+    invariant frames(joined(chunks)) == past + frames(link.heard + joined(chunks[i..]))
+    invariant account_for_all(reports, past + ended(link.heard), limit)
+
+    spec rest = joined(chunks[i + 1..])
+    prove link.heard + joined(chunks[i..]) == link.heard + chunk.list() + rest
     reports.append(link.push(chunk))
-    if link.held_bits() > limit { reports.append(link.finish()) }
+    prove account_for_all(reports, past + ended(link.heard), limit)
+    if link.held_bits() > limit {
+      proof if unfinished(link.heard).size > 0 { cutting.only_one_frame_is_cut(link.heard, rest) }
+      spec past = if unfinished(link.heard).size > 0 {
+        past + ended(link.heard) + [cutting.uncut(link.heard, rest)]
+      } else {
+        past
+      }
+
+      reports.append(link.cut_short())
+    }
   }
 
   reports.append(link.finish())
@@ -173,15 +187,15 @@ pub fn within_limit(chunks: [Bits], limit: Size) -> List<Report> {
 // Limits memory as README.md says to, and returns the most bits that were ever held.
 pub fn most_held(chunks: [Bits], limit: Size, largest_chunk: Size) -> Size {
   require every chunk in chunks { chunk.size <= largest_chunk }
-  claim result <= limit + largest_chunk
+  claim result <= max(limit, 14) + largest_chunk
 
   var link = Deframer.new(), most: Size = 0
   for chunk in chunks {
-    invariant link.held_bits() <= limit and most <= limit + largest_chunk
+    invariant link.held_bits() <= max(limit, 14) and most <= max(limit, 14) + largest_chunk
 
     _ = link.push(chunk)
     most = max(most, link.held_bits())
-    if link.held_bits() > limit { _ = link.finish() }
+    if link.held_bits() > limit { _ = link.cut_short() }
   }
 
   most

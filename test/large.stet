@@ -53,7 +53,7 @@ fn time_stuck_line(name: Str) {
     if i % chunks_per_flag == 0 { _ = link.push(Bits.of([0x7e])) }
     _ = link.push(zeros)
     if link.held_bits() > limit + zeros.size { panic("{name}: too much is held") }
-    if link.held_bits() > limit { _ = link.finish() }
+    if link.held_bits() > limit { _ = link.cut_short() }
   }
 
   if link.dropped_count != count / chunks_per_flag {
