@@ -135,9 +135,10 @@ reports that are returned. `Bits.at` and `Bits.slice` check their range as they 
 ## What the compiler checks
 The marked call is the only way to damaged bytes. Whatever an importer can call, a frame's bytes are
 recovered in one place, which withholds damaged ones unless it has a `Policy` that only the marked
-call makes. A change that exposes a Policy, or makes that one or unstuffs a frame anywhere else,
-doesn't compile, as test/other_routes.sh shows. The compiler wouldn't notice a second way to make
-one in policy.stet, a constant that holds one, or new code that unstuffs bits by itself.
+call makes. A change that exposes a Policy, or that calls the package's own code to make that one,
+start a deframer or read a frame from anywhere else, doesn't compile, as test/other_routes.sh shows.
+The compiler wouldn't notice a constant that holds a whole accepting deframer, code that sets a
+deframer's private fields, or new code that unstuffs bits by itself.
 
 ## What's only tested
 - That model.stet is a fair reading of the link. Noisy captures are compared with a slow receiver

@@ -24,6 +24,10 @@ import ./stuffing
 claim never uses stuffing.unstuff except [frame.read]
 claim never uses Policy.accepting except [accepting_damaged]
 
+// However a Policy is made, only these calls can use it, and their own claims say what they allow.
+claim never uses fresh except [Deframer.new, accepting_damaged]
+claim never uses frame.read except [Deframer.push, Deframer.cut_short]
+
 pub type StrayCount = frame.StrayCount
 
 pub type Bits = bits.Bits

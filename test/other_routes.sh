@@ -1,6 +1,6 @@
 #!/bin/sh
-# Shows that a change to the package can't open a second way to damaged bytes. Each case adds one
-# line to a copy of deframer.stet, and expects the compiler to refuse it.
+# Shows that a change to the package can't open a second way to damaged bytes. Each case adds some
+# code to a copy of deframer.stet, and expects the compiler to refuse it.
 set -e
 
 package=$PWD
@@ -8,7 +8,7 @@ copy=$(mktemp -d)
 trap 'rm -rf "$copy"' EXIT
 cd "$copy"
 
-# Adds the line $1, and expects a refusal that matches $2.
+# Adds the code $1, and expects a refusal that matches $2.
 expect_refusal() {
   cp "$package"/*.stet .
   printf '\n%s\n' "$1" >> deframer.stet
@@ -31,6 +31,13 @@ expect_refusal 'pub fn leak() -> Deframer { fresh(Policy { accepts_damaged: true
   'error: private-field: .*Policy'
 expect_refusal 'pub fn leak() -> Deframer { accepting_damaged() }' \
   'error: missing-uses: .*accepting_damaged'
+
+# The policy is kept in a constant, where the claim about Policy.accepting can't see it.
+expect_refusal 'const lax = Policy.accepting()
+pub fn leak() -> Deframer { fresh(lax) }' 'error: other-route: .*fresh'
+expect_refusal 'const lax = Policy.accepting()
+pub fn leak(wire: Bits) -> Report { frame.read(wire, 0, wire.size, 0, :flag, lax) }' \
+  'error: other-route: .*frame.read'
 
 # The bytes are recovered without the check.
 expect_refusal 'pub fn leak(wire: Bits) -> Bits { stuffing.unstuff(wire, 0, wire.size) }' \
