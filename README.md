@@ -72,7 +72,8 @@ that, choose a limit in bits, and do this after each `push`:
     if link.held_bits() > limit { reports.append(link.cut_short()) }
 
 The deframer then never holds more than the limit and one chunk. A frame is only cut short if it's
-over the limit as encoded, with its flags, and the frames after it come as usual.
+over the limit as encoded, with its flags, and the frames after it come as usual. Padding makes some
+payloads a fifth longer than others of the same size, so for up to n bytes, allow `10 * n + 36` bits.
 
 `held_bits()` doesn't count the buffer's spare room, which stays allocated until a frame is cut
 short or you call `finish`.
@@ -145,6 +146,7 @@ deframer's private fields, or new code that unstuffs bits by itself.
   that shares no code with it, and `encode` with a slow sender.
 - That the check is the CRC described above, and that it misses the two errors shown there.
 - That the ban stops a build.
+- That `10 * n + 36` bits are enough for a payload of n bytes.
 - Reading and printing bits and reports as text.
 - Speed. On 16 MB captures, test/large.stet measured 1 to 2 Gbit/s on one core for random data, and
   0.7 Gbit/s for 61-bit chunks or payloads that are all ones.

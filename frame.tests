@@ -2,6 +2,15 @@
 expect encode("Hi") == Bits.parse("01111110 00010010 10010110 01001111 00010000 01111110")
 expect "{encode([0xff, 0x7e])}".starts_with("01111110" + "111110111" + "011111010")
 
+test "a payload of n bytes is encoded in at most 10 * n + 36 bits" (payload: List<u8>) {
+  expect encode(payload).size <= 10 * payload.size + 36
+}
+
+test "that's enough for payloads that need the most padding" {
+  size = each(0..=100)
+  expect encode(List.filled(size, u8(0xff))).size <= 10 * size + 36
+}
+
 const hi = "00010010 10010110 01001111 00010000"
 
 fn read_text(text: Str, closer: Closer) -> Report {
