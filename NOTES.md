@@ -8,6 +8,17 @@
   made the marked call.
 - **What is the link's check?** SPEC.md leaves it to be invented, along with the order of the bits.
   README.md gives the choices made here. A real sender has to match them.
+- **Should bits that belong to no frame be reported?** Between an abort or an idle line and the next
+  flag, they're skipped without a word, even with the marked call. So one flip can hide a frame, as
+  flipping bit 10 of the encoded payload `{}` does. The alternative is to count or report each such
+  stretch that isn't all ones, which would also count what's left of each aborted frame.
+- **Should a frame that passes its check but ends badly be counted?** SPEC.md only counts those that
+  fail it. So one flip in a closing flag can cost a gateway the payload while `dropped_count` stays
+  at 0, though the report shows it. The alternative is to count every report with no `payload()`.
+- **Is a 16-bit check under the padding enough for the gateway?** A wrong payload can pass as
+  good after one flip that makes a flag, or two flips in a payload of over 4,093 bytes. README.md
+  has an example of each. A length in each frame and a cap on its size would stop those two, but the
+  sender would have to change.
 
 ## Rules that must always hold
 1. The bytes that were sent are the bytes that come out, whatever bit the capture starts at.
@@ -16,7 +27,8 @@
 3. Nobody gets bytes that fail their check without making the marked call, and a program can forbid
    that call. The package offers no other way to them.
 4. Damaged bytes are always tagged as damaged, and a frame that didn't end properly says so.
-5. No frame goes missing silently: each is reported, and each that's dropped is counted.
+5. No frame whose start can be seen goes missing silently: each is reported, and each that's dropped
+   is counted.
 6. The fast scanner finds just the flags that a bit-by-bit scan finds.
 7. The errors that README.md lists under "What the check catches" always fail the check.
 8. `held_bits()` counts all that's buffered, so a caller that tests it can limit memory. That costs

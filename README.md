@@ -58,6 +58,11 @@ learn what was, match on these fields:
 | `:dropped` | failed the check, and are withheld |
 | `:damaged(bytes)` | failed the check, and are all here, with whatever stood in the check's place |
 
+`dropped_count` isn't a count of every frame that was lost:
+- A frame that ends badly but passes its check has no `payload()`, and isn't counted.
+- A frame can go unreported if noise spoils its opening flag, or turns its first seven bits into
+  ones, which look like an idle line. One flip is enough for either.
+
 ## Damaged frames
 Only a deframer from `deframer.accepting_damaged()` reports `:damaged`, which it does in place of
 `:dropped`. A gateway can forbid that call in its package.stet, and a use then stops the build:
@@ -73,7 +78,7 @@ that, choose a limit in bits, and do this after each `push`:
 
 The deframer then never holds more than the limit and one chunk. A frame is only cut short if it's
 over the limit as encoded, with its flags, and the frames after it come as usual. Padding makes some
-payloads a fifth longer than others of the same size, so for up to n bytes, allow `10 * n + 36` bits.
+frames a fifth longer than others, so for payloads of up to n bytes, allow `10 * n + 36` bits.
 
 `held_bits()` doesn't count the buffer's spare room, which stays allocated until a frame is cut
 short or you call `finish`.

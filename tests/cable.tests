@@ -1,6 +1,6 @@
 // Flips bits on the cable, to show which errors the check catches and which get past it.
 
-import deframer { Bits, Contents, Report, deframe, encode }
+import deframer { Bits, Contents, Deframer, Report, deframe, encode }
 
 // Flips the bit at each place. A place that's named twice is flipped back.
 fn flipped(wire: Bits, places: [Int]) -> Bits {
@@ -44,6 +44,19 @@ test "up to three flips are caught, if they make or break no run of five ones" (
 test "one flip can make a flag, and deliver the start of a payload that holds its own check" {
   wire = encode([0x48, 0x69, 0xf2, 0x08, 0x76, 0x21])
   expect payloads_in(flipped(wire, [43])) == [[0x48, 0x69]]
+}
+
+test "one flip in the opening flag, or one that makes seven ones just after it, hides a frame" {
+  expect deframe(flipped(encode("\{}"), [each(0, 1, 2, 3, 4, 5, 6, 7, 10)])) == []
+}
+
+test "one flip in the closing flag can lose a payload that isn't counted as dropped" {
+  wire = encode("Hi")
+  var link = Deframer.new()
+  reports = link.push(flipped(wire, [wire.size - 1]))
+  expect reports
+    == [Report { offset: 8, end: 41, ending: :aborted, contents: :checked(['H', 'i']) }]
+  expect reports[0].payload() is none and link.dropped_count == 0
 }
 
 test "two flips pass if they're 32,767 bits apart" {
