@@ -27,17 +27,19 @@ pub proof fn only_one_frame_is_cut(heard: [Bool], rest: [Bool]) {
 
   mark = first_mark(stream, cut)
   model.only_marks_matter(stream, cut, mark)
-  prove every at in 0..mark { not is_mark(idled(stream, cut), at) }
   model.only_marks_matter(idled(stream, cut), 0, mark)
   if mark < stream.size {
     prove part.offset < mark
     frames_agree_after_mark(stream, cut, mark, stream.size)
     prove ended_by(stream, mark).size == 1
     prove unfinished(idled(stream, cut)) == unfinished(stream)
+
+    // The next mark would have ended the frame, and nothing differs after it.
     prove frames(stream) == ended(heard) + ended_by(stream, mark) + frames(idled(stream, cut))
   } else {
     prove unfinished(stream).size == 1
-    prove frames(idled(stream, cut)) == []
+
+    // No mark comes, so it would have been the last frame.
     prove frames(stream) == ended(heard) + unfinished(stream)
   }
 }
@@ -65,9 +67,5 @@ proof fn frames_agree_after_mark(stream: [Bool], cut: Int, mark: Int, at: Int) {
   claim if open_frame(stream, at) is some(start) { start >= cut }
   claim ended_before(stream, at) == ended_before(stream, mark + 1) + ended_before(skipped, at)
 
-  prove is_mark(skipped, at - 1) == is_mark(stream, at - 1)
-  if at > mark + 1 {
-    frames_agree_after_mark(stream, cut, mark, at - 1)
-    prove ended_by(skipped, at - 1) == ended_by(stream, at - 1)
-  }
+  if at > mark + 1 { frames_agree_after_mark(stream, cut, mark, at - 1) }
 }

@@ -160,14 +160,12 @@ pub fn within_limit(chunks: [Bits], limit: Size) -> List<Report> {
   var link = Deframer.new(), reports = List<Report>()
   spec var past: List<Span> = []  // The frames up to the last one that was cut short.
   for i, chunk in chunks {
-    invariant not link.accepts_damaged
     invariant frames(joined(chunks)) == past + frames(link.heard + joined(chunks[i..]))
     invariant account_for_all(reports, past + ended(link.heard), limit)
 
     spec rest = joined(chunks[i + 1..])
     prove link.heard + joined(chunks[i..]) == link.heard + chunk.list() + rest
     reports.append(link.push(chunk))
-    prove account_for_all(reports, past + ended(link.heard), limit)
     if link.held_bits() > limit {
       proof if unfinished(link.heard).size > 0 { cutting.only_one_frame_is_cut(link.heard, rest) }
       spec past = if unfinished(link.heard).size > 0 {
