@@ -58,6 +58,8 @@ pub type Deframer {
   pub readonly accepts_damaged: Bool,
   // How many frames it has dropped because they failed their check, in all its captures.
   pub readonly dropped_count: Int,
+  // How many of its reports had no payload, for any reason, in all its captures.
+  pub readonly spoiled_count: Int,
   // The capture so far, which only the proofs keep. What `cut_short` gave up on counts as idle.
   pub readonly heard: ProofOnly<List<Bool>>,
   policy: Policy,
@@ -77,7 +79,8 @@ pub type Deframer {
 
 // Returns a deframer that drops the bytes of each frame that fails its check.
 pub fn Deframer.new() -> Deframer {
-  claim not result.accepts_damaged and result.heard == [] and result.dropped_count == 0
+  claim not result.accepts_damaged and result.heard == []
+  claim result.dropped_count == 0 and result.spoiled_count == 0
 
   fresh(Policy.dropping())
 }
@@ -86,7 +89,8 @@ pub fn Deframer.new() -> Deframer {
 // `:damaged`, with the bytes.
 pub restricted fn accepting_damaged() -> Deframer {
   weakens "Frames that fail their check are returned, so their bytes may not be what was sent."
-  claim result.accepts_damaged and result.heard == [] and result.dropped_count == 0
+  claim result.accepts_damaged and result.heard == []
+  claim result.dropped_count == 0 and result.spoiled_count == 0
 
   fresh(Policy.accepting())
 }
@@ -95,6 +99,7 @@ fn fresh(policy: Policy) -> Deframer {
   Deframer {
     accepts_damaged: policy.accepts_damaged,
     dropped_count: 0,
+    spoiled_count: 0,
     heard: proof_only([]),
     policy,
     buffer: Bits.new(),
@@ -109,6 +114,7 @@ pub fn Deframer.push(edit self, chunk: Bits) -> List<Report> {
   claim ended(old @heard).is_prefix_of(ended(@heard))
   claim describe_all(result, ended(@heard)[ended(old @heard).size..], @accepts_damaged)
   claim @dropped_count == old @dropped_count + result.count(report => report.contents is :dropped)
+  claim @spoiled_count == old @spoiled_count + result.count(report => report.payload() is none)
   claim @held_bits() <= (old self).held_bits() + chunk.size
 
   from = first_unscanned(@buffer)
@@ -124,7 +130,7 @@ pub fn Deframer.push(edit self, chunk: Bits) -> List<Report> {
   @buffer_offset = counted_on(@buffer_offset, 8 * spent_bytes)
   if @start is some(start) { @start = start - 8 * spent_bytes }
 
-  @count_dropped(reports)
+  @count_losses(reports)
   reports
 }
 
@@ -135,6 +141,7 @@ pub fn Deframer.cut_short(edit self) -> List<Report> {
     == if result.is_empty() { old @heard } else { idled(old @heard, old @heard.size - 7) }
   claim describe_all(result, unfinished(old @heard), @accepts_damaged)
   claim @dropped_count == old @dropped_count + result.count(report => report.contents is :dropped)
+  claim @spoiled_count == old @spoiled_count + result.count(report => report.payload() is none)
   claim @held_bits() <= 14
 
   start = @start else return []
@@ -149,7 +156,7 @@ pub fn Deframer.cut_short(edit self) -> List<Report> {
   @heard = proof_only(idled(@heard, @heard.size - 7))
   proof model.only_marks_matter(@heard, 0, @heard.size)
 
-  @count_dropped(reports)
+  @count_losses(reports)
   reports
 }
 
@@ -159,6 +166,7 @@ pub fn Deframer.finish(edit self) -> List<Report> {
   claim @heard == [] and @held_bits() == 0
   claim describe_all(result, unfinished(old @heard), @accepts_damaged)
   claim @dropped_count == old @dropped_count + result.count(report => report.contents is :dropped)
+  claim @spoiled_count == old @spoiled_count + result.count(report => report.payload() is none)
 
   reports = @cut_short()
   (@buffer, @buffer_offset, @start) = (Bits.new(), 0, none)
@@ -178,8 +186,9 @@ pub fn Deframer.held_bits(self) -> Size {
   @buffer.size
 }
 
-fn Deframer.count_dropped(edit self, reports: [Report]) {
+fn Deframer.count_losses(edit self, reports: [Report]) {
   @dropped_count = counted_on(@dropped_count, reports.count(report => report.contents is :dropped))
+  @spoiled_count = counted_on(@spoiled_count, reports.count(report => report.payload() is none))
 }
 
 // A mark that starts here or later hasn't all arrived yet.

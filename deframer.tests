@@ -54,6 +54,23 @@ test "dropped frames are counted, and a new capture starts afresh" {
   expect link.finish() == [] and link.dropped_count == 2
 }
 
+test "each report with no payload is counted as spoiled, whichever call returns it" {
+  var link = if each(false, true) { accepting_damaged() } else { Deframer.new() }
+  _ = link.push(Bits.parse("{flag} {hi} {flag}"))
+  expect link.spoiled_count == 0
+
+  // A failed check, stray bits and an abort. The last two pass their check.
+  _ = link.push(Bits.parse("{bad_hi} {flag} {hi} 0 {flag} {hi} 1111111 {flag} {hi}"))
+  expect link.spoiled_count == 3
+  _ = link.cut_short()
+  expect link.spoiled_count == 4
+  _ = link.push(Bits.parse("{flag} {hi}"))
+  _ = link.finish()
+  expect link.spoiled_count == 5
+  _ = link.finish()
+  expect link.spoiled_count == 5
+}
+
 test "a frame is reported as soon as the last bit of its flag comes" {
   var link = Deframer.new()
   wire = encode("Hi")

@@ -74,6 +74,7 @@ fn deframe_chunks(edit link: Deframer, chunks: [Bits]) -> List<Report> {
   proved require link.heard == []
   claim describe_all(result, frames(joined(chunks)), old link.accepts_damaged)
   claim link.dropped_count == old link.dropped_count + dropped_in(result)
+  claim link.spoiled_count == old link.spoiled_count + spoiled_in(result)
 
   var reports = List<Report>()
   for i, chunk in chunks {
@@ -87,8 +88,8 @@ fn deframe_chunks(edit link: Deframer, chunks: [Bits]) -> List<Report> {
   reports
 }
 
-// However a capture is split, its chunks give the reports and the count of dropped frames that it
-// gives whole, with or without the marked call.
+// However a capture is split, its chunks give the reports and the counts that it gives whole, with
+// or without the marked call.
 pub fn chunks_make_no_difference(chunks: [Bits], accepts_damaged: Bool) -> Bool {
   claim result
 
@@ -105,7 +106,9 @@ pub fn chunks_make_no_difference(chunks: [Bits], accepts_damaged: Bool) -> Bool 
   expected.append(at_once.finish())
 
   // Both lists describe the same frames, and a frame has only one right report.
-  deframe_chunks(edit link, chunks) == expected and link.dropped_count == at_once.dropped_count
+  deframe_chunks(edit link, chunks) == expected
+    and link.dropped_count == at_once.dropped_count
+    and link.spoiled_count == at_once.spoiled_count
 }
 
 // Deframes any chunks without the marked call.
@@ -227,6 +230,8 @@ spec fn has_no_mark(bits: [Bool]) -> Bool {
 spec fn dropped_in(reports: [Report]) -> Int {
   reports.count(report => report.contents is :dropped)
 }
+
+spec fn spoiled_in(reports: [Report]) -> Int { reports.count(report => report.payload() is none) }
 
 spec fn joined(chunks: [Bits]) -> List<Bool> { chunks.flat_map(chunk => chunk.list()) }
 

@@ -50,13 +50,13 @@ test "one flip in the opening flag, or one that makes seven ones just after it, 
   expect deframe(flipped(encode("\{}"), [each(0, 1, 2, 3, 4, 5, 6, 7, 10)])) == []
 }
 
-test "one flip in the closing flag can lose a payload that isn't counted as dropped" {
+test "one flip in the closing flag can lose a payload, which counts as spoiled but not dropped" {
   wire = encode("Hi")
   var link = Deframer.new()
   reports = link.push(flipped(wire, [wire.size - 1]))
   expect reports
     == [Report { offset: 8, end: 41, ending: :aborted, contents: :checked(['H', 'i']) }]
-  expect reports[0].payload() is none and link.dropped_count == 0
+  expect reports[0].payload() is none and link.dropped_count == 0 and link.spoiled_count == 1
 }
 
 test "two flips pass if they're 32,767 bits apart" {

@@ -113,6 +113,7 @@ test "a noisy capture in chunks gives what the slow receiver does" (
   reports.append(link.finish())
   expect reports == slow_deframe(text, accepts_damaged)
   expect link.dropped_count == reports.count(report => report.contents is :dropped)
+  expect link.spoiled_count == reports.count(report => report.payload() is none)
 }
 
 test "a frame is encoded as the slow sender does it" (payload: List<u8>) {
