@@ -37,6 +37,7 @@ demo/main.stet reads a noisy capture as a gateway and as a bench tool. Build it 
 | `link.finish()` | Reports the frame that the end of the capture cuts short, if any. The next `push` starts a new capture. |
 | `link.dropped_count` | Counts the frames that were dropped for failing their check. |
 | `link.spoiled_count` | Counts the reports that had no `payload()`, for any reason. |
+| `link.skipped_count` | Counts the lulls in which something was skipped. |
 | `link.held_bits()` | Says how much is buffered, so that you can limit memory. |
 | `link.cut_short()` | Gives up on the frame that's arriving, if any, and reports it. The capture goes on. |
 | `encode(payload)` | Returns a frame as it goes on the wire, with both flags. |

@@ -10,6 +10,7 @@ must terminate
 
 import ./bits
 import ./frame { Span, counted_on }
+import ./lull { Lull }
 import ./model {
   describe_all, ended, ended_before, frames, idled, needed_bits, open_frame, unfinished,
 }
@@ -60,6 +61,9 @@ pub type Deframer {
   pub readonly dropped_count: Int,
   // How many of its reports had no payload, for any reason, in all its captures.
   pub readonly spoiled_count: Int,
+  // How many lulls had a zero in them, in all its captures. A lull lasts from seven ones up to the
+  // next flag, so what arrives in one is in no report.
+  pub readonly skipped_count: Int,
   // The capture so far, which only the proofs keep. What `cut_short` gave up on counts as idle.
   pub readonly heard: ProofOnly<List<Bool>>,
   policy: Policy,
@@ -69,6 +73,8 @@ pub type Deframer {
   buffer_offset: Int,
   // Where the open frame starts in the buffer.
   start: Size?,
+  // The lull at the first bit that hasn't been scanned.
+  lull: Lull,
 }
   claim 0 <= @buffer_offset <= max(@heard.size - 7, 0)
     and @buffer.list() == @heard[@buffer_offset..]
@@ -80,7 +86,7 @@ pub type Deframer {
 // Returns a deframer that drops the bytes of each frame that fails its check.
 pub fn Deframer.new() -> Deframer {
   claim not result.accepts_damaged and result.heard == []
-  claim result.dropped_count == 0 and result.spoiled_count == 0
+  claim result.dropped_count == 0 and result.spoiled_count == 0 and result.skipped_count == 0
 
   fresh(Policy.dropping())
 }
@@ -90,7 +96,7 @@ pub fn Deframer.new() -> Deframer {
 pub restricted fn accepting_damaged() -> Deframer {
   weakens "Frames that fail their check are returned, so their bytes may not be what was sent."
   claim result.accepts_damaged and result.heard == []
-  claim result.dropped_count == 0 and result.spoiled_count == 0
+  claim result.dropped_count == 0 and result.spoiled_count == 0 and result.skipped_count == 0
 
   fresh(Policy.accepting())
 }
@@ -100,11 +106,13 @@ fn fresh(policy: Policy) -> Deframer {
     accepts_damaged: policy.accepts_damaged,
     dropped_count: 0,
     spoiled_count: 0,
+    skipped_count: 0,
     heard: proof_only([]),
     policy,
     buffer: Bits.new(),
     buffer_offset: 0,
     start: none,
+    lull: :absent,
   }
 }
 
@@ -123,7 +131,17 @@ pub fn Deframer.push(edit self, chunk: Bits) -> List<Report> {
 
   @buffer.extend(chunk)
   @heard = proof_only(@heard + chunk.list())
-  reports = read_frames(@buffer, @buffer_offset, from, edit @start, @policy, @heard)
+  if @buffer_offset == 0 and from == 0 { @lull = Lull.at_start(@buffer) }
+  reports = read_frames(
+    @buffer,
+    @buffer_offset,
+    from,
+    edit @start,
+    edit @lull,
+    edit @skipped_count,
+    @policy,
+    @heard,
+  )
 
   spent_bytes = min(@start else @buffer.size, first_unscanned(@buffer)) / 8
   @buffer.drop_bytes(spent_bytes)
@@ -169,7 +187,11 @@ pub fn Deframer.finish(edit self) -> List<Report> {
   claim @spoiled_count == old @spoiled_count + result.count(report => report.payload() is none)
 
   reports = @cut_short()
-  (@buffer, @buffer_offset, @start) = (Bits.new(), 0, none)
+  if @lull.counts_at_end(@buffer, first_unscanned(@buffer)) {
+    @skipped_count = counted_on(@skipped_count, 1)
+  }
+
+  (@buffer, @buffer_offset, @start, @lull) = (Bits.new(), 0, none, :absent)
   @heard = proof_only([])
   reports
 }
@@ -206,12 +228,14 @@ fn could_be_idle(buffer: Bits, start: Size) -> Bool {
 }
 
 // Reports the frames that are ended by the buffer's marks from `from` on, and moves `start` to the
-// frame that's open after them.
+// frame that's open after them. It also moves `lull` on, and counts the lulls that those marks end.
 fn read_frames(
   buffer: Bits,
   offset: Int,
   from: Size,
   edit start: Size?,
+  edit lull: Lull,
+  edit skipped_count: Int,
   policy: Policy,
   heard: ProofOnly<List<Bool>>,
 ) -> List<Report> {
@@ -242,11 +266,16 @@ fn read_frames(
       reports.push(frame.read(buffer, first, end, frame_offset, closer, policy))
     }
 
+    lull = lull.after_bits(buffer, at, mark)
+    if lull is :has_zero and not is_abort { skipped_count = counted_on(skipped_count, 1) }
+    lull = if is_abort { lull.after_abort() } else { :absent }
+
     start = if is_abort { none } else { mark + mark_size }
     at = mark + 1
   }
 
   proof model.only_marks_matter(heard, offset + at, heard.size)
+  lull = lull.after_bits(buffer, at, first_unscanned(buffer))
   reports
 }
 

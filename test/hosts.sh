@@ -50,3 +50,9 @@ expect_output withheld
 # The ban can't be dodged by setting the field.
 write_program 'deframer.Deframer.new(); link.accepts_damaged = true'
 expect_refusal 'error: private-field: .*Deframer'
+
+# The counts can only be read.
+for count in dropped_count spoiled_count skipped_count; do
+  write_program "deframer.Deframer.new(); link.$count = 1"
+  expect_refusal 'error: private-field: .*Deframer'
+done

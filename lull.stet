@@ -1,0 +1,52 @@
+// Follows the lulls in a capture. A lull begins at seven ones and lasts up to the next flag. Its
+// bits aren't kept, since all that matters is whether any was a zero.
+
+import ./bits { Bits }
+
+// What's known of the lull at the place that the scan has reached.
+pub type Lull =
+  | absent     // That place isn't in a lull.
+  | only_ones  // The line has been idle since the lull began.
+  | has_zero   // Something has been skipped, so the lull will be counted.
+
+const run_size = 7
+
+// Seven ones at the very start have no zero before them, so the scanner finds no abort there.
+pub fn Lull.at_start(capture: Bits) -> Lull {
+  is_idle = capture.size >= run_size and last_zero(capture, 0, run_size) is none
+  if is_idle { :only_ones } else { :absent }
+}
+
+// Passes over the bits from `from` up to `to`, where no mark starts.
+pub fn Lull.after_bits(self, buffer: Bits, from: Size, to: Size) -> Lull {
+  require to <= buffer.size
+
+  // Only the last few need a look. If those are ones, the last zero before them would start a mark.
+  if self is :only_ones and last_zero(buffer, max(from, to - run_size), to) is not none {
+    return :has_zero
+  }
+
+  self
+}
+
+// Passes over the zero that an abort starts with. That's only in a lull if one had already begun.
+pub fn Lull.after_abort(self) -> Lull {
+  if self is :absent { :only_ones } else { :has_zero }
+}
+
+// Whether the lull counts if the capture ends with these bits, which the scan hasn't reached. Their
+// last zero could be the start of a flag, so it's left out.
+pub fn Lull.counts_at_end(self, buffer: Bits, from: Size) -> Bool {
+  end = last_zero(buffer, from, buffer.size) else buffer.size
+  self is :has_zero or self is :only_ones and last_zero(buffer, from, end) is not none
+}
+
+fn last_zero(buffer: Bits, from: Size, to: Size) -> Size? {
+  require to <= buffer.size
+
+  for i in reverse from..to {
+    if not buffer.at(i) { return i }
+  }
+
+  none
+}
