@@ -71,6 +71,55 @@ fn slow_open_bits(capture: Str) -> Int {
   0
 }
 
+// Where each lull that has a zero begins and ends. The last one is only known once it's finished.
+fn slow_lulls(capture: Str, is_finished: Bool) -> List<(Int, Int)> {
+  var lulls = List<(Int, Int)>(), begun: Int? = none
+  for heard in 1..=capture.size {
+    if begun is none and capture[..heard].ends_with("1111111") { begun = heard }
+    if begun is some(start) and capture[..heard].ends_with("01111110") {
+      lulls.push((start, heard - 8))
+      begun = none
+    }
+  }
+
+  if is_finished and begun is some(start) { lulls.push((start, slow_sure_end(capture))) }
+  lulls.filter(((start, end)) => capture[start..end].has('0'))
+}
+
+// Where the bits start that could be the beginning of a flag, or else the end of the capture.
+fn slow_sure_end(capture: Str) -> Int {
+  last_zero = capture.find_last('0') else return capture.size
+  if capture.size - last_zero <= 7 { last_zero } else { capture.size }
+}
+
+// Whether a zero after the first flag or seven ones is in no flag, report or counted lull, and is
+// not in the rest of a frame that was cut short.
+fn loses_a_zero(capture: Str, reports: [Report]) -> Bool {
+  var is_known = List.filled(capture.size, false), is_excused = true
+  for report in reports {
+    for i in report.offset..report.end { is_known[i] = true }
+  }
+
+  for (start, end) in slow_lulls(capture, is_finished: true) {
+    for i in start..end { is_known[i] = true }
+  }
+
+  for at in 0..slow_sure_end(capture) {
+    if reports.any(report => report.ending is :cut_short and report.offset == at) {
+      is_excused = true
+    }
+
+    if capture[at..].starts_with("1111111") { is_excused = false }
+    if capture[at..].starts_with("01111110") {
+      (is_known[at], is_known[at + 7], is_excused) = (true, true, false)
+    }
+
+    if capture[at] == '0' and not is_known[at] and not is_excused { return true }
+  }
+
+  false
+}
+
 fn slow_encode(payload: [u8]) -> Text {
   bytes = payload + slow_check(payload)
   data = bytes.map(byte => Int(byte).to_radix(2, 8).bytes.reversed().utf8_lossy()).join("")
@@ -114,6 +163,7 @@ test "a noisy capture in chunks gives what the slow receiver does" (
   expect reports == slow_deframe(text, accepts_damaged)
   expect link.dropped_count == reports.count(report => report.contents is :dropped)
   expect link.spoiled_count == reports.count(report => report.payload() is none)
+  expect link.skipped_count == slow_lulls(text, is_finished: true).size
 }
 
 test "a frame is encoded as the slow sender does it" (payload: List<u8>) {
@@ -127,7 +177,7 @@ test "one deframer follows the slow receiver at each step, through several captu
   accepts_damaged: Bool,
 ) {
   var link = if accepts_damaged { deframer.accepting_damaged() } else { Deframer.new() }
-  var capture = "", reports = List<Report>(), dropped = 0
+  var capture = "", reports = List<Report>(), dropped = 0, spoiled = 0, skipped = 0
   for step in steps + [:finish] {
     match step {
       :push(piece) => {
@@ -135,13 +185,17 @@ test "one deframer follows the slow receiver at each step, through several captu
         reports.append(link.push(Bits.parse(text_of(piece))))
         needed = max(slow_open_bits(capture), min(capture.size, 7))
         expect needed <= link.held_bits() <= needed + 7
+        expect link.skipped_count == skipped + slow_lulls(capture, is_finished: false).size
       }
       :finish => {
         reports.append(link.finish())
         expected = slow_deframe(capture, accepts_damaged)
         dropped += expected.count(report => report.contents is :dropped)
+        spoiled += expected.count(report => report.payload() is none)
+        skipped += slow_lulls(capture, is_finished: true).size
         expect reports == expected
         expect link.dropped_count == dropped and link.held_bits() == 0
+        expect link.spoiled_count == spoiled and link.skipped_count == skipped
         (capture, reports) = ("", [])
       }
     }
@@ -153,6 +207,47 @@ test "every run of up to 12 bits after a flag gives what the slow receiver does"
     for value in 0..1 << count {
       text = "01111110" + value.to_radix(2, 12)[12 - count..]
       expect deframer.deframe(Bits.parse(text)) == slow_deframe(text, accepts_damaged: false)
+    }
+  }
+}
+
+test "no zero goes missing silently, wherever the caller cuts frames short" (
+  pieces: List<Piece>,
+  steps: List<(u8, Bool)>,
+  accepts_damaged: Bool,
+) {
+  text = pieces.map(text_of).join("")
+  var link = if accepts_damaged { deframer.accepting_damaged() } else { Deframer.new() }
+  var reports = List<Report>(), at: Size = 0
+  for (size, is_cut) in steps {
+    end = min(at + size % 32, text.size)
+    reports.append(link.push(Bits.parse(text[at..end])))
+    if is_cut { reports.append(link.cut_short()) }
+    expect link.skipped_count == slow_lulls(text[..end], is_finished: false).size
+    at = end
+  }
+
+  reports.append(link.push(Bits.parse(text[at..])))
+  reports.append(link.finish())
+  expect link.spoiled_count == reports.count(report => report.payload() is none)
+  expect link.skipped_count == slow_lulls(text, is_finished: true).size
+  expect not loses_a_zero(text, reports)
+}
+
+test "every run of up to 10 bits has the slow receiver's lulls, whole or a bit at a time" {
+  (before, after) = (each("", "1111111", "01111110"), each("", "01111110"))
+  for count in 0..=10 {
+    for value in 0..1 << count {
+      text = before + value.to_radix(2, 10)[10 - count..] + after
+      capture = Bits.parse(text)
+      var whole = Deframer.new(), by_bit = Deframer.new()
+      reports = whole.push(capture) + whole.finish()
+      for i in 0..capture.size { _ = by_bit.push(capture.slice(i, i + 1)) }
+      _ = by_bit.finish()
+
+      expected = slow_lulls(text, is_finished: true).size
+      expect whole.skipped_count == expected and by_bit.skipped_count == expected
+      expect not loses_a_zero(text, reports)
     }
   }
 }
