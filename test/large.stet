@@ -63,6 +63,51 @@ fn time_stuck_line(name: Str) {
   print_rate(name, count * zeros.size, start)
 }
 
+// Reads one long lull in chunks, which has to take no memory and count at most once.
+fn time_lull(name: Str, byte: u8) {
+  chunk = Bits.of(List.filled(4096, byte))
+  count = 8 * capture_bytes / chunk.size
+  var link = Deframer.new()
+  start = Clock.monotonic()
+  _ = link.push(Bits.of([0xff]))
+  for _ in 0..count {
+    _ = link.push(chunk)
+    if link.held_bits() > 14 { panic("{name}: the lull is held") }
+  }
+
+  _ = link.finish()
+  expected = if byte == 0xff { 0 } else { 1 }
+  if link.skipped_count != expected { panic("{name}: {link.skipped_count} lulls were counted") }
+  print_rate(name, count * chunk.size, start)
+}
+
+// Sends four-byte frames with an idle line between them, and flips one bit in 10,000. Each frame
+// that's lost has to raise one of the counts that README.md says to watch.
+fn count_losses(frame_count: Size) {
+  var rng = random.new(2), link = Deframer.new(), lost = 0
+  idle = Bits.of([0xff, 0xff])
+  _ = link.push(idle)
+  for i in 0..frame_count {
+    payload = List.filled_by(4, _ => u8(rng.below(256)))
+    var sent = deframer.encode(payload), received = Bits.new()
+    sent.extend(idle)
+    for at in 0..sent.size { received.push(sent.at(at) != (rng.below(10_000) == 0)) }
+
+    // A lull isn't counted until it ends, so a copy is finished to see what's pending.
+    before = link.spoiled_count + link.skipped_count
+    if link.push(received).any(report => report.payload() == payload[..]) { continue }
+    lost += 1
+    var finished = copy link
+    _ = finished.finish()
+    if finished.spoiled_count + finished.skipped_count == before { panic("frame {i} went missing") }
+  }
+
+  _ = link.finish()
+  Console.print(
+    "{lost} of {frame_count} frames lost: {link.dropped_count} dropped, {link.spoiled_count} spoiled, {link.skipped_count} skipped"
+  )
+}
+
 fn print_rate(name: Str, bits: Size, start: MonotonicTime) {
   seconds = (Clock.monotonic() - start).float_seconds()
   Console.print("{name.pad_end(34)} {(F64(bits) / seconds / 1e9).to_fixed(2)} Gbit/s")
@@ -80,4 +125,8 @@ fn main() {
   time_line("idle ones", List.filled(capture_bytes, u8(0xff)), has_frames: false)
   time_stuck_line("stuck at zero, with a limit")
   time_line("noise", noise, has_frames: true)
+  time_lull("a lull of ones", 0xff)
+  time_lull("a lull of zeros", 0x00)
+  time_lull("a lull of aborts", 0xfe)
+  count_losses(50_000)
 }
