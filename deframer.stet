@@ -10,7 +10,8 @@ must terminate
 
 import ./bits
 import ./frame { Span, counted_on }
-import ./lull { Lull }
+import ./lull { Lull, lull_at }
+import ./lull_model { counted_before, counted_last, counted_so_far }
 import ./model {
   describe_all, ended, ended_before, frames, idled, needed_bits, open_frame, unfinished,
 }
@@ -66,6 +67,8 @@ pub type Deframer {
   pub readonly skipped_count: Int,
   // The capture so far, which only the proofs keep. What `cut_short` gave up on counts as idle.
   pub readonly heard: ProofOnly<List<Bool>>,
+  // The same, but just as it came, since giving up on a frame doesn't begin a lull.
+  pub readonly captured: ProofOnly<List<Bool>>,
   policy: Policy,
   // The end of the capture, from `buffer_offset` on. It has all of the open frame, and any bits
   // that could be the start of a mark.
@@ -79,13 +82,15 @@ pub type Deframer {
   claim 0 <= @buffer_offset <= max(@heard.size - 7, 0)
     and @buffer.list() == @heard[@buffer_offset..]
   claim is_start(@start, @buffer_offset, open_frame(@heard, @heard.size))
+  claim @captured.size == @heard.size and @buffer.list() == @captured[@buffer_offset..]
+  claim @lull == lull_at(@captured, max(@captured.size - 7, 0))
   claim @buffer.size <= needed_bits(@heard) + 7
   claim @accepts_damaged == @policy.accepts_damaged
   claim every method { @accepts_damaged == old @accepts_damaged }
 
 // Returns a deframer that drops the bytes of each frame that fails its check.
 pub fn Deframer.new() -> Deframer {
-  claim not result.accepts_damaged and result.heard == []
+  claim not result.accepts_damaged and result.heard == [] and result.captured == []
   claim result.dropped_count == 0 and result.spoiled_count == 0 and result.skipped_count == 0
 
   fresh(Policy.dropping())
@@ -95,7 +100,7 @@ pub fn Deframer.new() -> Deframer {
 // `:damaged`, with the bytes.
 pub restricted fn accepting_damaged() -> Deframer {
   weakens "Frames that fail their check are returned, so their bytes may not be what was sent."
-  claim result.accepts_damaged and result.heard == []
+  claim result.accepts_damaged and result.heard == [] and result.captured == []
   claim result.dropped_count == 0 and result.spoiled_count == 0 and result.skipped_count == 0
 
   fresh(Policy.accepting())
@@ -108,6 +113,7 @@ fn fresh(policy: Policy) -> Deframer {
     spoiled_count: 0,
     skipped_count: 0,
     heard: proof_only([]),
+    captured: proof_only([]),
     policy,
     buffer: Bits.new(),
     buffer_offset: 0,
@@ -118,19 +124,24 @@ fn fresh(policy: Policy) -> Deframer {
 
 // Adds the next bits of the capture, and reports each frame that ends in them.
 pub fn Deframer.push(edit self, chunk: Bits) -> List<Report> {
-  claim @heard == old @heard + chunk.list()
+  claim @heard == old @heard + chunk.list() and @captured == old @captured + chunk.list()
   claim ended(old @heard).is_prefix_of(ended(@heard))
   claim describe_all(result, ended(@heard)[ended(old @heard).size..], @accepts_damaged)
   claim @dropped_count == old @dropped_count + result.count(report => report.contents is :dropped)
   claim @spoiled_count == old @spoiled_count + result.count(report => report.payload() is none)
+  claim @skipped_count
+    == old @skipped_count + counted_so_far(@captured).size - counted_so_far(old @captured).size
   claim @held_bits() <= (old self).held_bits() + chunk.size
 
   from = first_unscanned(@buffer)
   proof model.only_marks_matter(@heard, @buffer_offset + from, @heard.size)
   proof model.later_bits_change_nothing(@heard, chunk.list(), @buffer_offset + from)
+  proof lull_model.only_marks_matter(@captured, @buffer_offset + from, @captured.size)
+  proof lull_model.later_bits_change_nothing(@captured, chunk.list(), @captured.size - 7)
 
   @buffer.extend(chunk)
   @heard = proof_only(@heard + chunk.list())
+  @captured = proof_only(@captured + chunk.list())
   if @buffer_offset == 0 and from == 0 { @lull = Lull.at_start(@buffer) }
   reports = read_frames(
     @buffer,
@@ -141,6 +152,7 @@ pub fn Deframer.push(edit self, chunk: Bits) -> List<Report> {
     edit @skipped_count,
     @policy,
     @heard,
+    @captured,
   )
 
   spent_bytes = min(@start else @buffer.size, first_unscanned(@buffer)) / 8
@@ -160,6 +172,7 @@ pub fn Deframer.cut_short(edit self) -> List<Report> {
   claim describe_all(result, unfinished(old @heard), @accepts_damaged)
   claim @dropped_count == old @dropped_count + result.count(report => report.contents is :dropped)
   claim @spoiled_count == old @spoiled_count + result.count(report => report.payload() is none)
+  claim @skipped_count == old @skipped_count and @captured == old @captured
   claim @held_bits() <= 14
 
   start = @start else return []
@@ -181,18 +194,20 @@ pub fn Deframer.cut_short(edit self) -> List<Report> {
 // Ends the capture, and reports the frame that this cuts short, if there is one. The next `push`
 // begins a new capture, whose offsets start at 0.
 pub fn Deframer.finish(edit self) -> List<Report> {
-  claim @heard == [] and @held_bits() == 0
+  claim @heard == [] and @captured == [] and @held_bits() == 0
   claim describe_all(result, unfinished(old @heard), @accepts_damaged)
   claim @dropped_count == old @dropped_count + result.count(report => report.contents is :dropped)
   claim @spoiled_count == old @spoiled_count + result.count(report => report.payload() is none)
+  claim @skipped_count == old @skipped_count + counted_last(old @captured).size
 
   reports = @cut_short()
-  if @lull.counts_at_end(@buffer, first_unscanned(@buffer)) {
+  if @lull.counts_at_end(@buffer, first_unscanned(@buffer), @captured) {
     @skipped_count = counted_on(@skipped_count, 1)
   }
 
   (@buffer, @buffer_offset, @start, @lull) = (Bits.new(), 0, none, :absent)
   @heard = proof_only([])
+  @captured = proof_only([])
   reports
 }
 
@@ -238,24 +253,34 @@ fn read_frames(
   edit skipped_count: Int,
   policy: Policy,
   heard: ProofOnly<List<Bool>>,
+  captured: ProofOnly<List<Bool>>,
 ) -> List<Report> {
-  require from <= buffer.size
+  require from <= first_unscanned(buffer)
   proved require 0 <= offset <= heard.size and buffer.list() == heard[offset..]
   proved require is_start(start, offset, open_frame(heard, offset + from))
+  proved require captured.size == heard.size and buffer.list() == captured[offset..]
+  proved require lull == lull_at(captured, offset + from)
   spec earlier = ended_before(heard, offset + from)
+  spec skipped_earlier = old skipped_count - counted_before(captured, offset + from).size
   claim is_start(start, offset, open_frame(heard, heard.size))
   claim earlier.is_prefix_of(ended(heard))
     and describe_all(result, ended(heard)[earlier.size..], policy.accepts_damaged)
+  claim lull == lull_at(captured, offset + first_unscanned(buffer))
+  claim skipped_count == skipped_earlier + counted_so_far(captured).size
 
   var reports = List<Report>(), at = from
   spec var found: List<Span> = []
   while next_mark(buffer, at) is some(mark) {
-    invariant at <= buffer.size and is_start(start, offset, open_frame(heard, offset + at))
+    invariant at <= first_unscanned(buffer)
+      and is_start(start, offset, open_frame(heard, offset + at))
     invariant ended_before(heard, offset + at) == earlier + found
       and describe_all(reports, found, policy.accepts_damaged)
+    invariant lull == lull_at(captured, offset + at)
+    invariant skipped_count == skipped_earlier + counted_before(captured, offset + at).size
     decreases buffer.size - at
 
     proof model.only_marks_matter(heard, offset + at, offset + mark)
+    proof lull_model.only_marks_matter(captured, offset + at, offset + mark)
     spec found = found + model.ended_by(heard, offset + mark)
 
     is_abort = buffer.at(mark + mark_size - 1)
@@ -266,7 +291,7 @@ fn read_frames(
       reports.push(frame.read(buffer, first, end, frame_offset, closer, policy))
     }
 
-    lull = lull.after_bits(buffer, at, mark)
+    lull = lull.after_bits(buffer, at, mark, captured)
     if lull is :has_zero and not is_abort { skipped_count = counted_on(skipped_count, 1) }
     lull = if is_abort { lull.after_abort() } else { :absent }
 
@@ -275,7 +300,8 @@ fn read_frames(
   }
 
   proof model.only_marks_matter(heard, offset + at, heard.size)
-  lull = lull.after_bits(buffer, at, first_unscanned(buffer))
+  proof lull_model.only_marks_matter(captured, offset + at, captured.size)
+  lull = lull.after_bits(buffer, at, first_unscanned(buffer), captured)
   reports
 }
 

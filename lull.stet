@@ -2,6 +2,8 @@
 // bits aren't kept, since all that matters is whether any was a zero.
 
 import ./bits { Bits }
+import ./lull_model { counted_last, has_zero, open_lull }
+import ./scanner { is_mark }
 
 // What's known of the lull at the place that the scan has reached.
 pub type Lull =
@@ -11,15 +13,37 @@ pub type Lull =
 
 const run_size = 7
 
+// What lull_model.stet says it should be, once the scan has reached `at`.
+pub spec fn lull_at(stream: [Bool], at: Int) -> Lull {
+  start = open_lull(stream, at) else return :absent
+  if has_zero(stream, start, at) { :has_zero } else { :only_ones }
+}
+
 // Seven ones at the very start have no zero before them, so the scanner finds no abort there.
 pub fn Lull.at_start(capture: Bits) -> Lull {
+  claim result == lull_at(capture.list(), 0)
+
   is_idle = capture.size >= run_size and last_zero(capture, 0, run_size) is none
   if is_idle { :only_ones } else { :absent }
 }
 
 // Passes over the bits from `from` up to `to`, where no mark starts.
-pub fn Lull.after_bits(self, buffer: Bits, from: Size, to: Size) -> Lull {
-  require to <= buffer.size
+pub fn Lull.after_bits(
+  self,
+  buffer: Bits,
+  from: Size,
+  to: Size,
+  stream: ProofOnly<List<Bool>>,
+) -> Lull {
+  require from <= to <= buffer.size
+  spec offset = stream.size - buffer.size
+  proved require offset >= 0 and buffer.list() == stream[offset..]
+  proved require every at in offset + from..offset + to { not is_mark(stream, at) }
+  proved require self == lull_at(stream, offset + from)
+  claim result == lull_at(stream, offset + to)
+
+  proof lull_model.only_marks_matter(stream, offset + from, offset + to)
+  proof lull_model.zeros_come_again(stream, offset + from, offset + to)
 
   // Only the last few need a look. If those are ones, the last zero before them would start a mark.
   if self is :only_ones and last_zero(buffer, max(from, to - run_size), to) is not none {
@@ -36,13 +60,22 @@ pub fn Lull.after_abort(self) -> Lull {
 
 // Whether the lull counts if the capture ends with these bits, which the scan hasn't reached. Their
 // last zero could be the start of a flag, so it's left out.
-pub fn Lull.counts_at_end(self, buffer: Bits, from: Size) -> Bool {
+pub fn Lull.counts_at_end(self, buffer: Bits, from: Size, stream: ProofOnly<List<Bool>>) -> Bool {
+  require from == max(buffer.size - run_size, 0)
+  spec offset = stream.size - buffer.size
+  proved require 0 <= offset <= max(stream.size - 7, 0) and buffer.list() == stream[offset..]
+  proved require self == lull_at(stream, offset + from)
+  claim counted_last(stream).size == if result { 1 } else { 0 }
+
+  proof lull_model.only_marks_matter(stream, offset + from, stream.size)
   end = last_zero(buffer, from, buffer.size) else buffer.size
   self is :has_zero or self is :only_ones and last_zero(buffer, from, end) is not none
 }
 
 fn last_zero(buffer: Bits, from: Size, to: Size) -> Size? {
   require to <= buffer.size
+  claim if result is some(zero) { from <= zero < to and not buffer.list()[zero] }
+  claim every i in (result else from - 1) + 1..to { buffer.list()[i] }
 
   for i in reverse from..to {
     if not buffer.at(i) { return i }

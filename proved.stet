@@ -10,6 +10,7 @@ import ./cutting
 import ./deframer { Deframer, Report, deframe, encode }
 import ./errors { flips_in_bytes, is_sure_to_be_caught }
 import ./frame { Span, body_of, describes, flag_bits }
+import ./lull_model { counted_lulls, counted_so_far }
 import ./model { describe_all, ended, ended_before, frames, open_frame, unfinished }
 import ./scanner { is_mark }
 import ./stuffing { follows_five_ones, never_has_six_ones, unstuffed }
@@ -71,15 +72,18 @@ pub fn between_flags(before: Bits, body: Bits, after: Bits) -> List<Report> {
 
 // Pushes each chunk in turn, and then ends the capture.
 fn deframe_chunks(edit link: Deframer, chunks: [Bits]) -> List<Report> {
-  proved require link.heard == []
+  proved require link.heard == [] and link.captured == []
   claim describe_all(result, frames(joined(chunks)), old link.accepts_damaged)
   claim link.dropped_count == old link.dropped_count + dropped_in(result)
   claim link.spoiled_count == old link.spoiled_count + spoiled_in(result)
+  claim link.skipped_count == old link.skipped_count + counted_lulls(joined(chunks)).size
 
   var reports = List<Report>()
   for i, chunk in chunks {
     invariant link.heard == joined(chunks[..i]) and link.accepts_damaged == old link.accepts_damaged
     invariant describe_all(reports, ended(link.heard), link.accepts_damaged)
+    invariant link.captured == link.heard
+    invariant link.skipped_count == old link.skipped_count + counted_so_far(link.captured).size
 
     reports.append(link.push(chunk))
   }
@@ -109,6 +113,26 @@ pub fn chunks_make_no_difference(chunks: [Bits], accepts_damaged: Bool) -> Bool 
   deframe_chunks(edit link, chunks) == expected
     and link.dropped_count == at_once.dropped_count
     and link.spoiled_count == at_once.spoiled_count
+    and link.skipped_count == at_once.skipped_count
+}
+
+// Returns the `skipped_count` of a capture, if `cut_short` is called after the chunks that `cuts`
+// lists.
+pub fn skipped_with_cuts(chunks: [Bits], cuts: [Int], accepts_damaged: Bool) -> Int {
+  // It depends only on the capture's bits.
+  claim result == counted_lulls(joined(chunks)).size
+
+  var link = if accepts_damaged { deframer.accepting_damaged() } else { Deframer.new() }
+  for i, chunk in chunks {
+    invariant link.captured == joined(chunks[..i])
+    invariant link.skipped_count == counted_so_far(link.captured).size
+
+    _ = link.push(chunk)
+    if cuts.has(i) { _ = link.cut_short() }
+  }
+
+  _ = link.finish()
+  link.skipped_count
 }
 
 // Deframes any chunks without the marked call.

@@ -115,3 +115,9 @@ test "a frame with a flipped bit is dropped, and the next one still comes" {
   reports = flipped_on_cable(Bits.parse("101"), "Hi", received, encode("Hi"))
   expect reports.map(report => report.contents) == [:dropped, :checked(['H', 'i'])]
 }
+
+test "a lull after a frame that was aborted or cut short counts once" {
+  chunks = ["01111110 1010 111", "1111 0010", "01111110"].map(text => Bits.parse(text))
+  cuts = each(List<Int>(), [0], [1], [0, 1, 2])
+  expect skipped_with_cuts(chunks, cuts, accepts_damaged: each(false, true)) == 1
+}
