@@ -10,6 +10,7 @@ import ./cutting
 import ./deframer { Deframer, Report, deframe, encode }
 import ./errors { flips_in_bytes, is_sure_to_be_caught }
 import ./frame { Span, body_of, describes, flag_bits }
+import ./losses { is_in_lulls, is_owed }
 import ./lull_model { counted_lulls, counted_so_far }
 import ./model { describe_all, ended, ended_before, frames, open_frame, unfinished }
 import ./scanner { is_mark }
@@ -135,6 +136,38 @@ pub fn skipped_with_cuts(chunks: [Bits], cuts: [Int], accepts_damaged: Bool) -> 
   link.skipped_count
 }
 
+// Deframes any chunks, and returns the reports, `spoiled_count` and `skipped_count`.
+pub fn with_counts(chunks: [Bits], accepts_damaged: Bool) -> (List<Report>, Int, Int) {
+  spec stream = joined(chunks)
+
+  // Nothing goes missing silently.
+  claim result.2 == counted_lulls(stream).size
+  claim every at in 0..stream.size {
+    if is_owed(stream, at) {
+      is_in_reports(at, result.0) or is_in_lulls(at, counted_lulls(stream))
+    }
+  }
+
+  // If both counts stay at 0, all those zeros were in frames that gave their payloads.
+  claim if result.1 == 0 and result.2 == 0 {
+    (every report in result.0 { report.payload() is not none }) and every at in 0..stream.size {
+      if is_owed(stream, at) { is_in_reports(at, result.0) }
+    }
+  }
+
+  var link = if accepts_damaged { deframer.accepting_damaged() } else { Deframer.new() }
+  reports = deframe_chunks(edit link, chunks)
+  prove every at in 0..stream.size {
+    if is_owed(stream, at) {
+      is_in_reports(at, reports) or is_in_lulls(at, counted_lulls(stream))
+    }
+  } by {
+    if is_owed(stream, at) { losses.no_zero_is_lost(stream, at) }
+  }
+
+  (reports, link.spoiled_count, link.skipped_count)
+}
+
 // Deframes any chunks without the marked call.
 pub fn without_the_marked_call(chunks: [Bits]) -> List<Report> {
   // The only bytes that come out are those that were on the wire at that place, with their check.
@@ -242,6 +275,10 @@ spec fn account_for_all(reports: [Report], spans: [Span], limit: Int) -> Bool {
         and reports[i].offset == spans[i].offset
         and reports[i].ending is :cut_short
   }
+}
+
+spec fn is_in_reports(at: Int, reports: [Report]) -> Bool {
+  any report in reports { report.offset <= at < report.end }
 }
 
 // Whether the bits never have a zero and then six ones.

@@ -121,3 +121,24 @@ test "a lull after a frame that was aborted or cut short counts once" {
   cuts = each(List<Int>(), [0], [1], [0, 1, 2])
   expect skipped_with_cuts(chunks, cuts, accepts_damaged: each(false, true)) == 1
 }
+
+test "wherever one flip loses a frame on an idle line, it raises a count" {
+  (wire, idle) = (encode(each("Hi", "\{}")), Bits.parse("11111111"))
+  for at in 0..wire.size {
+    flipped = Bits.parse(if wire.at(at) { "0" } else { "1" })
+    chunks = [idle, wire.slice(0, at), flipped, wire.slice(at + 1, wire.size), idle]
+    (reports, spoiled, skipped) = with_counts(chunks, accepts_damaged: false)
+    expect reports.all(report => report.payload() is none) and spoiled + skipped > 0
+  }
+}
+
+test "a clean line raises neither count" (frames: List<(List<u8>, u8)>, accepts_damaged: Bool) {
+  // Each frame is followed at once by the next, or by at least seven ones.
+  chunks = frames.flat_map(((payload, idle)) => [
+    encode(payload),
+    Bits.parse("1".repeat(if idle < 7 { 0 } else { idle })),
+  ])
+
+  (reports, spoiled, skipped) = with_counts(chunks, accepts_damaged)
+  expect reports.size == frames.size and (spoiled, skipped) == (0, 0)
+}
