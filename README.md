@@ -145,8 +145,10 @@ The marked call is the only way to damaged bytes. Whatever an importer can call,
 recovered in one place, which withholds damaged ones unless it has a `Policy` that only the marked
 call makes. A change that exposes a Policy, or that calls the package's own code to make that one,
 start a deframer or read a frame from anywhere else, doesn't compile, as test/other_routes.sh shows.
-The compiler wouldn't notice a constant that holds a whole accepting deframer, code that sets a
-deframer's private fields, or new code that unstuffs bits by itself.
+
+The compiler alone wouldn't notice an accepting Policy in a constant, whether that holds a whole
+deframer or a function uses it to set a deframer's private fields. test/marked_policy.sh fails on
+any such change, whatever its names. Neither would notice new code that unstuffs bits by itself.
 
 ## What's only tested
 - That model.stet is a fair reading of the link. Noisy captures are compared with a slow receiver

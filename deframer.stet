@@ -21,8 +21,8 @@ import ./stuffing
 
 // The marked call is the only way to damaged bytes. Whatever an importer can call, a frame's bytes
 // are only recovered by `frame.read`, which withholds damaged ones unless its policy accepts them,
-// and only the marked call makes such a policy. These claims don't see into a constant, so don't
-// keep a Policy in one.
+// and only the marked call makes such a policy. These claims don't see into a constant, so
+// test/marked_policy.sh checks that none holds one.
 claim never uses stuffing.unstuff except [frame.read]
 claim never uses Policy.accepting except [accepting_damaged]
 
