@@ -21,7 +21,7 @@ fn main() {
   }
 
   for report in link.finish() { Console.print("{report}") }
-  Console.print("{link.dropped_count} dropped")  // 0 dropped
+  Console.print("{link.spoiled_count} spoiled, {link.skipped_count} skipped")  // 0 and 0
 }
 ```
 
@@ -60,10 +60,36 @@ learn what was, match on these fields:
 | `:dropped` | failed the check, and are withheld |
 | `:damaged(bytes)` | failed the check, and are all here, with whatever stood in the check's place |
 
-`dropped_count` isn't a count of every frame that was lost:
-- A frame that ends badly but passes its check has no `payload()`, and isn't counted.
-- A frame can go unreported if noise spoils its opening flag, or turns its first seven bits into
-  ones, which look like an idle line. One flip is enough for either.
+## Watching for losses
+**Watch `spoiled_count` and `skipped_count`.** They're the same with or without the marked call.
+`dropped_count` is only the part of `spoiled_count` whose bytes were withheld, so don't add it to
+them. All three start at 0, and `finish` keeps them.
+
+`spoiled_count` goes up for each report that has no `payload()`, even one that passed its check and
+only ended badly.
+
+`skipped_count` shows the frames that got no report. One flip can spoil a frame's opening flag, or
+turn its first seven bits into ones, and then the frame is skipped as part of a *lull*.
+- A lull begins at seven ones in a row, whether they're an abort, an idle line or the capture's
+  first bits. It lasts up to the next flag, or to the end of the capture. `cut_short` neither begins
+  nor ends one.
+- It counts once if it has any zero in it, when the last bit of that flag arrives or at `finish`.
+  There, a last zero with six ones or fewer after it is left out, since it could start a flag.
+- It may be any length, and no more than 14 bits of it are held.
+
+The counts still can't show:
+- **How many frames were lost.** One lull or one spoiled report can hide several. One frame can also
+  count more than once, as when it's aborted and what's left of it is skipped. Noise on an idle line
+  counts too, though no frame was lost.
+- **A loss that's still going on.** A line that sticks at zero in a lull isn't counted until a flag
+  comes or you call `finish`.
+- **A frame that leaves no zero outside a flag,** as on a line that sticks at one, or one that the
+  probe never captured.
+- **Anything before the capture's first flag or seven ones,** since it may start in the middle of a
+  frame.
+- **What follows a call of `cut_short`,** up to the next flag or seven ones. The frame that was cut
+  short counts once, as spoiled.
+- **A wrong payload that passes its check.** See "What the check catches".
 
 ## Damaged frames
 Only a deframer from `deframer.accepting_damaged()` reports `:damaged`, which it does in place of
@@ -116,14 +142,21 @@ forgery.
 ## What's proved
 - An encoded payload is recovered exactly, at the right offset, whatever bits come before and after
   it.
-- Splitting a capture into chunks, at any places, gives the same reports and the same
-  `dropped_count` as pushing it whole.
+- Splitting a capture into chunks, at any places, gives the same reports and the same three counts
+  as pushing it whole.
 - Without the marked call, no report is `:damaged`, and any bytes in a report were on the wire at
   that place, followed by their check.
 - Any bits between two flags are reported, however garbled, if they never have six ones in a row.
 - The reports are those of the frames that model.stet defines, each once and in order, with the
   right ending. With the marked call, just the frames that fail their check are tagged `:damaged`.
   Without it, each of those adds one to `dropped_count`.
+- `spoiled_count` goes up by one for each report that has no `payload()`. `skipped_count` counts
+  just the lulls that lull_model.stet defines, as each ends, whatever the chunks and the calls of
+  `cut_short`. Both hold with or without the marked call.
+- In a finished capture with no call of `cut_short`, every zero after the first flag or seven ones
+  was in a flag, a reported frame or a counted lull, unless it could be the start of a flag at the
+  very end. If `spoiled_count` and `skipped_count` are both 0, each was in a flag or a frame that
+  gave its payload, with the same exception.
 - The check catches the three kinds of error in a frame's bytes that are listed above, for every
   payload. If they're flips on the cable that make or break no run of five ones, and the marked call
   wasn't made, the frame is reported as `:dropped`.
@@ -151,8 +184,9 @@ deframer or a function uses it to set a deframer's private fields. test/marked_p
 any such change, whatever its names. Neither would notice new code that unstuffs bits by itself.
 
 ## What's only tested
-- That model.stet is a fair reading of the link. Noisy captures are compared with a slow receiver
-  that shares no code with it, and `encode` with a slow sender.
+- That model.stet and lull_model.stet are a fair reading of the link. Noisy captures are compared
+  with a slow receiver that shares no code with them, and `encode` with a slow sender.
+- That if you call `cut_short`, the only other zeros to go missing are in the rest of that frame.
 - That the check is the CRC described above, and that it misses the two errors shown there.
 - That the ban stops a build.
 - That `10 * n + 36` bits are enough for a payload of n bytes.
