@@ -39,8 +39,6 @@ pub proof fn no_zero_is_lost(stream: [Bool], zero: Int) {
   if open_lull(stream, zero) is some(start) {
     lull_keeps_zero(stream, zero, start, stream.size)
   } else if open_frame(stream, zero) is some(start) {
-    frames_follow_flags(stream, zero)
-    prove start <= zero
     frame_keeps_zero(stream, zero, start, stream.size)
   }
 }
@@ -50,10 +48,6 @@ proof fn a_frame_or_lull_is_open(stream: [Bool], at: Int) {
   claim open_frame(stream, at) is not none or open_lull(stream, at) is not none
 
   if is_after_flag_or_ones(stream, at - 1) { a_frame_or_lull_is_open(stream, at - 1) }
-}
-
-proof fn frames_follow_flags(stream: [Bool], at: Int) {
-  claim if open_frame(stream, at) is some(start) { is_flag(stream, start - 8) }
 }
 
 // The lull that a zero is in stays open until it's counted.

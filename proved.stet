@@ -84,7 +84,6 @@ fn deframe_chunks(edit link: Deframer, chunks: [Bits]) -> List<Report> {
     invariant link.heard == joined(chunks[..i]) and link.accepts_damaged == old link.accepts_damaged
     invariant describe_all(reports, ended(link.heard), link.accepts_damaged)
     invariant link.captured == link.heard
-    invariant link.skipped_count == old link.skipped_count + counted_so_far(link.captured).size
 
     reports.append(link.push(chunk))
   }
@@ -126,6 +125,8 @@ pub fn skipped_with_cuts(chunks: [Bits], cuts: [Int], accepts_damaged: Bool) -> 
   var link = if accepts_damaged { deframer.accepting_damaged() } else { Deframer.new() }
   for i, chunk in chunks {
     invariant link.captured == joined(chunks[..i])
+
+    // A push counts the lulls that it ends, and a cut changes neither side of this.
     invariant link.skipped_count == counted_so_far(link.captured).size
 
     _ = link.push(chunk)
