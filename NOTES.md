@@ -24,9 +24,6 @@ None.
 - Bits before the first flag, or between an abort and the next flag, aren't a frame, and aren't
   reported. With no start, their bytes can't be lined up. `skipped_count` counts each lull that has
   a zero among them.
-- A lull begins at seven ones in a row, and lasts up to the next flag or the end of the capture. It's
-  counted when that flag has all come, or at `finish`, which leaves out a last zero that could start
-  a flag. `cut_short` neither begins nor ends one.
 - Frames may share a flag, and flags may share a zero. Nothing is reported between two flags that
   touch, or for a flag that's followed at once by seven ones, which is an idle line.
 - Any other bits between flags are a frame. One with fewer than two bytes fails its check. A payload
@@ -36,8 +33,8 @@ None.
 - A frame that's cut short keeps any part of its closing flag that arrived. An aborted frame stops
   before the whole run of ones, so it loses any ones that its data ended in.
 - The check of a frame that ended badly is taken to be its last two whole bytes. If that passes, the
-  frame is `:checked` and isn't counted as dropped, but `payload()` still gives none, so it's
-  counted as spoiled.
+  frame is `:checked` and isn't counted as dropped, but `payload()` still gives none, so it counts
+  as spoiled.
 - `finish` starts the offsets again at 0, and keeps all three counts. It forgets a flag that has
   partly come.
 - `cut_short` does nothing if the bits since the last flag could be the start of a flag or of an
