@@ -38,6 +38,8 @@ pub spec fn unstuffed(wire: [Bool]) -> List<Bool> {
   if is_padding(wire, wire.size - 1) { data } else { data + [last] }
 }
 
+pub spec fn padding_in(wire: [Bool]) -> Int { wire.size - unstuffed(wire).size }
+
 pub fn stuff(data: Bits) -> Bits {
   claim result.list() == stuffed(data.list())
 
@@ -85,6 +87,22 @@ pub fn unstuff(wire: Bits, from: Size, to: Size) -> Bits {
   }
 
   data
+}
+
+// Returns how many of the bits from `from` up to `to` are padding, without copying any.
+pub fn count_padding(wire: Bits, from: Size, to: Size) -> Size {
+  require from <= to <= wire.size
+  claim result == padding_in(wire.list()[from..to])
+
+  var count: Size = 0, at: Int = from
+  while at < to {
+    run = find_padded_run(wire.word_at(at))
+    has_padding = run < step_size
+    at += if has_padding { run + 6 } else { step_size }
+    if has_padding and at <= to { count += 1 }
+  }
+
+  count
 }
 
 // Returns where the first "111110" starts in a word, or `step_size` if none starts before that.

@@ -30,3 +30,18 @@ test "unstuffing undoes stuffing" (pairs: List<(u8, u8)>) {
   expect not "{wire}".contains("111111")
   expect unstuff(wire, 0, wire.size) == data
 }
+
+test "padding is counted at every place in a word, if the range has all of its run" {
+  zeros = each(0..130)
+  wire = Bits.parse("{"0".repeat(zeros)} 111110 111110 1")
+  expect count_padding(wire, 0, wire.size) == 2
+  expect count_padding(wire, 0, zeros + 11) == 1
+  expect count_padding(wire, zeros + 1, zeros + 12) == 1
+}
+
+test "the padding that's counted is what unstuffing takes out" (pairs: List<(u8, u8)>, skip: u8) {
+  wire = Bits.of(pairs.map(((a, b)) => a | ~b))
+  from = min(Int(skip), wire.size)
+  expect count_padding(wire, from, wire.size)
+    == wire.size - from - unstuff(wire, from, wire.size).size
+}
