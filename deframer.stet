@@ -31,6 +31,7 @@ claim never uses fresh except [Deframer.new, accepting_damaged]
 claim never uses frame.read except [Deframer.push, Deframer.cut_short]
 
 pub type StrayCount = frame.StrayCount
+pub type PayloadSize = frame.PayloadSize
 
 pub type Bits = bits.Bits
 pub type NotABit = bits.NotABit
@@ -46,10 +47,10 @@ pub fn encode(payload: [u8]) -> Bits {
 }
 
 // Reports each frame of a whole capture, in order.
-pub fn deframe(capture: Bits) -> List<Report> {
-  claim describe_all(result, frames(capture.list()), false)
+pub fn deframe(capture: Bits, largest_payload: PayloadSize? = none) -> List<Report> {
+  claim describe_all(result, frames(capture.list()), false, largest_payload)
 
-  var link = Deframer.new()
+  var link = Deframer.new(largest_payload)
   var reports = link.push(capture)
   reports.append(link.finish())
   reports
@@ -58,6 +59,8 @@ pub fn deframe(capture: Bits) -> List<Report> {
 // Deframes a capture that arrives in chunks.
 pub type Deframer {
   pub readonly accepts_damaged: Bool,
+  // Its limit, if it has one. A frame with more whole bytes than this and a check is too long.
+  pub readonly largest_payload: PayloadSize?,
   // How many frames it has dropped because they failed their check, in all its captures.
   pub readonly dropped_count: Int,
   // How many of its reports had no payload, for any reason, in all its captures.
@@ -65,6 +68,8 @@ pub type Deframer {
   // How many lulls had a zero in them, in all its captures. A lull lasts from seven ones up to the
   // next flag, so what arrives in one is in no report.
   pub readonly skipped_count: Int,
+  // How many frames were too long, in all its captures. Each is also counted as spoiled.
+  pub readonly too_long_count: Int,
   // The capture so far, which only the proofs keep. What `cut_short` gave up on counts as idle.
   pub readonly heard: ProofOnly<List<Bool>>,
   // The same, but just as it came, since giving up on a frame doesn't begin a lull.
@@ -87,31 +92,36 @@ pub type Deframer {
   claim @buffer.size <= needed_bits(@heard) + 7
   claim @accepts_damaged == @policy.accepts_damaged
   claim every method { @accepts_damaged == old @accepts_damaged }
+  claim every method { @largest_payload == old @largest_payload }
 
 // Returns a deframer that drops the bytes of each frame that fails its check.
-pub fn Deframer.new() -> Deframer {
+pub fn Deframer.new(largest_payload: PayloadSize? = none) -> Deframer {
   claim not result.accepts_damaged and result.heard == [] and result.captured == []
   claim result.dropped_count == 0 and result.spoiled_count == 0 and result.skipped_count == 0
+  claim result.largest_payload == largest_payload and result.too_long_count == 0
 
-  fresh(Policy.dropping())
+  fresh(Policy.dropping(), largest_payload)
 }
 
 // Returns a deframer for diagnosing a link. Where another would report `:dropped`, this one reports
 // `:damaged`, with the bytes.
-pub restricted fn accepting_damaged() -> Deframer {
+pub restricted fn accepting_damaged(largest_payload: PayloadSize? = none) -> Deframer {
   weakens "Frames that fail their check are returned, so their bytes may not be what was sent."
   claim result.accepts_damaged and result.heard == [] and result.captured == []
   claim result.dropped_count == 0 and result.spoiled_count == 0 and result.skipped_count == 0
+  claim result.largest_payload == largest_payload and result.too_long_count == 0
 
-  fresh(Policy.accepting())
+  fresh(Policy.accepting(), largest_payload)
 }
 
-fn fresh(policy: Policy) -> Deframer {
+fn fresh(policy: Policy, largest_payload: PayloadSize?) -> Deframer {
   Deframer {
     accepts_damaged: policy.accepts_damaged,
+    largest_payload,
     dropped_count: 0,
     spoiled_count: 0,
     skipped_count: 0,
+    too_long_count: 0,
     heard: proof_only([]),
     captured: proof_only([]),
     policy,
@@ -126,9 +136,16 @@ fn fresh(policy: Policy) -> Deframer {
 pub fn Deframer.push(edit self, chunk: Bits) -> List<Report> {
   claim @heard == old @heard + chunk.list() and @captured == old @captured + chunk.list()
   claim ended(old @heard).is_prefix_of(ended(@heard))
-  claim describe_all(result, ended(@heard)[ended(old @heard).size..], @accepts_damaged)
+  claim describe_all(
+    result,
+    ended(@heard)[ended(old @heard).size..],
+    @accepts_damaged,
+    @largest_payload,
+  )
   claim @dropped_count == old @dropped_count + result.count(report => report.contents is :dropped)
   claim @spoiled_count == old @spoiled_count + result.count(report => report.payload() is none)
+  claim @too_long_count
+    == old @too_long_count + result.count(report => report.contents is :too_long(_))
   claim @skipped_count
     == old @skipped_count + counted_so_far(@captured).size - counted_so_far(old @captured).size
   claim @held_bits() <= (old self).held_bits() + chunk.size
@@ -151,6 +168,7 @@ pub fn Deframer.push(edit self, chunk: Bits) -> List<Report> {
     edit @lull,
     edit @skipped_count,
     @policy,
+    @largest_payload,
     @heard,
     @captured,
   )
@@ -169,16 +187,20 @@ pub fn Deframer.push(edit self, chunk: Bits) -> List<Report> {
 pub fn Deframer.cut_short(edit self) -> List<Report> {
   claim @heard
     == if result.is_empty() { old @heard } else { idled(old @heard, old @heard.size - 7) }
-  claim describe_all(result, unfinished(old @heard), @accepts_damaged)
+  claim describe_all(result, unfinished(old @heard), @accepts_damaged, @largest_payload)
   claim @dropped_count == old @dropped_count + result.count(report => report.contents is :dropped)
   claim @spoiled_count == old @spoiled_count + result.count(report => report.payload() is none)
+  claim @too_long_count
+    == old @too_long_count + result.count(report => report.contents is :too_long(_))
   claim @skipped_count == old @skipped_count and @captured == old @captured
   claim @held_bits() <= 14
 
   start = @start else return []
   if could_be_idle(@buffer, start) { return [] }
   offset = counted_on(@buffer_offset, start)
-  reports: List<Report> = [frame.read(@buffer, start, @buffer.size, offset, :cut, @policy)]
+  reports: List<Report> = [
+    read_frame(@buffer, start, @buffer.size, offset, :cut, @policy, @largest_payload),
+  ]
 
   // The last bits are kept, since they could be the start of the next frame's flag.
   spent = first_unscanned(@buffer)
@@ -195,9 +217,11 @@ pub fn Deframer.cut_short(edit self) -> List<Report> {
 // begins a new capture, whose offsets start at 0.
 pub fn Deframer.finish(edit self) -> List<Report> {
   claim @heard == [] and @captured == [] and @held_bits() == 0
-  claim describe_all(result, unfinished(old @heard), @accepts_damaged)
+  claim describe_all(result, unfinished(old @heard), @accepts_damaged, @largest_payload)
   claim @dropped_count == old @dropped_count + result.count(report => report.contents is :dropped)
   claim @spoiled_count == old @spoiled_count + result.count(report => report.payload() is none)
+  claim @too_long_count
+    == old @too_long_count + result.count(report => report.contents is :too_long(_))
   claim @skipped_count == old @skipped_count + counted_last(old @captured).size
 
   reports = @cut_short()
@@ -226,6 +250,8 @@ pub fn Deframer.held_bits(self) -> Size {
 fn Deframer.count_losses(edit self, reports: [Report]) {
   @dropped_count = counted_on(@dropped_count, reports.count(report => report.contents is :dropped))
   @spoiled_count = counted_on(@spoiled_count, reports.count(report => report.payload() is none))
+  @too_long_count =
+    counted_on(@too_long_count, reports.count(report => report.contents is :too_long(_)))
 }
 
 // A mark that starts here or later hasn't all arrived yet.
@@ -252,6 +278,7 @@ fn read_frames(
   edit lull: Lull,
   edit skipped_count: Int,
   policy: Policy,
+  limit: PayloadSize?,
   heard: ProofOnly<List<Bool>>,
   captured: ProofOnly<List<Bool>>,
 ) -> List<Report> {
@@ -264,7 +291,7 @@ fn read_frames(
   spec skipped_earlier = old skipped_count - counted_before(captured, offset + from).size
   claim is_start(start, offset, open_frame(heard, heard.size))
   claim earlier.is_prefix_of(ended(heard))
-    and describe_all(result, ended(heard)[earlier.size..], policy.accepts_damaged)
+    and describe_all(result, ended(heard)[earlier.size..], policy.accepts_damaged, limit)
   claim lull == lull_at(captured, offset + first_unscanned(buffer))
   claim skipped_count == skipped_earlier + counted_so_far(captured).size
 
@@ -274,7 +301,7 @@ fn read_frames(
     invariant at <= first_unscanned(buffer)
       and is_start(start, offset, open_frame(heard, offset + at))
     invariant ended_before(heard, offset + at) == earlier + found
-      and describe_all(reports, found, policy.accepts_damaged)
+      and describe_all(reports, found, policy.accepts_damaged, limit)
     invariant lull == lull_at(captured, offset + at)
     invariant skipped_count == skipped_earlier + counted_before(captured, offset + at).size
     decreases buffer.size - at
@@ -288,7 +315,7 @@ fn read_frames(
     if start is some(first) and first < end {
       closer: frame.Closer = if is_abort { :abort } else { :flag }
       frame_offset = counted_on(offset, first)
-      reports.push(frame.read(buffer, first, end, frame_offset, closer, policy))
+      reports.push(read_frame(buffer, first, end, frame_offset, closer, policy, limit))
     }
 
     lull = lull.after_bits(buffer, at, mark, captured)
@@ -303,6 +330,28 @@ fn read_frames(
   proof lull_model.only_marks_matter(captured, offset + at, captured.size)
   lull = lull.after_bits(buffer, at, first_unscanned(buffer), captured)
   reports
+}
+
+// Reads the frame that's in `buffer` from `from` up to `to`, unless it's too long.
+fn read_frame(
+  buffer: Bits,
+  from: Size,
+  to: Size,
+  offset: Int,
+  closer: frame.Closer,
+  policy: Policy,
+  limit: PayloadSize?,
+) -> Report {
+  require from <= to <= buffer.size
+
+  if limit is some(largest) {
+    data_size = to - from - stuffing.count_padding(buffer, from, to)
+    if not frame.fits(data_size, largest) {
+      return frame.too_long(offset, counted_on(offset, to - from), data_size, closer)
+    }
+  }
+
+  frame.read(buffer, from, to, offset, closer, policy)
 }
 
 // Whether a place in a buffer that begins at `offset` is the same as a place in the capture.

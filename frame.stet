@@ -12,6 +12,9 @@ pub data Report { offset: Int, end: Int, ending: Ending, contents: Contents }
 
 pub type StrayCount = Int where 1 <= it <= 7
 
+// A number of bytes, without the check.
+pub type PayloadSize = Int where it >= 0
+
 pub type Ending =
   | flag                    // A flag came after a whole number of bytes, as it should.
   | stray_bits(StrayCount)  // A flag came this many bits after the last whole byte.
@@ -22,6 +25,7 @@ pub type Contents =
   | checked(List<u8>)  // The check passed. This is the payload, without the check.
   | damaged(List<u8>)  // The check failed. These are all the whole bytes, even those of the check.
   | dropped            // The check failed, so the bytes are withheld.
+  | too_long(Int)      // It's over the limit. This is how many whole bytes it had, with the check.
 
 // Returns the payload, but only if the frame passed its check and ended as it should.
 pub fn Report.payload(self) -> [u8]? {
@@ -44,6 +48,7 @@ Report is Shown {
       :checked(payload) => "check passed [{codec.hex(payload)}]"
       :damaged(bytes) => "DAMAGED [{codec.hex(bytes)}]"
       :dropped => "dropped"
+      :too_long(size) => "too long ({size} bytes)"
     }
 
     "bits {@offset}..{@end}: {ending}, {contents}"
@@ -56,8 +61,13 @@ pub type Closer = flag | abort | cut
 // A frame as it was on the wire, with its padding still in it.
 pub spec data Span { offset: Int, wire: List<Bool>, closer: Closer }
 
+// Whether a span has more whole bytes than the largest payload and its check.
+pub spec fn is_too_long(span: Span, limit: Int?) -> Bool {
+  limit is some(largest) and unstuffed(span.wire).size / 8 > largest + 2
+}
+
 // Whether this is the one right report of a span.
-pub spec fn describes(report: Report, span: Span, accepts_damaged: Bool) -> Bool {
+pub spec fn describes(report: Report, span: Span, accepts_damaged: Bool, limit: Int?) -> Bool {
   data = unstuffed(span.wire)
   bytes = packed(data)
   has_ending = match report.ending {
@@ -71,12 +81,14 @@ pub spec fn describes(report: Report, span: Span, accepts_damaged: Bool) -> Bool
     :checked(payload) => bytes == sealed(payload)
     :damaged(recovered) => not is_sealed(bytes) and accepts_damaged and recovered == bytes
     :dropped => not is_sealed(bytes) and not accepts_damaged
+    :too_long(size) => size == bytes.size
   }
 
   report.offset == span.offset
     and report.end == span.offset + span.wire.size
     and has_ending
     and has_contents
+    and (report.contents is :too_long(_)) == is_too_long(span, limit)
 }
 
 // Reads the frame that's in `buffer` from `from` up to `to`, and starts at `offset` in the capture.
@@ -90,17 +102,32 @@ pub fn read(
 ) -> Report {
   require from <= to <= buffer.size
   spec span = Span { offset, wire: buffer.list()[from..to], closer }
-  claim describes(result, span, policy.accepts_damaged)
+  claim describes(result, span, policy.accepts_damaged, none)
 
   data = unstuff(buffer, from, to)
-  ending: Ending = match closer {
-    :flag => if data.size % 8 == 0 { :flag } else { :stray_bits(data.size % 8) }
+  ending = ending_of(closer, data.size)
+  contents = judge(data.into_whole_bytes(), policy)
+  Report { offset, end: counted_on(offset, to - from), ending, contents }
+}
+
+// Whether a frame fits the limit, if it has this many bits once its padding is out.
+pub fn fits(data_size: Int, limit: PayloadSize) -> Bool { data_size / 8 - check_size <= limit }
+
+// Reports a frame that doesn't fit, which takes none of its bits.
+pub fn too_long(offset: Int, end: Int, data_size: Int, closer: Closer) -> Report {
+  require data_size >= 0
+
+  Report { offset, end, ending: ending_of(closer, data_size), contents: :too_long(data_size / 8) }
+}
+
+fn ending_of(closer: Closer, data_size: Int) -> Ending {
+  require data_size >= 0
+
+  match closer {
+    :flag => if data_size % 8 == 0 { :flag } else { :stray_bits(data_size % 8) }
     :abort => :aborted
     :cut => :cut_short
   }
-
-  contents = judge(data.into_whole_bytes(), policy)
-  Report { offset, end: counted_on(offset, to - from), ending, contents }
 }
 
 // Adds to a count of bits or frames. At 10 Gbit/s, it takes 29 years to overflow one.

@@ -61,9 +61,14 @@ pub spec fn idled(stream: [Bool], at: Int) -> List<Bool> {
 }
 
 // Whether there's a right report of each span, in order, and no other.
-pub spec fn describe_all(reports: [Report], spans: [Span], accepts_damaged: Bool) -> Bool {
+pub spec fn describe_all(
+  reports: [Report],
+  spans: [Span],
+  accepts_damaged: Bool,
+  limit: Int?,
+) -> Bool {
   reports.size == spans.size
-    and every i in 0..spans.size { describes(reports[i], spans[i], accepts_damaged) }
+    and every i in 0..spans.size { describes(reports[i], spans[i], accepts_damaged, limit) }
 }
 
 // The rest of this file is lemmas.

@@ -48,7 +48,7 @@ pub fn between_flags(before: Bits, body: Bits, after: Bits) -> List<Report> {
   spec span = Span { offset: before.size + 8, wire: body.list(), closer: :flag }
   spec is_frame = body.size > 0 and never_has_six_ones(body.list())
   claim if is_frame {
-    any report in result { describes(report, span, false) }
+    any report in result { describes(report, span, false, none) }
   }
 
   flag = Bits.of([0b0111_1110])
@@ -65,7 +65,7 @@ pub fn between_flags(before: Bits, body: Bits, after: Bits) -> List<Report> {
   proof if is_frame {
     frame_is_found(stream, before.list(), body.list(), after.list())
     model.found_frames_stay(stream, before.size + 9 + body.size, stream.size)
-    prove describes(reports[ended_before(stream, before.size + 1).size], span, false)
+    prove describes(reports[ended_before(stream, before.size + 1).size], span, false, none)
   }
 
   reports
@@ -74,7 +74,12 @@ pub fn between_flags(before: Bits, body: Bits, after: Bits) -> List<Report> {
 // Pushes each chunk in turn, and then ends the capture.
 fn deframe_chunks(edit link: Deframer, chunks: [Bits]) -> List<Report> {
   proved require link.heard == [] and link.captured == []
-  claim describe_all(result, frames(joined(chunks)), old link.accepts_damaged)
+  claim describe_all(
+    result,
+    frames(joined(chunks)),
+    old link.accepts_damaged,
+    old link.largest_payload,
+  )
   claim link.dropped_count == old link.dropped_count + dropped_in(result)
   claim link.spoiled_count == old link.spoiled_count + spoiled_in(result)
   claim link.skipped_count == old link.skipped_count + counted_lulls(joined(chunks)).size
@@ -82,7 +87,7 @@ fn deframe_chunks(edit link: Deframer, chunks: [Bits]) -> List<Report> {
   var reports = List<Report>()
   for i, chunk in chunks {
     invariant link.heard == joined(chunks[..i]) and link.accepts_damaged == old link.accepts_damaged
-    invariant describe_all(reports, ended(link.heard), link.accepts_damaged)
+    invariant describe_all(reports, ended(link.heard), link.accepts_damaged, link.largest_payload)
     invariant link.captured == link.heard
 
     reports.append(link.push(chunk))
@@ -176,7 +181,7 @@ pub fn without_the_marked_call(chunks: [Bits]) -> List<Report> {
     match report.contents {
       :checked(payload) => 0 <= report.offset <= report.end <= joined(chunks).size
         and packed(unstuffed(joined(chunks)[report.offset..report.end])) == sealed(payload)
-      :damaged(_) => false
+      :damaged(_) | :too_long(_) => false
       :dropped => true
     }
   }
@@ -271,7 +276,7 @@ spec fn is_intact(report: Report, offset: Int, payload: [u8]) -> Bool {
 // unless the span and its two flags come to more than the limit.
 spec fn account_for_all(reports: [Report], spans: [Span], limit: Int) -> Bool {
   reports.size == spans.size and every i in 0..spans.size {
-    describes(reports[i], spans[i], false)
+    describes(reports[i], spans[i], false, none)
       or spans[i].wire.size + 16 > limit
         and reports[i].offset == spans[i].offset
         and reports[i].ending is :cut_short
@@ -300,7 +305,7 @@ spec fn joined(chunks: [Bits]) -> List<Bool> { chunks.flat_map(chunk => chunk.li
 // The rest of this file is lemmas.
 
 proof fn body_reads_back(report: Report, offset: Int, payload: [u8]) {
-  require describes(report, Span { offset, wire: body_of(payload), closer: :flag }, false)
+  require describes(report, Span { offset, wire: body_of(payload), closer: :flag }, false, none)
   claim is_intact(report, offset, payload)
 
   bytes = sealed(payload)

@@ -40,19 +40,24 @@ expect_refusal() {
 
 write_program 'deframer.accepting_damaged()'
 expect_output damaged
+write_program 'deframer.accepting_damaged(largest_payload: 2)'
+expect_output damaged
 
 printf '\nlimits\n  nobody may use lab/deframer.accepting_damaged\n' >> package.stet
-expect_refusal 'over-limits: .*accepting_damaged, which nobody may use'
+for limit in '' 'largest_payload: 2'; do
+  write_program "deframer.accepting_damaged($limit)"
+  expect_refusal 'over-limits: .*accepting_damaged, which nobody may use'
 
-write_program 'deframer.Deframer.new()'
-expect_output withheld
+  write_program "deframer.Deframer.new($limit)"
+  expect_output withheld
+done
 
 # The ban can't be dodged by setting the field.
 write_program 'deframer.Deframer.new(); link.accepts_damaged = true'
 expect_refusal 'error: private-field: .*Deframer'
 
-# The counts can only be read.
-for count in dropped_count spoiled_count skipped_count; do
-  write_program "deframer.Deframer.new(); link.$count = 1"
+# The counts and the limit can only be read.
+for field in dropped_count spoiled_count skipped_count too_long_count largest_payload; do
+  write_program "deframer.Deframer.new(); link.$field = 1"
   expect_refusal 'error: private-field: .*Deframer'
 done

@@ -16,7 +16,7 @@ cd "$copy"
 # is of no use either.
 make_copy() {
   cp "$package"/*.stet .
-  sed 's/fn accepting_damaged() -> Deframer/& uses policy.Policy.accepting/' \
+  sed 's/fn accepting_damaged(.*) -> Deframer/& uses policy.Policy.accepting/' \
     "$package/deframer.stet" > deframer.stet
   cat > policy.stet <<'END'
 pub type Policy { pub readonly accepts_damaged: Bool }
@@ -48,15 +48,15 @@ expect_refusal() {
 
 in_constant='error: impure-contract: .*Policy.accepting'
 
-expect_refusal 'pub const leak: Deframer = fresh(Policy.accepting())' "$in_constant"
+expect_refusal 'pub const leak: Deframer = fresh(Policy.accepting(), none)' "$in_constant"
 expect_refusal 'const lax = Policy.accepting()
 pub fn leak(edit link: Deframer) { (link.policy, link.accepts_damaged) = (lax, true) }' \
   "$in_constant"
 
 # The same, by way of a helper or a field's default.
-expect_refusal 'fn lax() -> Deframer { fresh(Policy.accepting()) }
+expect_refusal 'fn lax() -> Deframer { fresh(Policy.accepting(), none) }
 pub const leak: List<Deframer> = [lax()]' "$in_constant"
-expect_refusal 'pub data Leak { link: Deframer = fresh(Policy.accepting()) }' "$in_constant"
+expect_refusal 'pub data Leak { link: Deframer = fresh(Policy.accepting(), none) }' "$in_constant"
 
 # The package makes the marked call for the importer.
 expect_refusal 'pub fn leak() -> Deframer uses accepting_damaged { accepting_damaged() }' \

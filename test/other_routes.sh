@@ -20,21 +20,21 @@ expect_refusal() {
 }
 
 # The importer chooses, as it could if a private constructor were made public.
-expect_refusal 'pub fn leak(policy: Policy) -> Deframer { fresh(policy) }' \
+expect_refusal 'pub fn leak(policy: Policy) -> Deframer { fresh(policy, none) }' \
   'error: not-listed: .*Policy'
 expect_refusal 'pub type Leak = Policy' 'error: other-route: .*Policy.accepting'
 
 # The package chooses for it, in a call that isn't marked.
-expect_refusal 'pub fn leak() -> Deframer { fresh(Policy.accepting()) }' \
+expect_refusal 'pub fn leak() -> Deframer { fresh(Policy.accepting(), none) }' \
   'error: other-route: .*Policy.accepting'
-expect_refusal 'pub fn leak() -> Deframer { fresh(Policy { accepts_damaged: true }) }' \
+expect_refusal 'pub fn leak() -> Deframer { fresh(Policy { accepts_damaged: true }, none) }' \
   'error: private-field: .*Policy'
 expect_refusal 'pub fn leak() -> Deframer { accepting_damaged() }' \
   'error: missing-uses: .*accepting_damaged'
 
 # The policy is kept in a constant, where the claim about Policy.accepting can't see it.
 expect_refusal 'const lax = Policy.accepting()
-pub fn leak() -> Deframer { fresh(lax) }' 'error: other-route: .*fresh'
+pub fn leak() -> Deframer { fresh(lax, none) }' 'error: other-route: .*fresh'
 expect_refusal 'const lax = Policy.accepting()
 pub fn leak(wire: Bits) -> Report { frame.read(wire, 0, wire.size, 0, :flag, lax) }' \
   'error: other-route: .*frame.read'

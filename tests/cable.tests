@@ -66,3 +66,17 @@ test "two flips pass if they're 32,767 bits apart" {
   expect payloads_in(flipped(wire, [8, 32_775])) == [wrong]
   expect is_dropped_whole(flipped(wire, [8, each(32_774, 32_776)]))
 }
+
+test "a limit of 4,093 keeps those two flips out" {
+  wire = flipped(encode(List.filled(4200, u8(0))), [8, 32_775])
+  expect deframe(wire).map(report => (report.offset, report.end)) == [(8, 33_624)]
+  expect deframe(wire, largest_payload: 4093)
+    == [Report { offset: 8, end: 33_624, ending: :flag, contents: :too_long(4202) }]
+}
+
+test "a limit of 4,094 leaves room for two flips that are that far apart" {
+  // The second is the last bit of the check, which has one bit of padding before it.
+  wire = flipped(encode(List.filled(4094, u8(0))), [8, 32_776])
+  expect deframe(wire, largest_payload: 4094).any(report => report.payload() is not none)
+  expect deframe(wire, largest_payload: 4093).map(report => report.contents) == [:too_long(4096)]
+}

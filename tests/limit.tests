@@ -1,0 +1,99 @@
+// Shows what a largest payload does to the reports and the counts.
+
+import deframer { Bits, Deframer, Ending, PayloadSize, Report, deframe, encode }
+
+const flag = "01111110"
+const hi = "{encode("Hi")}"
+const hey = "{encode("Hey")}"
+
+fn zeros(count: Size) -> Text { "0".repeat(count) }
+
+fn counts(link: Deframer) -> (Int, Int, Int, Int) {
+  (link.dropped_count, link.spoiled_count, link.skipped_count, link.too_long_count)
+}
+
+fn either_deframer(limit: PayloadSize) -> Deframer {
+  if each(false, true) { deframer.accepting_damaged(limit) } else { Deframer.new(limit) }
+}
+
+fn push_in_chunks(edit link: Deframer, text: Str, chunk_size: Size) -> List<Report> {
+  var reports = List<Report>()
+  for at in 0..text.size by chunk_size {
+    reports.append(link.push(Bits.parse(text[at..min(at + chunk_size, text.size)])))
+  }
+
+  reports
+}
+
+fn good(offset: Int, end: Int, payload: [u8]) -> Report {
+  Report { offset, end, ending: :flag, contents: :checked(payload) }
+}
+
+fn too_long(offset: Int, end: Int, ending: Ending, size: Int) -> Report {
+  Report { offset, end, ending, contents: :too_long(size) }
+}
+
+expect "{too_long(56, 96, :flag, 5)}" == "bits 56..96: closed by a flag, too long (5 bytes)"
+expect too_long(56, 96, :flag, 5).payload() is none
+
+test "a frame that's over the limit is too long, and the frames around it still come" {
+  var link = either_deframer(2)
+  expect counts(link) == (0, 0, 0, 0)
+  expected = [good(8, 40, "Hi"), too_long(56, 96, :flag, 5), good(112, 144, "Hi")]
+  expect push_in_chunks(edit link, hi + hey + hi, each(1, 48, 152)) == expected
+  expect counts(link) == (0, 1, 0, 1)
+  expect deframe(Bits.parse(hi + hey + hi), largest_payload: 2) == expected
+}
+
+test "payloads that are within the limit all come, however large it is" {
+  var link = either_deframer(each(3, 1 << 60, Int.max_value()))
+  expect push_in_chunks(edit link, hi + hey + hi, each(1, 152))
+    == [good(8, 40, "Hi"), good(56, 96, "Hey"), good(112, 144, "Hi")]
+  expect counts(link) == (0, 0, 0, 0)
+}
+
+test "padding doesn't count toward the limit" {
+  var link = Deframer.new(largest_payload: 2)
+  wire = "{encode([0xff, 0xff])}{encode(List.filled(1000, u8(0xff)))}"
+  expect push_in_chunks(edit link, wire, each(1, 61, 10_000))
+    == [good(8, 43, [0xff, 0xff]), too_long(59, 9675, :flag, 1002)]
+}
+
+test "a limit of 0 lets only an empty payload through" {
+  var link = Deframer.new(largest_payload: 0)
+  expect push_in_chunks(edit link, "{encode([])}{encode([0])}", each(1, 100))
+    == [good(8, 24, []), too_long(40, 64, :flag, 3)]
+}
+
+test "an aborted frame is too long only if it has one more whole byte" {
+  chunk_size = each(1, 200)
+  var fitting = Deframer.new(largest_payload: 2), over = Deframer.new(largest_payload: 2)
+  expect push_in_chunks(edit fitting, "{flag}{zeros(39)}1111111", chunk_size)
+    == [Report { offset: 8, end: 47, ending: :aborted, contents: :dropped }]
+  expect counts(fitting) == (1, 1, 0, 0)
+  expect push_in_chunks(edit over, "{flag}{zeros(40)}111111100{hi}", chunk_size)
+    == [too_long(8, 48, :aborted, 5), good(65, 97, "Hi")]
+  expect counts(over) == (0, 1, 1, 1)
+}
+
+test "a frame that fails its check gives no bytes if it's too long, even with the marked call" {
+  wire = Bits.parse("{flag} 1 {hi[9..]}")
+  var fitting = deframer.accepting_damaged(largest_payload: 2), over = either_deframer(1)
+  expect fitting.push(wire)
+    == [Report { offset: 8, end: 40, ending: :flag, contents: :damaged([0x49, 0x69, 0xf2, 0x08]) }]
+  expect counts(fitting) == (0, 1, 0, 0)
+  expect over.push(wire) == [too_long(8, 40, :flag, 4)] and counts(over) == (0, 1, 0, 1)
+}
+
+test "chunks don't decide which payloads get through" {
+  var link = Deframer.new(largest_payload: 256)
+  wire = [256, 257, 300, 400].map(size => "{encode(List.filled_by(size, i => u8(i % 256)))}")
+  expect push_in_chunks(edit link, wire.join(""), each(8 * 64, 8 * 4096))
+      .map(report => report.payload()?.size)
+    == [256, none, none, none]
+  expect counts(link) == (0, 3, 0, 3)
+}
+
+test "the calls that take a limit can still be passed by name" {
+  expect [encode("Hi")].flat_map(deframe) == [good(8, 40, "Hi")]
+}
