@@ -251,3 +251,64 @@ test "every run of up to 10 bits has the slow receiver's lulls, whole or a bit a
     }
   }
 }
+
+// What a limit makes of a report that would come with no limit.
+fn slow_limited(report: Report, capture: Str, limit: Int) -> Report {
+  size = capture[report.offset..report.end].replace("111110", "11111").size / 8
+  if size > limit + 2 { Report { ..report, contents: :too_long(size) } } else { report }
+}
+
+test "a noisy capture gives what the slow receiver does with a limit, whole or in chunks" (
+  pieces: List<Piece>,
+  step: u8,
+  small: u8,
+) {
+  (text, limit, size) = (pieces.map(text_of).join(""), small % 12, 1 + step % 70)
+  expected =
+    slow_deframe(text, accepts_damaged: false).map(report => slow_limited(report, text, limit))
+  expect deframer.deframe(Bits.parse(text), limit) == expected
+
+  var link = Deframer.new(limit), reports = List<Report>()
+  for at in 0..text.size by size {
+    reports.append(link.push(Bits.parse(text[at..min(at + size, text.size)])))
+  }
+
+  expect reports + link.finish() == expected
+  expect link.too_long_count == expected.count(report => report.contents is :too_long(_))
+}
+
+// `padded` sends a run of "111110", which makes a long frame that has all the padding it can.
+type Call = push(Piece) | padded(u8) | cut_short | finish
+
+test "a limit changes only the contents of frames that are too long, whatever the calls" (
+  calls: List<Call>,
+  small: u8,
+  accepts_damaged: Bool,
+) {
+  limit = small % 12
+  var free = if accepts_damaged { deframer.accepting_damaged() } else { Deframer.new() }
+  var link = if accepts_damaged { deframer.accepting_damaged(limit) } else { Deframer.new(limit) }
+  var capture = "", all = List<Report>()
+  for call in calls + [:finish] {
+    text = match call {
+      :push(piece) => text_of(piece)
+      :padded(count) => "111110".repeat(count % 32)
+      :cut_short | :finish => ""
+    }
+
+    capture += text
+    (reports, unlimited) = match call {
+      :push(_) | :padded(_) => (link.push(Bits.parse(text)), free.push(Bits.parse(text)))
+      :cut_short => (link.cut_short(), free.cut_short())
+      :finish => (link.finish(), free.finish())
+    }
+
+    expect reports == unlimited.map(report => slow_limited(report, capture, limit))
+    all.append(reports)
+    expect link.dropped_count == all.count(report => report.contents is :dropped)
+    expect link.too_long_count == all.count(report => report.contents is :too_long(_))
+    expect link.spoiled_count == all.count(report => report.payload() is none)
+    expect link.skipped_count == free.skipped_count and free.too_long_count == 0
+    if call is :finish { capture = "" }
+  }
+}
