@@ -167,6 +167,13 @@ internal fn Bits.drop_bytes(edit self, count: Size) {
   prove every i in 0..8 * @bytes.size { bit_of(@bytes, i) == bit_of(old @bytes, i + 8 * count) }
 }
 
+// Frees the room that was allocated for bits that are gone.
+internal fn Bits.shrink_to_fit(edit self) {
+  claim @list() == (old self).list()
+
+  @bytes.shrink_to_fit()
+}
+
 // Returns the whole bytes, without any bits that are left over.
 internal fn Bits.into_whole_bytes(take self) -> List<u8> {
   claim result == packed(@list())

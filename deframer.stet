@@ -8,6 +8,7 @@ must be proved
 must only panic explicitly
 must terminate
 
+import ./arriving { Arriving }
 import ./bits
 import ./frame { Span, counted_on }
 import ./lull { Lull, lull_at }
@@ -75,18 +76,18 @@ pub type Deframer {
   // The same, but just as it came, since giving up on a frame doesn't begin a lull.
   pub readonly captured: ProofOnly<List<Bool>>,
   policy: Policy,
-  // The end of the capture, from `buffer_offset` on. It has all of the open frame, and any bits
-  // that could be the start of a mark.
+  // The end of the capture, from `buffer_offset` on. It has all of the open frame, unless that's
+  // too long, and any bits that could be the start of a mark.
   buffer: Bits,
   buffer_offset: Int,
-  // Where the open frame starts in the buffer.
-  start: Size?,
+  // The open frame. If there's a limit, it has been measured as far as the scan has reached.
+  open: Arriving?,
   // The lull at the first bit that hasn't been scanned.
   lull: Lull,
 }
   claim 0 <= @buffer_offset <= max(@heard.size - 7, 0)
     and @buffer.list() == @heard[@buffer_offset..]
-  claim is_start(@start, @buffer_offset, open_frame(@heard, @heard.size))
+  claim @open?.offset == open_frame(@heard, @heard.size)
   claim @captured.size == @heard.size and @buffer.list() == @captured[@buffer_offset..]
   claim @lull == lull_at(@captured, max(@captured.size - 7, 0))
   claim @buffer.size <= needed_bits(@heard) + 7
@@ -127,7 +128,7 @@ fn fresh(policy: Policy, largest_payload: PayloadSize?) -> Deframer {
     policy,
     buffer: Bits.new(),
     buffer_offset: 0,
-    start: none,
+    open: none,
     lull: :absent,
   }
 }
@@ -164,7 +165,7 @@ pub fn Deframer.push(edit self, chunk: Bits) -> List<Report> {
     @buffer,
     @buffer_offset,
     from,
-    edit @start,
+    edit @open,
     edit @lull,
     edit @skipped_count,
     @policy,
@@ -173,10 +174,18 @@ pub fn Deframer.push(edit self, chunk: Bits) -> List<Report> {
     @captured,
   )
 
-  spent_bytes = min(@start else @buffer.size, first_unscanned(@buffer)) / 8
-  @buffer.drop_bytes(spent_bytes)
-  @buffer_offset = counted_on(@buffer_offset, 8 * spent_bytes)
-  if @start is some(start) { @start = start - 8 * spent_bytes }
+  scanned = first_unscanned(@buffer)
+  var spent = scanned
+  if edit @open is some(open) and open.offset - @buffer_offset < scanned {
+    if @largest_payload is not none { open = open.measured_to(@buffer, @buffer_offset, scanned) }
+    spent = open.first_needed(@largest_payload) - @buffer_offset
+  }
+
+  @buffer.drop_bytes(spent / 8)
+  @buffer_offset = counted_on(@buffer_offset, 8 * (spent / 8))
+
+  // With a limit, a big chunk mustn't leave a big buffer behind.
+  if @largest_payload is some(largest) and chunk.size / 8 > largest { @buffer.shrink_to_fit() }
 
   @count_losses(reports)
   reports
@@ -195,17 +204,17 @@ pub fn Deframer.cut_short(edit self) -> List<Report> {
   claim @skipped_count == old @skipped_count and @captured == old @captured
   claim @held_bits() <= 14
 
-  start = @start else return []
-  if could_be_idle(@buffer, start) { return [] }
-  offset = counted_on(@buffer_offset, start)
+  open = @open else return []
+  start = open.offset - @buffer_offset
+  if start >= 0 and could_be_idle(@buffer, start) { return [] }
   reports: List<Report> = [
-    read_frame(@buffer, start, @buffer.size, offset, :cut, @policy, @largest_payload),
+    read_frame(open, @buffer, @buffer_offset, @buffer.size, :cut, @policy, @largest_payload),
   ]
 
   // The last bits are kept, since they could be the start of the next frame's flag.
   spent = first_unscanned(@buffer)
   @buffer = @buffer.slice(spent, @buffer.size)
-  (@buffer_offset, @start) = (counted_on(@buffer_offset, spent), none)
+  (@buffer_offset, @open) = (counted_on(@buffer_offset, spent), none)
   @heard = proof_only(idled(@heard, @heard.size - 7))
   proof model.only_marks_matter(@heard, 0, @heard.size)
 
@@ -229,14 +238,14 @@ pub fn Deframer.finish(edit self) -> List<Report> {
     @skipped_count = counted_on(@skipped_count, 1)
   }
 
-  (@buffer, @buffer_offset, @start, @lull) = (Bits.new(), 0, none, :absent)
+  (@buffer, @buffer_offset, @open, @lull) = (Bits.new(), 0, none, :absent)
   @heard = proof_only([])
   @captured = proof_only([])
   reports
 }
 
-// Returns how many bits it's holding. That grows for as long as a frame stays open, as it does on a
-// line that's stuck at zero, so a caller that needs a limit can test this and call `cut_short`.
+// Returns how many bits it's holding. With no limit, that grows for as long as a frame stays open,
+// as it does on a line that's stuck at zero.
 pub fn Deframer.held_bits(self) -> Size {
   // It counts all that's in the buffer.
   claim @buffer.bytes.size == (result + 7) / 8
@@ -268,13 +277,13 @@ fn could_be_idle(buffer: Bits, start: Size) -> Bool {
   true
 }
 
-// Reports the frames that are ended by the buffer's marks from `from` on, and moves `start` to the
+// Reports the frames that are ended by the buffer's marks from `from` on, and moves `open` to the
 // frame that's open after them. It also moves `lull` on, and counts the lulls that those marks end.
 fn read_frames(
   buffer: Bits,
   offset: Int,
   from: Size,
-  edit start: Size?,
+  edit open: Arriving?,
   edit lull: Lull,
   edit skipped_count: Int,
   policy: Policy,
@@ -284,12 +293,12 @@ fn read_frames(
 ) -> List<Report> {
   require from <= first_unscanned(buffer)
   proved require 0 <= offset <= heard.size and buffer.list() == heard[offset..]
-  proved require is_start(start, offset, open_frame(heard, offset + from))
+  proved require open?.offset == open_frame(heard, offset + from)
   proved require captured.size == heard.size and buffer.list() == captured[offset..]
   proved require lull == lull_at(captured, offset + from)
   spec earlier = ended_before(heard, offset + from)
   spec skipped_earlier = old skipped_count - counted_before(captured, offset + from).size
-  claim is_start(start, offset, open_frame(heard, heard.size))
+  claim open?.offset == open_frame(heard, heard.size)
   claim earlier.is_prefix_of(ended(heard))
     and describe_all(result, ended(heard)[earlier.size..], policy.accepts_damaged, limit)
   claim lull == lull_at(captured, offset + first_unscanned(buffer))
@@ -298,8 +307,7 @@ fn read_frames(
   var reports = List<Report>(), at = from
   spec var found: List<Span> = []
   while next_mark(buffer, at) is some(mark) {
-    invariant at <= first_unscanned(buffer)
-      and is_start(start, offset, open_frame(heard, offset + at))
+    invariant at <= first_unscanned(buffer) and open?.offset == open_frame(heard, offset + at)
     invariant ended_before(heard, offset + at) == earlier + found
       and describe_all(reports, found, policy.accepts_damaged, limit)
     invariant lull == lull_at(captured, offset + at)
@@ -312,17 +320,16 @@ fn read_frames(
 
     is_abort = buffer.at(mark + mark_size - 1)
     end = if is_abort { mark + 1 } else { mark }
-    if start is some(first) and first < end {
+    if open is some(closed) and closed.offset - offset < end {
       closer: frame.Closer = if is_abort { :abort } else { :flag }
-      frame_offset = counted_on(offset, first)
-      reports.push(read_frame(buffer, first, end, frame_offset, closer, policy, limit))
+      reports.push(read_frame(closed, buffer, offset, end, closer, policy, limit))
     }
 
     lull = lull.after_bits(buffer, at, mark, captured)
     if lull is :has_zero and not is_abort { skipped_count = counted_on(skipped_count, 1) }
     lull = if is_abort { lull.after_abort() } else { :absent }
 
-    start = if is_abort { none } else { mark + mark_size }
+    open = if is_abort { none } else { Arriving.at(counted_on(offset, mark + mark_size)) }
     at = mark + 1
   }
 
@@ -332,29 +339,23 @@ fn read_frames(
   reports
 }
 
-// Reads the frame that's in `buffer` from `from` up to `to`, unless it's too long.
+// Reports a frame that ends at `end` in the buffer. Only one that isn't too long has to be all
+// there.
 fn read_frame(
+  open: Arriving,
   buffer: Bits,
-  from: Size,
-  to: Size,
   offset: Int,
+  end: Size,
   closer: frame.Closer,
   policy: Policy,
   limit: PayloadSize?,
 ) -> Report {
-  require from <= to <= buffer.size
-
   if limit is some(largest) {
-    data_size = to - from - stuffing.count_padding(buffer, from, to)
-    if not frame.fits(data_size, largest) {
-      return frame.too_long(offset, counted_on(offset, to - from), data_size, closer)
+    whole = open.measured_to(buffer, offset, end)
+    if not frame.fits(whole.data_size, largest) {
+      return frame.too_long(whole.offset, whole.end, whole.data_size, closer)
     }
   }
 
-  frame.read(buffer, from, to, offset, closer, policy)
-}
-
-// Whether a place in a buffer that begins at `offset` is the same as a place in the capture.
-spec fn is_start(in_buffer: Int?, offset: Int, in_capture: Int?) -> Bool {
-  if in_buffer is some(start) { in_capture == offset + start } else { in_capture is none }
+  frame.read(buffer, open.offset - offset, end, open.offset, closer, policy)
 }

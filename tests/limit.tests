@@ -94,6 +94,38 @@ test "chunks don't decide which payloads get through" {
   expect counts(link) == (0, 3, 0, 3)
 }
 
+test "a line that's stuck at zero takes no memory, and is reported when it recovers" {
+  var link = Deframer.new(largest_payload: 256)
+  expect push_in_chunks(edit link, flag + zeros(1_000_003), each(61, 4096, 2_000_000)) == []
+  expect counts(link) == (0, 0, 0, 0) and link.held_bits() <= 2624
+  expect link.push(Bits.parse(hi))
+    == [too_long(8, 1_000_011, :stray_bits(3), 125_000), good(1_000_019, 1_000_051, "Hi")]
+  expect counts(link) == (0, 1, 0, 1)
+}
+
+test "a frame that's too long can be cut short, and finishing keeps the limit and the count" {
+  var link = Deframer.new(largest_payload: 2)
+  expect link.push(Bits.parse(flag + zeros(100))) == []
+  expect link.cut_short() == [too_long(8, 108, :cut_short, 12)]
+  expect link.push(Bits.parse(zeros(100) + hi)) == [good(216, 248, "Hi")]
+  expect link.finish() == []
+  expect link.push(Bits.parse(hey[..55])) == []
+  expect link.finish() == [too_long(8, 55, :cut_short, 5)]
+  expect counts(link) == (0, 2, 0, 2) and link.largest_payload == 2
+}
+
+test "a frame that has all the padding it can is held within the bound, at every alignment" {
+  (limit, skip) = (each(0, 1, 2, 3, 40), each(0..8))
+  wire = Bits.parse("{zeros(skip)}{encode(List.filled(limit + 9, u8(0xff)))}")
+  var link = Deframer.new(limit), reports = List<Report>()
+  for i in 0..wire.size {
+    reports.append(link.push(wire.slice(i, i + 1)))
+    expect link.held_bits() <= 10 * limit + 64
+  }
+
+  expect reports == [too_long(skip + 8, wire.size - 8, :flag, limit + 11)]
+}
+
 test "the calls that take a limit can still be passed by name" {
   expect [encode("Hi")].flat_map(deframe) == [good(8, 40, "Hi")]
 }

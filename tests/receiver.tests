@@ -309,6 +309,7 @@ test "a limit changes only the contents of frames that are too long, whatever th
     expect link.too_long_count == all.count(report => report.contents is :too_long(_))
     expect link.spoiled_count == all.count(report => report.payload() is none)
     expect link.skipped_count == free.skipped_count and free.too_long_count == 0
+    expect link.held_bits() <= 10 * Int(limit) + 64
     if call is :finish { capture = "" }
   }
 }
