@@ -244,6 +244,16 @@ pub fn Deframer.finish(edit self) -> List<Report> {
   reports
 }
 
+// Returns whether `cut_short` would now report a frame as too long. It looks at no more than twelve
+// bits, so it can be asked after every push.
+pub fn Deframer.is_overflowing(self) -> Bool {
+  claim result == unfinished(@heard).any(span => frame.is_too_long(span, @largest_payload))
+
+  largest = @largest_payload else return false
+  open = @open else return false
+  not frame.fits(open.measured_to(@buffer, @buffer_offset, @buffer.size).data_size, largest)
+}
+
 // Returns how many bits it's holding. With no limit, that grows for as long as a frame stays open,
 // as it does on a line that's stuck at zero.
 pub fn Deframer.held_bits(self) -> Size {

@@ -97,7 +97,7 @@ test "chunks don't decide which payloads get through" {
 test "a line that's stuck at zero takes no memory, and is reported when it recovers" {
   var link = Deframer.new(largest_payload: 256)
   expect push_in_chunks(edit link, flag + zeros(1_000_003), each(61, 4096, 2_000_000)) == []
-  expect counts(link) == (0, 0, 0, 0) and link.held_bits() <= 2624
+  expect counts(link) == (0, 0, 0, 0) and link.is_overflowing() and link.held_bits() <= 2624
   expect link.push(Bits.parse(hi))
     == [too_long(8, 1_000_011, :stray_bits(3), 125_000), good(1_000_019, 1_000_051, "Hi")]
   expect counts(link) == (0, 1, 0, 1)
@@ -105,13 +105,27 @@ test "a line that's stuck at zero takes no memory, and is reported when it recov
 
 test "a frame that's too long can be cut short, and finishing keeps the limit and the count" {
   var link = Deframer.new(largest_payload: 2)
-  expect link.push(Bits.parse(flag + zeros(100))) == []
-  expect link.cut_short() == [too_long(8, 108, :cut_short, 12)]
+  expect link.push(Bits.parse(flag + zeros(100))) == [] and link.is_overflowing()
+  expect link.cut_short() == [too_long(8, 108, :cut_short, 12)] and not link.is_overflowing()
   expect link.push(Bits.parse(zeros(100) + hi)) == [good(216, 248, "Hi")]
   expect link.finish() == []
   expect link.push(Bits.parse(hey[..55])) == []
   expect link.finish() == [too_long(8, 55, :cut_short, 5)]
   expect counts(link) == (0, 2, 0, 2) and link.largest_payload == 2
+}
+
+test "the start of a closing flag can overflow a frame that then turns out to fit" {
+  var link = Deframer.new(largest_payload: 2)
+  expect link.push(Bits.parse(hi[..40] + zeros(7))) == [] and not link.is_overflowing()
+  expect link.push(Bits.parse("0111111")) == [] and link.is_overflowing()
+  expect link.push(Bits.parse("0")) == [Report { ..good(8, 47, "Hi"), ending: :stray_bits(7) }]
+  expect not link.is_overflowing() and counts(link) == (0, 1, 0, 0)
+}
+
+test "eight stray bits are a byte, and make that frame too long" {
+  var link = Deframer.new(largest_payload: 2)
+  expect push_in_chunks(edit link, hi[..40] + zeros(8) + flag, each(1, 48, 56))
+    == [too_long(8, 48, :flag, 5)]
 }
 
 test "a frame that has all the padding it can is held within the bound, at every alignment" {

@@ -310,6 +310,11 @@ test "a limit changes only the contents of frames that are too long, whatever th
     expect link.spoiled_count == all.count(report => report.payload() is none)
     expect link.skipped_count == free.skipped_count and free.too_long_count == 0
     expect link.held_bits() <= 10 * Int(limit) + 64
+
+    var given_up = copy link
+    expect link.is_overflowing()
+      == given_up.cut_short().any(report => report.contents is :too_long(_))
+    expect not free.is_overflowing()
     if call is :finish { capture = "" }
   }
 }
