@@ -1,18 +1,18 @@
 // Deframes long captures, checks what comes out, and prints how fast that went.
 
-import deframer { Bits, Deframer }
+import deframer { Bits, Contents, Deframer, PayloadSize }
 import random
 
 const capture_bytes = 16 << 20
 
 // Sends one payload over and over, after three stray bits, and reads it back in chunks.
-fn time_frames(name: Str, payload: [u8], chunk_size: Size) {
+fn time_frames(name: Str, payload: [u8], chunk_size: Size, limit: PayloadSize? = none) {
   wire = deframer.encode(payload)
   count = (8 * capture_bytes).ceil_div(wire.size)
   var capture = Bits.parse("101")
   for _ in 0..count { capture.extend(wire) }
 
-  var link = Deframer.new(), received = 0
+  var link = Deframer.new(limit), received = 0
   start = Clock.monotonic()
   var at: Size = 0
   while at < capture.size {
@@ -42,7 +42,7 @@ fn time_line(name: Str, take bytes: List<u8>, has_frames: Bool) {
   print_rate(name, capture.size, start)
 }
 
-// Reads a line that sticks at zero after each flag, as a caller that limits its memory would.
+// Reads a line that sticks at zero after each flag, as a caller that cuts frames short would.
 fn time_stuck_line(name: Str) {
   (limit, chunks_per_flag) = (1 << 20, 64)
   zeros = Bits.of(List.filled(4096, u8(0)))
@@ -61,6 +61,26 @@ fn time_stuck_line(name: Str) {
   }
 
   print_rate(name, count * zeros.size, start)
+}
+
+// Reads one frame that never closes, with a limit, and asks after each chunk if it's overflowing.
+// That would take hours if asking went over all that's held.
+fn time_open_frame(name: Str, chunk: Bits, data_per_chunk: Size, limit: PayloadSize) {
+  count = (8 * capture_bytes).ceil_div(chunk.size)
+  var link = Deframer.new(limit)
+  start = Clock.monotonic()
+  _ = link.push(Bits.of([0x7e]))
+  for i in 1..=count {
+    if not link.push(chunk).is_empty() { panic("{name}: the frame ended") }
+    if link.held_bits() > 10 * limit + 64 { panic("{name}: too much is held") }
+    if link.is_overflowing() != (i * data_per_chunk / 8 > limit + 2) {
+      panic("{name}: wrong about overflowing after {i} chunks")
+    }
+  }
+
+  expected: List<Contents> = [:too_long(count * data_per_chunk / 8)]
+  if link.finish().map(report => report.contents) != expected { panic("{name}: the wrong report") }
+  print_rate(name, count * chunk.size, start)
 }
 
 // Reads one long lull in chunks, which has to take no memory and count at most once.
@@ -123,10 +143,21 @@ fn main() {
   time_frames("one 16 MB frame, in tiny chunks", noise, 61)
   time_line("idle flags", List.filled(capture_bytes, u8(0x7e)), has_frames: false)
   time_line("idle ones", List.filled(capture_bytes, u8(0xff)), has_frames: false)
-  time_stuck_line("stuck at zero, with a limit")
+  time_stuck_line("stuck at zero, and cut short")
   time_line("noise", noise, has_frames: true)
   time_lull("a lull of ones", 0xff)
   time_lull("a lull of zeros", 0x00)
   time_lull("a lull of aborts", 0xfe)
+  time_frames("16-byte frames, with a limit", noise[..16], 32_771, limit: 16)
+  time_frames("1,500-byte frames, with a limit", noise[..1500], 32_771, limit: 1500)
+  time_frames("frames of ones, with a limit", List.filled(1500, u8(0xff)), 32_771, limit: 1500)
+  time_frames("one 16 MB frame, the largest limit", noise, 61, limit: Int.max_value())
+  time_open_frame("stuck at zero, with a limit", Bits.of(List.filled(4096, u8(0))), 32_768, 256)
+  time_open_frame(
+    "all padded, with a limit of 12 MB",
+    Bits.parse("111110".repeat(10)),
+    50,
+    12 << 20,
+  )
   count_losses(50_000)
 }
