@@ -8,9 +8,9 @@ must be proved
 must only panic explicitly
 must terminate
 
-import ./arriving { Arriving }
 import ./bits
 import ./frame { Span, counted_on }
+import ./gauge { Gauge, look_back }
 import ./lull { Lull, lull_at }
 import ./lull_model { counted_before, counted_last, counted_so_far }
 import ./model {
@@ -80,14 +80,16 @@ pub type Deframer {
   // too long, and any bits that could be the start of a mark.
   buffer: Bits,
   buffer_offset: Int,
-  // The open frame. If there's a limit, it has been measured as far as the scan has reached.
-  open: Arriving?,
+  // Where the open frame starts in the buffer. That's below 0 if its first bits weren't kept.
+  start: Int?,
+  // If there's a limit, this keeps up with the scan.
+  gauge: Gauge,
   // The lull at the first bit that hasn't been scanned.
   lull: Lull,
 }
   claim 0 <= @buffer_offset <= max(@heard.size - 7, 0)
     and @buffer.list() == @heard[@buffer_offset..]
-  claim @open?.offset == open_frame(@heard, @heard.size)
+  claim is_start(@start, @buffer_offset, open_frame(@heard, @heard.size))
   claim @captured.size == @heard.size and @buffer.list() == @captured[@buffer_offset..]
   claim @lull == lull_at(@captured, max(@captured.size - 7, 0))
   claim @buffer.size <= needed_bits(@heard) + 7
@@ -128,7 +130,8 @@ fn fresh(policy: Policy, largest_payload: PayloadSize?) -> Deframer {
     policy,
     buffer: Bits.new(),
     buffer_offset: 0,
-    open: none,
+    start: none,
+    gauge: Gauge {},
     lull: :absent,
   }
 }
@@ -165,9 +168,10 @@ pub fn Deframer.push(edit self, chunk: Bits) -> List<Report> {
     @buffer,
     @buffer_offset,
     from,
-    edit @open,
+    edit @start,
     edit @lull,
     edit @skipped_count,
+    @gauge,
     @policy,
     @largest_payload,
     @heard,
@@ -175,14 +179,16 @@ pub fn Deframer.push(edit self, chunk: Bits) -> List<Report> {
   )
 
   scanned = first_unscanned(@buffer)
-  var spent = scanned
-  if edit @open is some(open) and open.offset - @buffer_offset < scanned {
-    if @largest_payload is not none { open = open.measured_to(@buffer, @buffer_offset, scanned) }
-    spent = open.first_needed(@largest_payload) - @buffer_offset
+  var needed = min(@start else scanned, scanned)
+  if @largest_payload is some(largest) and @start is some(start) and start < scanned {
+    @gauge = @gauge.measured(@buffer, @buffer_offset, start, scanned)
+    if not frame.fits(@gauge.data_size, largest) { needed = scanned - look_back }
   }
 
-  @buffer.drop_bytes(spent / 8)
-  @buffer_offset = counted_on(@buffer_offset, 8 * (spent / 8))
+  spent_bytes = needed / 8
+  @buffer.drop_bytes(spent_bytes)
+  @buffer_offset = counted_on(@buffer_offset, 8 * spent_bytes)
+  if @start is some(start) { @start = start - 8 * spent_bytes }
 
   // With a limit, a big chunk mustn't leave a big buffer behind.
   if @largest_payload is some(largest) and chunk.size / 8 > largest { @buffer.shrink_to_fit() }
@@ -204,17 +210,18 @@ pub fn Deframer.cut_short(edit self) -> List<Report> {
   claim @skipped_count == old @skipped_count and @captured == old @captured
   claim @held_bits() <= 14
 
-  open = @open else return []
-  start = open.offset - @buffer_offset
+  start = @start else return []
   if start >= 0 and could_be_idle(@buffer, start) { return [] }
   reports: List<Report> = [
-    read_frame(open, @buffer, @buffer_offset, @buffer.size, :cut, @policy, @largest_payload),
+    read_frame(
+      @buffer, @buffer_offset, start, @buffer.size, :cut, @gauge, @policy, @largest_payload,
+    ),
   ]
 
   // The last bits are kept, since they could be the start of the next frame's flag.
   spent = first_unscanned(@buffer)
   @buffer = @buffer.slice(spent, @buffer.size)
-  (@buffer_offset, @open) = (counted_on(@buffer_offset, spent), none)
+  (@buffer_offset, @start) = (counted_on(@buffer_offset, spent), none)
   @heard = proof_only(idled(@heard, @heard.size - 7))
   proof model.only_marks_matter(@heard, 0, @heard.size)
 
@@ -238,7 +245,7 @@ pub fn Deframer.finish(edit self) -> List<Report> {
     @skipped_count = counted_on(@skipped_count, 1)
   }
 
-  (@buffer, @buffer_offset, @open, @lull) = (Bits.new(), 0, none, :absent)
+  (@buffer, @buffer_offset, @start, @gauge, @lull) = (Bits.new(), 0, none, Gauge {}, :absent)
   @heard = proof_only([])
   @captured = proof_only([])
   reports
@@ -250,8 +257,8 @@ pub fn Deframer.is_overflowing(self) -> Bool {
   claim result == unfinished(@heard).any(span => frame.is_too_long(span, @largest_payload))
 
   largest = @largest_payload else return false
-  open = @open else return false
-  not frame.fits(open.measured_to(@buffer, @buffer_offset, @buffer.size).data_size, largest)
+  start = @start else return false
+  not frame.fits(@gauge.measured(@buffer, @buffer_offset, start, @buffer.size).data_size, largest)
 }
 
 // Returns how many bits it's holding. With no limit, that grows for as long as a frame stays open,
@@ -267,8 +274,12 @@ pub fn Deframer.held_bits(self) -> Size {
 }
 
 fn Deframer.count_losses(edit self, reports: [Report]) {
+  // Most pushes lose nothing, and one pass shows that.
+  spoiled = reports.count(report => report.payload() is none)
+  if spoiled == 0 { return }
+
   @dropped_count = counted_on(@dropped_count, reports.count(report => report.contents is :dropped))
-  @spoiled_count = counted_on(@spoiled_count, reports.count(report => report.payload() is none))
+  @spoiled_count = counted_on(@spoiled_count, spoiled)
   @too_long_count =
     counted_on(@too_long_count, reports.count(report => report.contents is :too_long(_)))
 }
@@ -287,15 +298,16 @@ fn could_be_idle(buffer: Bits, start: Size) -> Bool {
   true
 }
 
-// Reports the frames that are ended by the buffer's marks from `from` on, and moves `open` to the
+// Reports the frames that are ended by the buffer's marks from `from` on, and moves `start` to the
 // frame that's open after them. It also moves `lull` on, and counts the lulls that those marks end.
 fn read_frames(
   buffer: Bits,
   offset: Int,
   from: Size,
-  edit open: Arriving?,
+  edit start: Int?,
   edit lull: Lull,
   edit skipped_count: Int,
+  gauge: Gauge,
   policy: Policy,
   limit: PayloadSize?,
   heard: ProofOnly<List<Bool>>,
@@ -303,12 +315,12 @@ fn read_frames(
 ) -> List<Report> {
   require from <= first_unscanned(buffer)
   proved require 0 <= offset <= heard.size and buffer.list() == heard[offset..]
-  proved require open?.offset == open_frame(heard, offset + from)
+  proved require is_start(start, offset, open_frame(heard, offset + from))
   proved require captured.size == heard.size and buffer.list() == captured[offset..]
   proved require lull == lull_at(captured, offset + from)
   spec earlier = ended_before(heard, offset + from)
   spec skipped_earlier = old skipped_count - counted_before(captured, offset + from).size
-  claim open?.offset == open_frame(heard, heard.size)
+  claim is_start(start, offset, open_frame(heard, heard.size))
   claim earlier.is_prefix_of(ended(heard))
     and describe_all(result, ended(heard)[earlier.size..], policy.accepts_damaged, limit)
   claim lull == lull_at(captured, offset + first_unscanned(buffer))
@@ -317,7 +329,8 @@ fn read_frames(
   var reports = List<Report>(), at = from
   spec var found: List<Span> = []
   while next_mark(buffer, at) is some(mark) {
-    invariant at <= first_unscanned(buffer) and open?.offset == open_frame(heard, offset + at)
+    invariant at <= first_unscanned(buffer)
+      and is_start(start, offset, open_frame(heard, offset + at))
     invariant ended_before(heard, offset + at) == earlier + found
       and describe_all(reports, found, policy.accepts_damaged, limit)
     invariant lull == lull_at(captured, offset + at)
@@ -330,16 +343,16 @@ fn read_frames(
 
     is_abort = buffer.at(mark + mark_size - 1)
     end = if is_abort { mark + 1 } else { mark }
-    if open is some(closed) and closed.offset - offset < end {
+    if start is some(first) and first < end {
       closer: frame.Closer = if is_abort { :abort } else { :flag }
-      reports.push(read_frame(closed, buffer, offset, end, closer, policy, limit))
+      reports.push(read_frame(buffer, offset, first, end, closer, gauge, policy, limit))
     }
 
     lull = lull.after_bits(buffer, at, mark, captured)
     if lull is :has_zero and not is_abort { skipped_count = counted_on(skipped_count, 1) }
     lull = if is_abort { lull.after_abort() } else { :absent }
 
-    open = if is_abort { none } else { Arriving.at(counted_on(offset, mark + mark_size)) }
+    start = if is_abort { none } else { mark + mark_size }
     at = mark + 1
   }
 
@@ -349,23 +362,30 @@ fn read_frames(
   reports
 }
 
-// Reports a frame that ends at `end` in the buffer. Only one that isn't too long has to be all
-// there.
-fn read_frame(
-  open: Arriving,
+// Reports the frame from `start` up to `end`, in a buffer that begins at `offset` in the capture.
+// One that's too long needn't all be there.
+inline fn read_frame(
   buffer: Bits,
   offset: Int,
+  start: Int,
   end: Size,
   closer: frame.Closer,
+  gauge: Gauge,
   policy: Policy,
   limit: PayloadSize?,
 ) -> Report {
+  frame_offset = counted_on(offset, start)
   if limit is some(largest) {
-    whole = open.measured_to(buffer, offset, end)
+    whole = gauge.measured(buffer, offset, start, end)
     if not frame.fits(whole.data_size, largest) {
-      return frame.too_long(whole.offset, whole.end, whole.data_size, closer)
+      return frame.too_long(frame_offset, whole.end, whole.data_size, closer)
     }
   }
 
-  frame.read(buffer, open.offset - offset, end, open.offset, closer, policy)
+  frame.read(buffer, start, end, frame_offset, closer, policy)
+}
+
+// Whether a place in a buffer that begins at `offset` is the same as a place in the capture.
+spec fn is_start(in_buffer: Int?, offset: Int, in_capture: Int?) -> Bool {
+  if in_buffer is some(start) { in_capture == offset + start } else { in_capture is none }
 }

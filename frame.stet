@@ -131,7 +131,7 @@ fn ending_of(closer: Closer, data_size: Int) -> Ending {
 }
 
 // Adds to a count of bits or frames. At 10 Gbit/s, it takes 29 years to overflow one.
-pub fn counted_on(count: Int, more: Size) -> Int {
+pub fn counted_on(count: Int, more: Int) -> Int {
   count.checked_add(more) else panic("the deframer has counted 2^63 bits or frames")
 }
 
