@@ -9,7 +9,7 @@ must only panic explicitly
 must terminate
 
 import ./bits
-import ./frame { Span, counted_on }
+import ./frame { Span, counted_on, describes, is_too_long }
 import ./gauge { Gauge, look_back }
 import ./lull { Lull, lull_at }
 import ./lull_model { counted_before, counted_last, counted_so_far }
@@ -92,7 +92,12 @@ pub type Deframer {
   claim is_start(@start, @buffer_offset, open_frame(@heard, @heard.size))
   claim @captured.size == @heard.size and @buffer.list() == @captured[@buffer_offset..]
   claim @lull == lull_at(@captured, max(@captured.size - 7, 0))
+  claim 0 <= @gauge.end <= max(@heard.size - 7, 0)
+  claim if @start is some(start) {
+    can_be_read(start, @buffer_offset, @gauge, @largest_payload, @heard)
+  }
   claim @buffer.size <= needed_bits(@heard) + 7
+  claim if @largest_payload is some(largest) { @buffer.size <= 10 * largest + 64 }
   claim @accepts_damaged == @policy.accepts_damaged
   claim every method { @accepts_damaged == old @accepts_damaged }
   claim every method { @largest_payload == old @largest_payload }
@@ -181,7 +186,8 @@ pub fn Deframer.push(edit self, chunk: Bits) -> List<Report> {
   scanned = first_unscanned(@buffer)
   var needed = min(@start else scanned, scanned)
   if @largest_payload is some(largest) and @start is some(start) and start < scanned {
-    @gauge = @gauge.measured(@buffer, @buffer_offset, start, scanned)
+    @gauge = @gauge.measured(@buffer, @buffer_offset, start, scanned, @heard)
+    proof stuffing.padding_is_rare(@heard[@buffer_offset + start..@gauge.end])
     if not frame.fits(@gauge.data_size, largest) { needed = scanned - look_back }
   }
 
@@ -210,11 +216,12 @@ pub fn Deframer.cut_short(edit self) -> List<Report> {
   claim @skipped_count == old @skipped_count and @captured == old @captured
   claim @held_bits() <= 14
 
+  proof model.long_frames_are_unfinished(@heard)
   start = @start else return []
   if start >= 0 and could_be_idle(@buffer, start) { return [] }
   reports: List<Report> = [
     read_frame(
-      @buffer, @buffer_offset, start, @buffer.size, :cut, @gauge, @policy, @largest_payload,
+      @buffer, @buffer_offset, start, @buffer.size, :cut, @gauge, @policy, @largest_payload, @heard,
     ),
   ]
 
@@ -254,11 +261,15 @@ pub fn Deframer.finish(edit self) -> List<Report> {
 // Returns whether `cut_short` would now report a frame as too long. It looks at no more than twelve
 // bits, so it can be asked after every push.
 pub fn Deframer.is_overflowing(self) -> Bool {
-  claim result == unfinished(@heard).any(span => frame.is_too_long(span, @largest_payload))
+  claim result == unfinished(@heard).any(span => is_too_long(span, @largest_payload))
 
+  proof model.long_frames_are_unfinished(@heard)
   largest = @largest_payload else return false
   start = @start else return false
-  not frame.fits(@gauge.measured(@buffer, @buffer_offset, start, @buffer.size).data_size, largest)
+  not frame.fits(
+    @gauge.measured(@buffer, @buffer_offset, start, @buffer.size, @heard).data_size,
+    largest,
+  )
 }
 
 // Returns how many bits it's holding. With no limit, that grows for as long as a frame stays open,
@@ -268,7 +279,19 @@ pub fn Deframer.held_bits(self) -> Size {
   claim @buffer.bytes.size == (result + 7) / 8
 
   // That's only the bits that are still needed, and the rest of the byte that they start in.
-  claim needed_bits(@heard) <= result <= needed_bits(@heard) + 7
+  claim result <= needed_bits(@heard) + 7
+
+  // It has all of those, unless the open frame is too long.
+  claim needed_bits(@heard) <= result
+    or unfinished(@heard).any(span => is_too_long(span, @largest_payload))
+  claim if @largest_payload is some(largest) { result <= 10 * largest + 64 }
+
+  proof model.long_frames_are_unfinished(@heard)
+  proof if @start is some(start) and start < 0 {
+    stuffing.padding_adds_up(@heard[@buffer_offset + start..], @gauge.end - @buffer_offset - start)
+    prove @heard[@buffer_offset + start..][..@gauge.end - @buffer_offset - start]
+      == @heard[@buffer_offset + start..@gauge.end]
+  }
 
   @buffer.size
 }
@@ -316,11 +339,14 @@ fn read_frames(
   require from <= first_unscanned(buffer)
   proved require 0 <= offset <= heard.size and buffer.list() == heard[offset..]
   proved require is_start(start, offset, open_frame(heard, offset + from))
+  proved require 0 <= gauge.end <= offset + from
+  proved require if start is some(first) { can_be_read(first, offset, gauge, limit, heard) }
   proved require captured.size == heard.size and buffer.list() == captured[offset..]
   proved require lull == lull_at(captured, offset + from)
   spec earlier = ended_before(heard, offset + from)
   spec skipped_earlier = old skipped_count - counted_before(captured, offset + from).size
   claim is_start(start, offset, open_frame(heard, heard.size))
+  claim if start is some(first) { can_be_read(first, offset, gauge, limit, heard) }
   claim earlier.is_prefix_of(ended(heard))
     and describe_all(result, ended(heard)[earlier.size..], policy.accepts_damaged, limit)
   claim lull == lull_at(captured, offset + first_unscanned(buffer))
@@ -331,6 +357,8 @@ fn read_frames(
   while next_mark(buffer, at) is some(mark) {
     invariant at <= first_unscanned(buffer)
       and is_start(start, offset, open_frame(heard, offset + at))
+    invariant from <= at
+      and if start is some(first) { can_be_read(first, offset, gauge, limit, heard) }
     invariant ended_before(heard, offset + at) == earlier + found
       and describe_all(reports, found, policy.accepts_damaged, limit)
     invariant lull == lull_at(captured, offset + at)
@@ -345,7 +373,7 @@ fn read_frames(
     end = if is_abort { mark + 1 } else { mark }
     if start is some(first) and first < end {
       closer: frame.Closer = if is_abort { :abort } else { :flag }
-      reports.push(read_frame(buffer, offset, first, end, closer, gauge, policy, limit))
+      reports.push(read_frame(buffer, offset, first, end, closer, gauge, policy, limit, heard))
     }
 
     lull = lull.after_bits(buffer, at, mark, captured)
@@ -373,16 +401,39 @@ inline fn read_frame(
   gauge: Gauge,
   policy: Policy,
   limit: PayloadSize?,
+  heard: ProofOnly<List<Bool>>,
 ) -> Report {
+  require start <= end <= buffer.size
+  proved require 0 <= offset <= heard.size and buffer.list() == heard[offset..]
+  proved require can_be_read(start, offset, gauge, limit, heard) and gauge.end <= offset + end
+  spec span = Span { offset: offset + start, wire: heard[offset + start..offset + end], closer }
+  claim describes(result, span, policy.accepts_damaged, limit)
+
+  // A frame that was too long can't have become shorter.
+  proof if start < 0 {
+    stuffing.padding_adds_up(span.wire, gauge.end - span.offset)
+    prove span.wire[..gauge.end - span.offset] == heard[span.offset..gauge.end]
+  }
+
   frame_offset = counted_on(offset, start)
   if limit is some(largest) {
-    whole = gauge.measured(buffer, offset, start, end)
+    whole = gauge.measured(buffer, offset, start, end, heard)
     if not frame.fits(whole.data_size, largest) {
       return frame.too_long(frame_offset, whole.end, whole.data_size, closer)
     }
   }
 
   frame.read(buffer, start, end, frame_offset, closer, policy)
+}
+
+// Whether enough is known to report the frame that starts at `start` in the buffer. Either it's all
+// there, or the gauge has found it too long and can go on measuring it.
+spec fn can_be_read(start: Int, offset: Int, gauge: Gauge, limit: Int?, heard: [Bool]) -> Bool {
+  gauge.is_right(heard, offset + start)
+    and (start >= 0
+      or limit is some(largest)
+        and gauge.data_size / 8 > largest + 2
+        and offset + look_back <= gauge.end)
 }
 
 // Whether a place in a buffer that begins at `offset` is the same as a place in the capture.

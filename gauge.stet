@@ -3,7 +3,7 @@
 
 import ./bits { Bits }
 import ./frame { counted_on }
-import ./stuffing { count_padding }
+import ./stuffing { count_padding, unstuffed }
 
 // The open frame has `data_size` bits up to `end` in the capture, once its padding is out. This
 // says nothing of a frame that starts there or later, so the scan needn't reset it at each flag.
@@ -12,10 +12,35 @@ pub data Gauge { end: Int = 0, data_size: Int = 0 }
 // Whether a bit is padding depends on this many bits before it.
 pub const look_back = 5
 
+// Whether it's right about a frame that starts at `start` in the stream.
+pub spec fn Gauge.is_right(self, stream: [Bool], start: Int) -> Bool {
+  0 <= start
+    and 0 <= @end <= stream.size
+    and if start < @end { @data_size == unstuffed(stream[start..@end]).size }
+}
+
 // Measures the frame from `start` up to `to`, in a buffer that begins at `offset` in the capture.
 // It doesn't go over what has been measured already.
-pub fn Gauge.measured(self, buffer: Bits, offset: Int, start: Int, to: Size) -> Gauge {
+pub fn Gauge.measured(
+  self,
+  buffer: Bits,
+  offset: Int,
+  start: Int,
+  to: Size,
+  stream: ProofOnly<List<Bool>>,
+) -> Gauge {
+  require start <= to <= buffer.size
+  proved require 0 <= offset <= stream.size and buffer.list() == stream[offset..]
+  proved require @is_right(stream, offset + start) and @end <= offset + to
+  proved require start >= 0 or offset + look_back <= @end
+  claim result.end == offset + to
+  claim result.data_size == unstuffed(stream[offset + start..offset + to]).size
+
   (from, known) = if start < @end - offset { (@end - offset, @data_size) } else { (start, 0) }
+  spec wire = stream[offset + start..offset + to]
+  proof stuffing.padding_adds_up(wire, from - start)
+  prove wire[..from - start] == stream[offset + start..offset + from]
+  prove wire[max(from - start - 5, 0)..] == buffer.list()[max(start, from - look_back)..to]
   padding = count_padding(buffer, max(start, from - look_back), to)
   Gauge { end: counted_on(offset, to), data_size: known + (to - from - padding) }
 }

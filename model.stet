@@ -87,6 +87,24 @@ pub proof fn later_bits_change_nothing(stream: [Bool], later: [Bool], at: Int) {
   if at > 0 { later_bits_change_nothing(stream, later, at - 1) }
 }
 
+// Eight bits that could be the start of a flag or of an idle line would have made a mark.
+pub proof fn long_frames_are_unfinished(stream: [Bool]) {
+  claim if open_frame(stream, stream.size) is some(start) and start + 8 <= stream.size {
+    unfinished(stream).size == 1
+  }
+
+  no_mark_since_flag(stream, stream.size)
+  if open_frame(stream, stream.size) is some(start) {
+    prove not is_mark(stream, start - 1) and not is_mark(stream, start)
+  }
+}
+
+proof fn no_mark_since_flag(stream: [Bool], at: Int) {
+  claim if open_frame(stream, at) is some(start) {
+    not stream[start - 1] and every i in start - 1..at { not is_mark(stream, i) }
+  }
+}
+
 pub proof fn found_frames_stay(stream: [Bool], from: Int, to: Int) {
   require from <= to
   claim ended_before(stream, from).is_prefix_of(ended_before(stream, to))

@@ -88,7 +88,7 @@ fn deframe_chunks(edit link: Deframer, chunks: [Bits]) -> List<Report> {
   for i, chunk in chunks {
     invariant link.heard == joined(chunks[..i]) and link.accepts_damaged == old link.accepts_damaged
     invariant describe_all(reports, ended(link.heard), link.accepts_damaged, link.largest_payload)
-    invariant link.captured == link.heard
+    invariant link.captured == link.heard and link.largest_payload == old link.largest_payload
 
     reports.append(link.push(chunk))
   }

@@ -33,6 +33,8 @@ pub spec fn stuffed(data: [Bool]) -> List<Bool> {
 }
 
 pub spec fn unstuffed(wire: [Bool]) -> List<Bool> {
+  claim result.size <= wire.size
+
   last = wire.last() else return []
   data = unstuffed(wire[..wire.size - 1])
   if is_padding(wire, wire.size - 1) { data } else { data + [last] }
@@ -94,10 +96,23 @@ pub fn count_padding(wire: Bits, from: Size, to: Size) -> Size {
   require from <= to <= wire.size
   claim result == padding_in(wire.list()[from..to])
 
+  spec body = wire.list()[from..to]
   var count: Size = 0, at: Int = from
   while at < to {
-    run = find_padded_run(wire.word_at(at))
+    invariant from <= at
+      and count == padding_in(body[..min(at, to) - from])
+      and count <= min(at, to) - from
+    invariant every i in at - from..at - from + 5 { not is_padding(body, i) }
+
+    word = wire.word_at(at)
+    run = find_padded_run(word)
     has_padding = run < step_size
+    proof unpadded_bits_are_kept(
+      body,
+      at - from,
+      min(at + if has_padding { run + 5 } else { step_size }, to) - from,
+    )
+
     at += if has_padding { run + 6 } else { step_size }
     if has_padding and at <= to { count += 1 }
   }
@@ -119,6 +134,36 @@ inline fn find_padded_run(word: u64) -> Size {
 // The rest of this file is only for the proofs.
 
 pub proof fn unstuffing_undoes_stuffing(data: [Bool]) { claim unstuffed(stuffed(data)) == data }
+
+// Padding can be counted in two parts, if the second looks back five bits.
+pub proof fn padding_adds_up(wire: [Bool], middle: Int) {
+  require 0 <= middle <= wire.size
+
+  spec back = max(middle - 5, 0)
+  claim padding_in(wire) == padding_in(wire[..middle]) + padding_in(wire[back..])
+  claim padding_in(wire[back..]) <= wire.size - middle
+
+  if middle < wire.size {
+    padding_adds_up(wire[..wire.size - 1], middle)
+    prove wire[..wire.size - 1][back..] == wire[back..][..wire.size - back - 1]
+    prove is_padding(wire, wire.size - 1) == is_padding(wire[back..], wire.size - back - 1)
+  } else {
+    unpadded_bits_are_kept(wire[back..], 0, wire.size - back)
+  }
+}
+
+// Each bit of padding comes after five ones of its own.
+pub proof fn padding_is_rare(wire: [Bool]) {
+  decreases wire.size
+  claim 6 * padding_in(wire) <= wire.size
+
+  if is_padding(wire, wire.size - 1) {
+    unpadded_bits_are_kept(wire, wire.size - 6, wire.size - 1)
+    padding_is_rare(wire[..wire.size - 6])
+  } else if wire.size > 0 {
+    padding_is_rare(wire[..wire.size - 1])
+  }
+}
 
 spec fn is_padded_run(word: u64, k: Int) -> Bool {
   has_bit(word, k)
