@@ -7,7 +7,7 @@ import ./bits { Bits, packed, unpacked }
 import ./cable { is_listed_error }
 import ./check { sealed }
 import ./cutting
-import ./deframer { Deframer, Report, deframe, encode }
+import ./deframer { Deframer, PayloadSize, Report, deframe, encode }
 import ./errors { flips_in_bytes, is_sure_to_be_caught }
 import ./frame { Span, body_of, describes, flag_bits }
 import ./losses { is_in_lulls, is_owed }
@@ -34,11 +34,43 @@ pub fn round_trip(before: Bits, payload: [u8], after: Bits) -> List<Report> {
   spec index = ended_before(stream, before.size + 1).size
   proof frame_is_found(stream, before.list(), body, after.list())
   proof model.found_frames_stay(stream, before.size + 9 + body.size, stream.size)
-  proof body_reads_back(reports[index], before.size + 8, payload)
+  proof body_reads_back(reports[index], before.size + 8, payload, none)
   proof if after.size == 0 and has_no_mark(before.list()) {
     frame_is_alone(stream, before.list(), body)
   }
 
+  reports
+}
+
+// The same, with a limit.
+pub fn round_trip_with_limit(
+  before: Bits,
+  payload: [u8],
+  after: Bits,
+  limit: PayloadSize,
+) -> List<Report> {
+  // The payload comes back exactly if it's within the limit, and otherwise its size does.
+  claim any report in result {
+    if payload.size <= limit {
+      is_intact(report, before.size + 8, payload)
+    } else {
+      report.offset == before.size + 8
+        and report.contents is :too_long(size)
+        and size == payload.size + 2
+    }
+  }
+
+  var capture = copy before
+  capture.extend(encode(payload))
+  capture.extend(after)
+  reports = deframe(capture, limit)
+
+  spec stream = capture.list()
+  spec body = body_of(payload)
+  spec index = ended_before(stream, before.size + 1).size
+  proof frame_is_found(stream, before.list(), body, after.list())
+  proof model.found_frames_stay(stream, before.size + 9 + body.size, stream.size)
+  proof body_reads_back(reports[index], before.size + 8, payload, limit)
   reports
 }
 
@@ -82,6 +114,7 @@ fn deframe_chunks(edit link: Deframer, chunks: [Bits]) -> List<Report> {
   )
   claim link.dropped_count == old link.dropped_count + dropped_in(result)
   claim link.spoiled_count == old link.spoiled_count + spoiled_in(result)
+  claim link.too_long_count == old link.too_long_count + too_long_in(result)
   claim link.skipped_count == old link.skipped_count + counted_lulls(joined(chunks)).size
 
   var reports = List<Report>()
@@ -98,8 +131,12 @@ fn deframe_chunks(edit link: Deframer, chunks: [Bits]) -> List<Report> {
 }
 
 // However a capture is split, its chunks give the reports and the counts that it gives whole, with
-// or without the marked call.
-pub fn chunks_make_no_difference(chunks: [Bits], accepts_damaged: Bool) -> Bool {
+// or without the marked call or a limit.
+pub fn chunks_make_no_difference(
+  chunks: [Bits],
+  accepts_damaged: Bool,
+  limit: PayloadSize? = none,
+) -> Bool {
   claim result
 
   var whole = Bits.new()
@@ -109,7 +146,7 @@ pub fn chunks_make_no_difference(chunks: [Bits], accepts_damaged: Bool) -> Bool 
     whole.extend(chunk)
   }
 
-  var link = if accepts_damaged { deframer.accepting_damaged() } else { Deframer.new() }
+  var link = if accepts_damaged { deframer.accepting_damaged(limit) } else { Deframer.new(limit) }
   var at_once = copy link
   var expected = at_once.push(whole)
   expected.append(at_once.finish())
@@ -119,15 +156,21 @@ pub fn chunks_make_no_difference(chunks: [Bits], accepts_damaged: Bool) -> Bool 
     and link.dropped_count == at_once.dropped_count
     and link.spoiled_count == at_once.spoiled_count
     and link.skipped_count == at_once.skipped_count
+    and link.too_long_count == at_once.too_long_count
 }
 
 // Returns the `skipped_count` of a capture, if `cut_short` is called after the chunks that `cuts`
 // lists.
-pub fn skipped_with_cuts(chunks: [Bits], cuts: [Int], accepts_damaged: Bool) -> Int {
+pub fn skipped_with_cuts(
+  chunks: [Bits],
+  cuts: [Int],
+  accepts_damaged: Bool,
+  limit: PayloadSize? = none,
+) -> Int {
   // It depends only on the capture's bits.
   claim result == counted_lulls(joined(chunks)).size
 
-  var link = if accepts_damaged { deframer.accepting_damaged() } else { Deframer.new() }
+  var link = if accepts_damaged { deframer.accepting_damaged(limit) } else { Deframer.new(limit) }
   for i, chunk in chunks {
     invariant link.captured == joined(chunks[..i])
 
@@ -143,7 +186,11 @@ pub fn skipped_with_cuts(chunks: [Bits], cuts: [Int], accepts_damaged: Bool) -> 
 }
 
 // Deframes any chunks, and returns the reports, `spoiled_count` and `skipped_count`.
-pub fn with_counts(chunks: [Bits], accepts_damaged: Bool) -> (List<Report>, Int, Int) {
+pub fn with_counts(
+  chunks: [Bits],
+  accepts_damaged: Bool,
+  limit: PayloadSize? = none,
+) -> (List<Report>, Int, Int) {
   spec stream = joined(chunks)
 
   // Nothing goes missing silently.
@@ -161,7 +208,7 @@ pub fn with_counts(chunks: [Bits], accepts_damaged: Bool) -> (List<Report>, Int,
     }
   }
 
-  var link = if accepts_damaged { deframer.accepting_damaged() } else { Deframer.new() }
+  var link = if accepts_damaged { deframer.accepting_damaged(limit) } else { Deframer.new(limit) }
   reports = deframe_chunks(edit link, chunks)
   prove every at in 0..stream.size {
     if is_owed(stream, at) {
@@ -175,20 +222,21 @@ pub fn with_counts(chunks: [Bits], accepts_damaged: Bool) -> (List<Report>, Int,
 }
 
 // Deframes any chunks without the marked call.
-pub fn without_the_marked_call(chunks: [Bits]) -> List<Report> {
+pub fn without_the_marked_call(chunks: [Bits], limit: PayloadSize? = none) -> List<Report> {
   // The only bytes that come out are those that were on the wire at that place, with their check.
   claim every report in result {
     match report.contents {
       :checked(payload) => 0 <= report.offset <= report.end <= joined(chunks).size
         and packed(unstuffed(joined(chunks)[report.offset..report.end])) == sealed(payload)
-      :damaged(_) | :too_long(_) => false
+      :damaged(_) => false
       :dropped => true
+      :too_long(_) => limit is not none
     }
   }
 
   spec stream = joined(chunks)
   proof model.spans_are_in_the_stream(stream, stream.size)
-  var link = Deframer.new()
+  var link = Deframer.new(limit)
   deframe_chunks(edit link, chunks)
 }
 
@@ -218,7 +266,8 @@ pub fn flipped_on_cable(before: Bits, payload: [u8], received: Bits, after: Bits
   between_flags(before, received, after)
 }
 
-// Deframes a capture, and limits memory as README.md says to.
+// Deframes a capture with no largest payload, and cuts a frame short when over `limit` bits are
+// held.
 pub fn within_limit(chunks: [Bits], limit: Size) -> List<Report> {
   // Each frame is reported once, at its offset, and only one that's over the limit is cut short.
   claim account_for_all(result, frames(joined(chunks)), limit)
@@ -248,7 +297,7 @@ pub fn within_limit(chunks: [Bits], limit: Size) -> List<Report> {
   reports
 }
 
-// Limits memory as README.md says to, and returns the most bits that were ever held.
+// Limits memory in the same way, and returns the most bits that were ever held.
 pub fn most_held(chunks: [Bits], limit: Size, largest_chunk: Size) -> Size {
   require every chunk in chunks { chunk.size <= largest_chunk }
   claim result <= max(limit, 14) + largest_chunk
@@ -263,6 +312,88 @@ pub fn most_held(chunks: [Bits], limit: Size, largest_chunk: Size) -> Size {
   }
 
   most
+}
+
+pub type Call = push(Bits) | cut_short | finish
+
+// Makes the same calls on two deframers, of which only the first has a limit, and returns what each
+// reports for the last.
+pub fn with_and_without_limit(
+  calls: [Call],
+  last: Call,
+  accepts_damaged: Bool,
+  limit: PayloadSize,
+) -> (List<Report>, List<Report>) {
+  // No frame is lost or moved, and the only difference is in the contents of one that's too long.
+  claim result.0.size == result.1.size
+    and every i in 0..result.0.size { is_limited(result.0[i], result.1[i], limit) }
+
+  // No payload is over the limit, and nor are the bytes of a damaged frame.
+  claim every report in result.0 {
+    match report.contents {
+      :checked(payload) => payload.size <= limit
+      :damaged(bytes) => bytes.size <= limit + 2
+      :dropped | :too_long(_) => true
+    }
+  }
+
+  var link = if accepts_damaged { deframer.accepting_damaged(limit) } else { Deframer.new(limit) }
+  var free = if accepts_damaged { deframer.accepting_damaged() } else { Deframer.new() }
+  for call in calls {
+    invariant link.heard == free.heard and link.accepts_damaged == free.accepts_damaged
+    invariant link.largest_payload == limit and free.largest_payload is none
+
+    _ = make(edit link, call)
+    _ = make(edit free, call)
+  }
+
+  (make(edit link, last), make(edit free, last))
+}
+
+// Returns how many bits a deframer with a limit holds after any calls.
+pub fn held_after(calls: [Call], accepts_damaged: Bool, limit: PayloadSize) -> Size {
+  claim result <= 10 * limit + 64
+
+  var link = if accepts_damaged { deframer.accepting_damaged(limit) } else { Deframer.new(limit) }
+  for call in calls {
+    invariant link.largest_payload == limit
+
+    _ = make(edit link, call)
+  }
+
+  link.held_bits()
+}
+
+// Whatever state a deframer is in, it's overflowing just if giving up reports a frame as too long.
+pub fn overflowing_foretells_the_cut(take link: Deframer) -> Bool {
+  claim result
+
+  is_overflowing = link.is_overflowing()
+  is_overflowing == link.cut_short().any(report => report.contents is :too_long(_))
+}
+
+fn make(edit link: Deframer, call: Call) -> List<Report> {
+  match call {
+    :push(chunk) => link.push(chunk)
+    :cut_short => link.cut_short()
+    :finish => link.finish()
+  }
+}
+
+// Whether a report is what a limit should make of the one that comes with no limit. A frame that's
+// dropped doesn't show its size, so `describes` is what says when one of those is too long.
+spec fn is_limited(report: Report, unlimited: Report, limit: Int) -> Bool {
+  :too_long(size) = report.contents else return report == unlimited
+  report.offset == unlimited.offset
+    and report.end == unlimited.end
+    and report.ending == unlimited.ending
+    and size > limit + 2
+    and match unlimited.contents {
+      :checked(payload) => size == payload.size + 2
+      :damaged(bytes) => size == bytes.size
+      :dropped => true
+      :too_long(_) => false
+    }
 }
 
 spec fn is_intact(report: Report, offset: Int, payload: [u8]) -> Bool {
@@ -298,15 +429,23 @@ spec fn dropped_in(reports: [Report]) -> Int {
   reports.count(report => report.contents is :dropped)
 }
 
+spec fn too_long_in(reports: [Report]) -> Int {
+  reports.count(report => report.contents is :too_long(_))
+}
+
 spec fn spoiled_in(reports: [Report]) -> Int { reports.count(report => report.payload() is none) }
 
 spec fn joined(chunks: [Bits]) -> List<Bool> { chunks.flat_map(chunk => chunk.list()) }
 
 // The rest of this file is lemmas.
 
-proof fn body_reads_back(report: Report, offset: Int, payload: [u8]) {
-  require describes(report, Span { offset, wire: body_of(payload), closer: :flag }, false, none)
-  claim is_intact(report, offset, payload)
+proof fn body_reads_back(report: Report, offset: Int, payload: [u8], limit: Int?) {
+  require describes(report, Span { offset, wire: body_of(payload), closer: :flag }, false, limit)
+  claim if limit is some(largest) and payload.size > largest {
+    report.contents is :too_long(size) and size == payload.size + 2
+  } else {
+    is_intact(report, offset, payload)
+  }
 
   bytes = sealed(payload)
   stuffing.unstuffing_undoes_stuffing(unpacked(bytes, 8 * bytes.size))

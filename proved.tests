@@ -142,3 +142,38 @@ test "a clean line raises neither count" (frames: List<(List<u8>, u8)>, accepts_
   (reports, spoiled, skipped) = with_counts(chunks, accepts_damaged)
   expect reports.size == frames.size and (spoiled, skipped) == (0, 0)
 }
+
+test "a payload comes back if it's within the limit, and otherwise its size does" {
+  (payload, limit) = (List.filled(each(0..4), u8(0xff)), each(0..4))
+  expect round_trip_with_limit(Bits.parse("101"), payload, Bits.new(), limit)
+      .map(report => report.contents)
+    == [if payload.size <= limit { :checked(payload) } else { :too_long(payload.size + 2) }]
+}
+
+test "a padded frame that's too long can be split at any two places" {
+  var capture = encode(List.filled(6, u8(0xff)))
+  capture.extend(Bits.parse("{"111110".repeat(5)} 11111 01111110"))
+  for second in 0..=capture.size {
+    for first in 0..=second {
+      chunks = [
+        capture.slice(0, first),
+        capture.slice(first, second),
+        capture.slice(second, capture.size),
+      ]
+      expect chunks_make_no_difference(chunks, accepts_damaged: first % 2 == 0, limit: 0)
+    }
+  }
+}
+
+test "the laws about any calls return for a line that sticks twice" {
+  stuck = Bits.parse("01111110 {"0".repeat(1000)}")
+  calls: List<Call> = [:push(stuck), :cut_short, :finish, :push(stuck)]
+  (reports, unlimited) = with_and_without_limit(calls, :finish, accepts_damaged: false, limit: 2)
+  expect unlimited == [Report { offset: 8, end: 1008, ending: :cut_short, contents: :dropped }]
+  expect reports == [Report { ..unlimited[0], contents: :too_long(125) }]
+  expect held_after(calls, accepts_damaged: false, limit: 2) == 16
+
+  var link = Deframer.new(each(2, 200))
+  _ = link.push(stuck)
+  expect overflowing_foretells_the_cut(link)
+}
