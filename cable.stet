@@ -36,6 +36,17 @@ pub proof fn listed_errors_are_caught(payload: [u8], received: [Bool]) {
   errors.errors_are_caught(bytes, packed(data))
 }
 
+// Such flips leave one frame, of the size that was sent.
+pub proof fn size_is_kept(payload: [u8], received: [Bool]) {
+  require keeps_runs(body_of(payload), received)
+  claim received.size > 0 and never_has_six_ones(received)
+  claim unstuffed(received).size == 8 * (payload.size + 2)
+
+  bytes = sealed(payload)
+  stuffing.unstuffing_undoes_stuffing(unpacked(bytes, 8 * bytes.size))
+  flips_only_move_closer(body_of(payload), received, received.size)
+}
+
 // The rest of this file is the proof.
 
 // The padding is in the same places, so taking it out loses no flip and moves none further apart.

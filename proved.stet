@@ -4,11 +4,11 @@
 must be proved
 
 import ./bits { Bits, packed, unpacked }
-import ./cable { is_listed_error }
+import ./cable { is_listed_error, keeps_runs }
 import ./check { sealed }
 import ./cutting
 import ./deframer { Deframer, PayloadSize, Report, deframe, encode }
-import ./errors { flips_in_bytes, is_sure_to_be_caught }
+import ./errors { flips, flips_in_bytes, is_sure_to_be_caught }
 import ./frame { Span, body_of, describes, flag_bits }
 import ./losses { is_in_lulls, is_owed }
 import ./lull_model { counted_lulls, counted_so_far }
@@ -75,12 +75,17 @@ pub fn round_trip_with_limit(
 }
 
 // Deframes a capture that has some bits between two flags, with any others before and after.
-pub fn between_flags(before: Bits, body: Bits, after: Bits) -> List<Report> {
+pub fn between_flags(
+  before: Bits,
+  body: Bits,
+  after: Bits,
+  limit: PayloadSize? = none,
+) -> List<Report> {
   // No frame goes missing, however garbled it is. It just mustn't hold a flag or an abort.
   spec span = Span { offset: before.size + 8, wire: body.list(), closer: :flag }
   spec is_frame = body.size > 0 and never_has_six_ones(body.list())
   claim if is_frame {
-    any report in result { describes(report, span, false, none) }
+    any report in result { describes(report, span, false, limit) }
   }
 
   flag = Bits.of([0b0111_1110])
@@ -91,13 +96,13 @@ pub fn between_flags(before: Bits, body: Bits, after: Bits) -> List<Report> {
   capture.extend(body)
   capture.extend(flag)
   capture.extend(after)
-  reports = deframe(capture)
+  reports = deframe(capture, limit)
 
   spec stream = capture.list()
   proof if is_frame {
     frame_is_found(stream, before.list(), body.list(), after.list())
     model.found_frames_stay(stream, before.size + 9 + body.size, stream.size)
-    prove describes(reports[ended_before(stream, before.size + 1).size], span, false, none)
+    prove describes(reports[ended_before(stream, before.size + 1).size], span, false, limit)
   }
 
   reports
@@ -264,6 +269,35 @@ pub fn flipped_on_cable(before: Bits, payload: [u8], received: Bits, after: Bits
 
   proof if is_listed { cable.listed_errors_are_caught(payload, received.list()) }
   between_flags(before, received, after)
+}
+
+// The same, with a limit of 4,093 bytes or less.
+pub fn flipped_twice(
+  before: Bits,
+  payload: [u8],
+  received: Bits,
+  after: Bits,
+  limit: PayloadSize,
+) -> List<Report> {
+  require limit <= 4093
+
+  // However far apart two flips are, and whatever was sent, the frame gives no bytes.
+  spec is_two_flips = keeps_runs(body_of(payload), received.list())
+    and flips(body_of(payload), received.list(), received.size).size == 2
+  claim if is_two_flips {
+    any report in result {
+      report.offset == before.size + 8
+        and report.end == report.offset + received.size
+        and report.contents is :dropped | :too_long(_)
+    }
+  }
+
+  proof if is_two_flips { cable.size_is_kept(payload, received.list()) }
+  proof if is_two_flips and payload.size <= limit {
+    cable.listed_errors_are_caught(payload, received.list())
+  }
+
+  between_flags(before, received, after, limit)
 }
 
 // Deframes a capture with no largest payload, and cuts a frame short when over `limit` bits are

@@ -177,3 +177,10 @@ test "the laws about any calls return for a line that sticks twice" {
   _ = link.push(stuck)
   expect overflowing_foretells_the_cut(link)
 }
+
+test "two flips give no bytes, whether or not the frame fits the limit" {
+  received = Bits.parse("11010010 10010110 01001111 00010000")
+  (limit, contents) = each((1, frame.Contents.too_long(4)), (4093, frame.Contents.dropped))
+  expect flipped_twice(Bits.new(), "Hi", received, Bits.new(), limit).map(report => report.contents)
+    == [contents]
+}
