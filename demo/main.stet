@@ -36,7 +36,7 @@ fn in_chunks(capture: Bits) -> List<Bits> {
 }
 
 fn run_gateway(chunks: [Bits]) {
-  var link = Deframer.new()
+  var link = Deframer.new(largest_payload: 16)
   for chunk in chunks {
     for report in link.push(chunk) {
       if report.payload() is some(payload) { Console.print("  forward {payload.utf8_lossy()}") }
@@ -44,7 +44,7 @@ fn run_gateway(chunks: [Bits]) {
   }
 
   for report in link.finish() { Console.print("  at the end, {report}") }
-  Console.print("  {link.dropped_count} dropped")
+  Console.print("  {link.spoiled_count} spoiled, {link.skipped_count} skipped")
 }
 
 fn run_bench_tool(chunks: [Bits]) {
