@@ -11,7 +11,7 @@ fn main() {
   var capture = Bits.parse("101")  // The probe started in the middle of something.
   capture.extend(deframer.encode("hello"))
 
-  var link = Deframer.new()
+  var link = Deframer.new(largest_payload: 256)
   for chunk in [capture.slice(0, 20), capture.slice(20, capture.size)] {
     for report in link.push(chunk) {
       if report.payload() is some(bytes) {
@@ -33,12 +33,15 @@ demo/main.stet reads a noisy capture as a gateway and as a bench tool. Build it 
 | `Bits.of(bytes)`, `Bits.parse("0111 1110")` | Makes a run of bits, which has `size`, `bytes`, `at`, `slice`, `push` and `extend`. |
 | `deframe(bits)` | Reports the frames of a whole capture. |
 | `Deframer.new()` | Starts a capture that comes in chunks. |
+| `Deframer.new(largest_payload: n)`, `deframe(bits, largest_payload: n)` | The same, with a limit of `n` bytes. See "A largest payload". |
 | `link.push(bits)` | Reports the frames that end in this chunk. |
 | `link.finish()` | Reports the frame that the end of the capture cuts short, if any. The next `push` starts a new capture. |
 | `link.dropped_count` | Counts the frames that were dropped for failing their check. |
 | `link.spoiled_count` | Counts the reports that had no `payload()`, for any reason. |
 | `link.skipped_count` | Counts the lulls in which something was skipped. |
-| `link.held_bits()` | Says how much is buffered, so that you can limit memory. |
+| `link.too_long_count` | Counts the frames that were over the limit. |
+| `link.is_overflowing()` | Says whether the frame that's arriving is over the limit so far. |
+| `link.held_bits()` | Says how much is buffered. |
 | `link.cut_short()` | Gives up on the frame that's arriving, if any, and reports it. The capture goes on. |
 | `encode(payload)` | Returns a frame as it goes on the wire, with both flags. |
 
@@ -59,11 +62,12 @@ learn what was, match on these fields:
 | `:checked(payload)` | passed the check, which has been taken off |
 | `:dropped` | failed the check, and are withheld |
 | `:damaged(bytes)` | failed the check, and are all here, with whatever stood in the check's place |
+| `:too_long(size)` | were over the limit, and aren't kept. There were `size` of them, check included |
 
 ## Watching for losses
 **Watch `spoiled_count` and `skipped_count`.** They're the same with or without the marked call.
-`dropped_count` is only the part of `spoiled_count` whose bytes were withheld, so don't add it to
-them. All three start at 0, and `finish` keeps them.
+`dropped_count` and `too_long_count` are separate parts of `spoiled_count`, so don't add them to it.
+All four start at 0, and `finish` keeps them.
 
 `spoiled_count` goes up for each report that has no `payload()`, even one that passed its check and
 only ended badly.
@@ -82,7 +86,8 @@ The counts still can't show:
   count more than once, as when it's aborted and what's left of it is skipped. Noise on an idle line
   counts too, though no frame was lost.
 - **A loss that's still going on.** A line that sticks at zero in a lull isn't counted until a flag
-  comes or you call `finish`.
+  comes or you call `finish`. Nor is one that sticks in a frame, but with a limit,
+  `is_overflowing()` shows that.
 - **A frame that leaves no zero outside a flag,** as on a line that sticks at one, or one that the
   probe never captured.
 - **Anything before the capture's first flag or seven ones,** since it may start in the middle of a
@@ -93,31 +98,50 @@ The counts still can't show:
 
 ## Damaged frames
 Only a deframer from `deframer.accepting_damaged()` reports `:damaged`, which it does in place of
-`:dropped`. A gateway can forbid that call in its package.stet, and a use then stops the build:
+`:dropped`. It takes a `largest_payload` too. A gateway can forbid that call in its package.stet,
+and a use then stops the build, with a limit or without:
 
     limits
       nobody may use lab/deframer.accepting_damaged
 
-## Limiting memory
-A frame can be any size, so a line that sticks at zero after a flag is buffered without end. To stop
-that, choose a limit in bits, and do this after each `push`:
+## A largest payload
+**To bound memory, give the deframer a limit.** Without one a frame can be any size, so a line that
+sticks at zero after a flag is buffered without end.
 
-    if link.held_bits() > limit { reports.append(link.cut_short()) }
+    var link = Deframer.new(largest_payload: 256)
 
-The deframer then never holds more than the limit and one chunk. A frame is only cut short if it's
-over the limit as encoded, with its flags, and the frames after it come as usual. Padding makes some
-frames a fifth longer than others, so for payloads of up to n bytes, allow `10 * n + 36` bits.
+With a limit of n bytes, it holds at most `10 * n + 64` bits after any call, whatever arrives and
+however big the chunks are. Any n from 0 up works, nothing is reserved ahead, and `finish` keeps the
+limit. `push` copies its chunk while it runs, and the buffer's spare room, which `held_bits()`
+doesn't count, stays within a few times the bound. With no limit, that room stays allocated until a
+frame is cut short or you call `finish`.
 
-`held_bits()` doesn't count the buffer's spare room, which stays allocated until a frame is cut
-short or you call `finish`.
+A frame is too long if it has more than n + 2 whole bytes once its padding is out, however it ends
+and whether or not its check would pass. It's reported when and where it would be with no limit, but
+with no bytes, even after the marked call:
+
+    bits 56..96: closed by a flag, too long (5 bytes)
+
+It counts as spoiled and as too long, and never as dropped. Every other report is the same as with
+no limit, and so is `skipped_count`.
+
+A line that's stuck gives no report until it recovers. To hear of it sooner, do this after each
+`push`:
+
+    if link.is_overflowing() { reports.append(link.cut_short()) }
+
+`is_overflowing()` is true just when `cut_short` would report a frame as too long. That counts any
+part of the closing flag that has come, so a frame that ends badly can overflow and then turn out to
+fit. An undamaged frame that fits never overflows. If you give up on frames like this, your chunks
+decide where each one is cut.
 
 ## The link
 - A frame is the flag `01111110`, the payload, the check and another flag. Between the flags, a zero
   is put after every five ones.
 - Each byte goes lowest bit first, and `Bits.of` reads bytes that way. If your probe packs them the
   other way, call `reverse_bits()` on each.
-- The check is a 16-bit CRC of the payload, sent low byte first. Its polynomial is 0x6d7b, reflected,
-  its initial value is 0xffff, and its final XOR is 0x5aa5. For "123456789" it's 0x8e4c.
+- The check is a 16-bit CRC of the payload, sent low byte first. Its polynomial is 0x6d7b,
+  reflected, its initial value is 0xffff, and its final XOR is 0x5aa5. For "123456789" it's 0x8e4c.
 
 ## What the check catches
 The check is about a frame's bytes, after the padding is taken out. If the right number of bytes
@@ -127,44 +151,51 @@ arrive, it always catches these errors in the payload and the check together:
 - two flipped bits that are less than 32,767 apart, as any two are if the payload has at most
   4,093 bytes
 
-On the cable, that covers flips between the flags **only if they make or break no run of five ones.**
-Any other flip changes the padding or where the frame ends, and so does a lost or extra bit. Then
-nothing is guaranteed, even for one bit.
+On the cable, that covers flips between the flags **only if they make or break no run of five
+ones.** Any other flip changes the padding or where the frame ends, and so does a lost or extra bit.
+Then nothing is guaranteed, even for one bit.
 
 Each of these errors is outside the guarantee, and delivers a wrong payload as good:
 - Flip bit 43 of the encoded payload `48 69 f2 08 76 21`. That makes a flag, and `48 69` comes out,
   since `f2 08` is its check.
-- Flip bits 8 and 32,775 of an encoded payload of 4,200 zero bytes. They're 32,767 apart.
+- Flip bits 8 and 32,775 of an encoded payload of 4,200 zero bytes. They're 32,767 apart. **A limit
+  of 4,093 or less keeps this error out,** since a frame with room for it is too long.
 
 As an estimate, one randomly garbled frame in 65,536 passes by chance. The check doesn't stop
 forgery.
 
 ## What's proved
 - An encoded payload is recovered exactly, at the right offset, whatever bits come before and after
-  it.
-- Splitting a capture into chunks, at any places, gives the same reports and the same three counts
-  as pushing it whole.
+  it. If it's over the limit, it's reported there as too long, with its size.
+- Splitting a capture into chunks, at any places, gives the same reports and the same four counts
+  as pushing it whole, with or without a limit.
 - Without the marked call, no report is `:damaged`, and any bytes in a report were on the wire at
   that place, followed by their check.
 - Any bits between two flags are reported, however garbled, if they never have six ones in a row.
 - The reports are those of the frames that model.stet defines, each once and in order, with the
-  right ending. With the marked call, just the frames that fail their check are tagged `:damaged`.
-  Without it, each of those adds one to `dropped_count`.
+  right ending. Just those with more than n + 2 whole bytes are `:too_long`, and each adds one to
+  `too_long_count`. Of the rest, with the marked call, just the frames that fail their check are
+  tagged `:damaged`. Without it, each of those adds one to `dropped_count`.
+- With a limit, any calls give the same reports as without one, except for the contents of frames
+  that are too long. No payload is ever over the limit.
+- `is_overflowing()` is true just when `cut_short` would report a frame as too long.
 - `spoiled_count` goes up by one for each report that has no `payload()`. `skipped_count` counts
   just the lulls that lull_model.stet defines, as each ends, whatever the chunks and the calls of
-  `cut_short`. Both hold with or without the marked call.
+  `cut_short`. Both hold with or without the marked call or a limit.
 - In a finished capture with no call of `cut_short`, every zero after the first flag or seven ones
   was in a flag, a reported frame or a counted lull, unless it could be the start of a flag at the
   very end. If `spoiled_count` and `skipped_count` are both 0, each was in a flag or a frame that
   gave its payload, with the same exception.
 - The check catches the three kinds of error in a frame's bytes that are listed above, for every
   payload. If they're flips on the cable that make or break no run of five ones, and the marked call
-  wasn't made, the frame is reported as `:dropped`.
+  wasn't made, a deframer with no limit reports the frame as `:dropped`. With a limit of 4,093 or
+  less, any two such flips leave it dropped or too long, however far apart they are.
 - `held_bits()` counts all that's buffered. That's the open frame so far, or the last seven bits if
-  that's more, and at most seven others. A caller that limits it as above never holds more than its
-  limit and one chunk. A limit under 14 bits counts as 14.
-- With a limit, and without the marked call, each frame is still reported once, at its offset. Any
-  frame whose encoded size is within the limit is reported just as it would be with no limit.
+  that's more, and at most seven others. It's less only if the open frame is too long. With a limit
+  of n bytes, it's at most `10 * n + 64` after any call.
+- With no limit and no marked call, a caller that calls `cut_short` whenever over b bits are held
+  never holds more than b and one chunk, where a b under 14 counts as 14. Each frame is still
+  reported once, at its offset, and one whose encoded size is within b is reported as usual.
 - The word-at-a-time scanner finds the same flags and aborts as a bit-by-bit scan.
 - Deframing always ends, and no index or sum in the package can fail. It can still run out of
   memory, and it panics if a count reaches 2^63.
@@ -189,7 +220,9 @@ any such change, whatever its names. Neither would notice new code that unstuffs
 - That if you call `cut_short`, the only other zeros to go missing are in the rest of that frame.
 - That the check is the CRC described above, and that it misses the two errors shown there.
 - That the ban stops a build.
-- That `10 * n + 36` bits are enough for a payload of n bytes.
+- That a payload of n bytes is encoded in at most `10 * n + 36` bits.
+- That an undamaged frame that fits never overflows, and that asking stays cheap for a long frame.
 - Reading and printing bits and reports as text.
 - Speed. On 16 MB captures, test/large.stet measured 1 to 2 Gbit/s on one core for random data, and
-  0.7 Gbit/s for 61-bit chunks or payloads that are all ones.
+  0.7 Gbit/s for 61-bit chunks or payloads that are all ones. With a limit, long frames were about a
+  quarter slower, and those of ones nearly half. Allocated memory was only measured by hand.

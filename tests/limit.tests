@@ -122,6 +122,15 @@ test "the start of a closing flag can overflow a frame that then turns out to fi
   expect not link.is_overflowing() and counts(link) == (0, 1, 0, 0)
 }
 
+test "a payload that's just at the limit never overflows as it arrives" (payload: List<u8>) {
+  wire = encode(payload)
+  var link = Deframer.new(largest_payload: payload.size)
+  for i in 0..wire.size {
+    _ = link.push(wire.slice(i, i + 1))
+    expect not link.is_overflowing()
+  }
+}
+
 test "eight stray bits are a byte, and make that frame too long" {
   var link = Deframer.new(largest_payload: 2)
   expect push_in_chunks(edit link, hi[..40] + zeros(8) + flag, each(1, 48, 56))
