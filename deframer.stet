@@ -289,8 +289,6 @@ pub fn Deframer.held_bits(self) -> Size {
   proof model.long_frames_are_unfinished(@heard)
   proof if @start is some(start) and start < 0 {
     stuffing.padding_adds_up(@heard[@buffer_offset + start..], @gauge.end - @buffer_offset - start)
-    prove @heard[@buffer_offset + start..][..@gauge.end - @buffer_offset - start]
-      == @heard[@buffer_offset + start..@gauge.end]
   }
 
   @buffer.size

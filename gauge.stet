@@ -39,8 +39,6 @@ pub fn Gauge.measured(
   (from, known) = if start < @end - offset { (@end - offset, @data_size) } else { (start, 0) }
   spec wire = stream[offset + start..offset + to]
   proof stuffing.padding_adds_up(wire, from - start)
-  prove wire[..from - start] == stream[offset + start..offset + from]
-  prove wire[max(from - start - 5, 0)..] == buffer.list()[max(start, from - look_back)..to]
   padding = count_padding(buffer, max(start, from - look_back), to)
   Gauge { end: counted_on(offset, to), data_size: known + (to - from - padding) }
 }

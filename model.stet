@@ -92,17 +92,6 @@ pub proof fn long_frames_are_unfinished(stream: [Bool]) {
   claim if open_frame(stream, stream.size) is some(start) and start + 8 <= stream.size {
     unfinished(stream).size == 1
   }
-
-  no_mark_since_flag(stream, stream.size)
-  if open_frame(stream, stream.size) is some(start) {
-    prove not is_mark(stream, start - 1) and not is_mark(stream, start)
-  }
-}
-
-proof fn no_mark_since_flag(stream: [Bool], at: Int) {
-  claim if open_frame(stream, at) is some(start) {
-    not stream[start - 1] and every i in start - 1..at { not is_mark(stream, i) }
-  }
 }
 
 pub proof fn found_frames_stay(stream: [Bool], from: Int, to: Int) {

@@ -389,11 +389,7 @@ pub fn held_after(calls: [Call], accepts_damaged: Bool, limit: PayloadSize) -> S
   claim result <= 10 * limit + 64
 
   var link = if accepts_damaged { deframer.accepting_damaged(limit) } else { Deframer.new(limit) }
-  for call in calls {
-    invariant link.largest_payload == limit
-
-    _ = make(edit link, call)
-  }
+  for call in calls { _ = make(edit link, call) }
 
   link.held_bits()
 }

@@ -102,6 +102,8 @@ pub fn count_padding(wire: Bits, from: Size, to: Size) -> Size {
     invariant from <= at
       and count == padding_in(body[..min(at, to) - from])
       and count <= min(at, to) - from
+
+    // As in `unstuff`, the word needn't look back.
     invariant every i in at - from..at - from + 5 { not is_padding(body, i) }
 
     word = wire.word_at(at)
@@ -143,13 +145,7 @@ pub proof fn padding_adds_up(wire: [Bool], middle: Int) {
   claim padding_in(wire) == padding_in(wire[..middle]) + padding_in(wire[back..])
   claim padding_in(wire[back..]) <= wire.size - middle
 
-  if middle < wire.size {
-    padding_adds_up(wire[..wire.size - 1], middle)
-    prove wire[..wire.size - 1][back..] == wire[back..][..wire.size - back - 1]
-    prove is_padding(wire, wire.size - 1) == is_padding(wire[back..], wire.size - back - 1)
-  } else {
-    unpadded_bits_are_kept(wire[back..], 0, wire.size - back)
-  }
+  if middle < wire.size { padding_adds_up(wire[..wire.size - 1], middle) }
 }
 
 // Each bit of padding comes after five ones of its own.
@@ -158,7 +154,6 @@ pub proof fn padding_is_rare(wire: [Bool]) {
   claim 6 * padding_in(wire) <= wire.size
 
   if is_padding(wire, wire.size - 1) {
-    unpadded_bits_are_kept(wire, wire.size - 6, wire.size - 1)
     padding_is_rare(wire[..wire.size - 6])
   } else if wire.size > 0 {
     padding_is_rare(wire[..wire.size - 1])
