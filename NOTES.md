@@ -1,7 +1,13 @@
 # Notes
 
 ## Open questions
-None.
+- **Should a gateway get the first byte of a too-long frame that fails its check?** The ticket "Say
+  who sent a frame that's too long" asks for it however the frame ended, and doesn't mention the
+  check. But that byte may be the damaged one, and rules 3 and 4 forbid giving it out unmarked, so
+  they were kept: see rule 12. An oversized frame that arrives whole always names its sender. One
+  that's garbled, or aborted or cut short before its check, does so only after the marked call. To
+  name those too, the owner would have to make an exception to rule 3, and to SPEC.md's "Without the
+  marked call, no returned frame fails its check".
 
 ## Rules that must always hold
 1. The bytes that were sent are the bytes that come out, whatever bit the capture starts at, unless
@@ -24,12 +30,15 @@ None.
    no frame that fits the limit, and moves no offset. A lull of any length holds at most 14 bits.
 9. With a limit of n bytes, the same calls give the same reports as without one, except for the
    contents of just those frames that have more than n + 2 whole bytes once their padding is out.
-   Those are too long, and give their size and no bytes, even with the marked call. So no payload is
-   ever over the limit, and no frame that fits is lost or moved.
+   Those are too long, and give their size and no byte but the first, even with the marked call. So
+   no payload is ever over the limit, and no frame that fits is lost or moved.
 10. After any call, a deframer with a limit of n bytes holds at most 10 * n + 64 bits, whatever
     arrives and however big the chunks are. Any n from 0 up works, and reserves no memory ahead.
 11. A deframer is overflowing just when `cut_short` would report a frame as too long. Asking changes
     nothing, and takes the same time however long the frame is.
+12. A frame that's too long gives its first byte if it passes its check, however it ended. If it
+    fails, the byte is withheld, or with the marked call it's tagged as damaged. The byte is always
+    that frame's own first eight bits, with the padding out, whatever the chunks.
 
 ## Other rules
 - Bits before the first flag, or between an abort and the next flag, aren't a frame, and aren't
