@@ -44,12 +44,24 @@ pub fn passes(bytes: [u8]) -> Bool {
 
   if bytes.size < check_size { return false }
   end = bytes.size - check_size
-  expected = compute(bytes[..end])
-  bytes[end] == u8.wrap(expected) and bytes[end + 1] == u8.wrap(expected >> 8)
+  matches(advance(first_register, bytes[..end]), bytes[end], bytes[end + 1])
+}
+
+// Takes in the next bytes of a payload that comes in pieces, starting from `first_register`.
+pub fn advance(register: u32, bytes: [u8]) -> u32 {
+  claim result == Crc.register_after(register, polynomial, bytes, bytes.size)
+
+  tables.update_portable(register, bytes)
+}
+
+// Whether these two bytes are the check of the payload that `register` has taken in.
+pub fn matches(register: u32, low: u8, high: u8) -> Bool {
+  expected = u16.wrap(register) ^ final_mask
+  low == u8.wrap(expected) and high == u8.wrap(expected >> 8)
 }
 
 fn compute(payload: [u8]) -> u16 {
   claim result == check_of(payload)
 
-  u16.wrap(tables.update_portable(first_register, payload)) ^ final_mask
+  u16.wrap(advance(first_register, payload)) ^ final_mask
 }

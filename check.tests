@@ -13,6 +13,13 @@ test "a sealed payload passes, but not with a zero byte added" (payload: List<u8
   expect not passes(bytes)
 }
 
+test "a payload can be checked in two pieces" (first: List<u8>, second: List<u8>) {
+  register = advance(advance(first_register, first), second)
+  [.., low, high] = seal(first + second) else panic("it has a check")
+  expect matches(register, low, high)
+  expect not matches(register, low ^ 1, high) and not matches(register, low, high ^ 1)
+}
+
 fn flip(edit bytes: [u8], bit: Size) { bytes[bit / 8] ^= u8(1) << (bit % 8) }
 
 test "one, two or three flipped bits are caught" {
