@@ -143,7 +143,7 @@ pub fn Bits.extend(edit self, more: Bits) {
   @extend_from(more, 0, more.size)
 }
 
-fn Bits.extend_from(edit self, source: Bits, from: Size, to: Size) {
+internal fn Bits.extend_from(edit self, source: Bits, from: Size, to: Size) {
   require from <= to <= source.size
   claim @list() == (old self).list() + source.list()[from..to]
 

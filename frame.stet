@@ -27,6 +27,12 @@ pub type Contents =
   | dropped            // The check failed, so the bytes are withheld.
   | too_long(Int)      // It's over the limit. This is how many whole bytes it had, with the check.
 
+// The first byte of a frame that's too long. The check is still that of the whole frame.
+pub type FirstByte =
+  | checked(u8)  // The check passed.
+  | damaged(u8)  // The check failed, so this may not be what was sent.
+  | withheld     // The check failed, so the byte is withheld.
+
 // Returns the payload, but only if the frame passed its check and ended as it should.
 pub fn Report.payload(self) -> [u8]? {
   claim (result is not none) == (@ending is :flag and @contents is :checked(_))

@@ -1,0 +1,33 @@
+import ./stuffing { stuff }
+
+fn whole(wire: Bits) -> Digest { Digest.new().continued(wire, 0, 0, wire.size) }
+
+fn wire_of(take bytes: List<u8>) -> Bits { stuff(Bits.of(bytes)) }
+
+test "a frame that passes its check gives its first byte, without the padding" {
+  (first, policy) = (each(u8(0x00), 0x48, 0x7e, 0xff), each(Policy.dropping(), Policy.accepting()))
+  expect whole(wire_of(check.seal([first]))).first_byte(policy) == :checked(first)
+}
+
+test "a frame that fails its check gives it only as damaged" {
+  var bytes = check.seal("Hey")
+  bytes[each(0..5)] ^= 1
+  digest = whole(wire_of(bytes))
+  expect digest.first_byte(Policy.dropping()) == :withheld
+  expect digest.first_byte(Policy.accepting()) == :damaged(bytes[0])
+}
+
+test "nothing is carried over to a frame that's all in the buffer" {
+  wire = wire_of(check.seal("Bcd"))
+  expect whole(wire_of(check.seal("Abc"))).continued(wire, 0, 40, wire.size) == whole(wire)
+}
+
+// These bytes are mostly ones, so they need plenty of padding.
+test "a frame has the same digest wherever it's split" (pairs: List<(u8, u8)>) {
+  wire = wire_of([0, 0, 0] + pairs.map(((a, b)) => a | ~b))
+  for at in 24..=wire.size {
+    rest = wire.slice(at - look_back, wire.size)
+    digest = whole(wire.slice(0, at)).continued(rest, look_back - at, look_back, rest.size)
+    expect digest == whole(wire) and 16 <= digest.tail.size < 24
+  }
+}
