@@ -9,6 +9,7 @@ must only panic explicitly
 must terminate
 
 import ./bits
+import ./digest { Digest }
 import ./frame { Span, counted_on, describes, is_too_long }
 import ./gauge { Gauge, look_back }
 import ./lull { Lull, lull_at }
@@ -21,15 +22,16 @@ import ./scanner { is_mark, mark_size, next_mark }
 import ./stuffing
 
 // The marked call is the only way to damaged bytes. Whatever an importer can call, a frame's bytes
-// are only recovered by `frame.read`, which withholds damaged ones unless its policy accepts them,
-// and only the marked call makes such a policy. These claims don't see into a constant, so
-// test/marked_policy.sh checks that none holds one.
-claim never uses stuffing.unstuff except [frame.read]
+// are only recovered by `frame.read` or into a Digest. Both withhold damaged ones unless their
+// policy accepts them, and only the marked call makes such a policy. These claims don't see into a
+// constant, so test/marked_policy.sh checks that none holds one.
+claim never uses stuffing.unstuff except [frame.read, Digest.continued]
 claim never uses Policy.accepting except [accepting_damaged]
 
 // However a Policy is made, only these calls can use it, and their own claims say what they allow.
 claim never uses fresh except [Deframer.new, accepting_damaged]
 claim never uses frame.read except [Deframer.push, Deframer.cut_short]
+claim never uses Digest.first_byte except [Deframer.push, Deframer.cut_short]
 
 pub type StrayCount = frame.StrayCount
 pub type PayloadSize = frame.PayloadSize
@@ -39,6 +41,8 @@ pub type NotABit = bits.NotABit
 pub type Report = frame.Report
 pub type Ending = frame.Ending
 pub type Contents = frame.Contents
+pub type TooLong = frame.TooLong
+pub type FirstByte = frame.FirstByte
 
 // Returns a frame as it goes on the wire: a flag, the stuffed payload and check, and another flag.
 pub fn encode(payload: [u8]) -> Bits {
@@ -84,6 +88,8 @@ pub type Deframer {
   start: Int?,
   // If there's a limit, this keeps up with the scan.
   gauge: Gauge,
+  // If the open frame's first bits weren't kept, this has it up to the gauge's end.
+  digest: Digest,
   // The lull at the first bit that hasn't been scanned.
   lull: Lull,
 }
@@ -112,7 +118,7 @@ pub fn Deframer.new(largest_payload: PayloadSize? = none) -> Deframer {
 }
 
 // Returns a deframer for diagnosing a link. Where another would report `:dropped`, this one reports
-// `:damaged`, with the bytes.
+// `:damaged`, with the bytes, and it tags a first byte that another would withhold in the same way.
 pub restricted fn accepting_damaged(largest_payload: PayloadSize? = none) -> Deframer {
   weakens "Frames that fail their check are returned, so their bytes may not be what was sent."
   claim result.accepts_damaged and result.heard == [] and result.captured == []
@@ -137,6 +143,7 @@ fn fresh(policy: Policy, largest_payload: PayloadSize?) -> Deframer {
     buffer_offset: 0,
     start: none,
     gauge: Gauge {},
+    digest: Digest.new(),
     lull: :absent,
   }
 }
@@ -177,6 +184,7 @@ pub fn Deframer.push(edit self, chunk: Bits) -> List<Report> {
     edit @lull,
     edit @skipped_count,
     @gauge,
+    @digest,
     @policy,
     @largest_payload,
     @heard,
@@ -186,9 +194,13 @@ pub fn Deframer.push(edit self, chunk: Bits) -> List<Report> {
   scanned = first_unscanned(@buffer)
   var needed = min(@start else scanned, scanned)
   if @largest_payload is some(largest) and @start is some(start) and start < scanned {
+    digested = @gauge.end - @buffer_offset
     @gauge = @gauge.measured(@buffer, @buffer_offset, start, scanned, @heard)
     proof stuffing.padding_is_rare(@heard[@buffer_offset + start..@gauge.end])
-    if not frame.fits(@gauge.data_size, largest) { needed = scanned - look_back }
+    if not frame.fits(@gauge.data_size, largest) {
+      @digest = @digest.continued(@buffer, start, digested, scanned)
+      needed = scanned - look_back
+    }
   }
 
   spent_bytes = needed / 8
@@ -221,7 +233,8 @@ pub fn Deframer.cut_short(edit self) -> List<Report> {
   if start >= 0 and could_be_idle(@buffer, start) { return [] }
   reports: List<Report> = [
     read_frame(
-      @buffer, @buffer_offset, start, @buffer.size, :cut, @gauge, @policy, @largest_payload, @heard,
+      @buffer, @buffer_offset, start, @buffer.size, :cut, @gauge, @digest, @policy,
+      @largest_payload, @heard,
     ),
   ]
 
@@ -253,6 +266,7 @@ pub fn Deframer.finish(edit self) -> List<Report> {
   }
 
   (@buffer, @buffer_offset, @start, @gauge, @lull) = (Bits.new(), 0, none, Gauge {}, :absent)
+  @digest = Digest.new()
   @heard = proof_only([])
   @captured = proof_only([])
   reports
@@ -329,6 +343,7 @@ fn read_frames(
   edit lull: Lull,
   edit skipped_count: Int,
   gauge: Gauge,
+  digest: Digest,
   policy: Policy,
   limit: PayloadSize?,
   heard: ProofOnly<List<Bool>>,
@@ -371,7 +386,9 @@ fn read_frames(
     end = if is_abort { mark + 1 } else { mark }
     if start is some(first) and first < end {
       closer: frame.Closer = if is_abort { :abort } else { :flag }
-      reports.push(read_frame(buffer, offset, first, end, closer, gauge, policy, limit, heard))
+      reports.push(
+        read_frame(buffer, offset, first, end, closer, gauge, digest, policy, limit, heard)
+      )
     }
 
     lull = lull.after_bits(buffer, at, mark, captured)
@@ -397,6 +414,7 @@ inline fn read_frame(
   end: Size,
   closer: frame.Closer,
   gauge: Gauge,
+  digest: Digest,
   policy: Policy,
   limit: PayloadSize?,
   heard: ProofOnly<List<Bool>>,
@@ -417,7 +435,8 @@ inline fn read_frame(
   if limit is some(largest) {
     whole = gauge.measured(buffer, offset, start, end, heard)
     if not frame.fits(whole.data_size, largest) {
-      return frame.too_long(frame_offset, whole.end, whole.data_size, closer)
+      first_byte = digest.continued(buffer, start, gauge.end - offset, end).first_byte(policy)
+      return frame.too_long(frame_offset, whole.end, whole.data_size, first_byte, closer)
     }
   }
 

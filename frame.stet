@@ -25,7 +25,10 @@ pub type Contents =
   | checked(List<u8>)  // The check passed. This is the payload, without the check.
   | damaged(List<u8>)  // The check failed. These are all the whole bytes, even those of the check.
   | dropped            // The check failed, so the bytes are withheld.
-  | too_long(Int)      // It's over the limit. This is how many whole bytes it had, with the check.
+  | too_long(TooLong)  // It's over the limit, so its bytes weren't kept.
+
+// `size` is how many whole bytes the frame had, with the check.
+pub data TooLong { size: Int, first_byte: FirstByte }
 
 // The first byte of a frame that's too long. The check is still that of the whole frame.
 pub type FirstByte =
@@ -54,7 +57,11 @@ Report is Shown {
       :checked(payload) => "check passed [{codec.hex(payload)}]"
       :damaged(bytes) => "DAMAGED [{codec.hex(bytes)}]"
       :dropped => "dropped"
-      :too_long(size) => "too long ({size} bytes)"
+      :too_long(long) => match long.first_byte {
+        :checked(byte) => "too long ({long.size} bytes, first byte {codec.hex([byte])})"
+        :damaged(byte) => "too long ({long.size} bytes, first byte {codec.hex([byte])}, DAMAGED)"
+        :withheld => "too long ({long.size} bytes)"
+      }
     }
 
     "bits {@offset}..{@end}: {ending}, {contents}"
@@ -72,6 +79,15 @@ pub spec fn is_too_long(span: Span, limit: Int?) -> Bool {
   limit is some(largest) and unstuffed(span.wire).size / 8 > largest + 2
 }
 
+// Whether this is the one right thing to say of the first of a frame's whole bytes.
+pub spec fn is_first_byte(first_byte: FirstByte, bytes: [u8], accepts_damaged: Bool) -> Bool {
+  match first_byte {
+    :checked(byte) => is_sealed(bytes) and bytes.first() == byte
+    :damaged(byte) => not is_sealed(bytes) and accepts_damaged and bytes.first() == byte
+    :withheld => not is_sealed(bytes) and not accepts_damaged
+  }
+}
+
 // Whether this is the one right report of a span.
 pub spec fn describes(report: Report, span: Span, accepts_damaged: Bool, limit: Int?) -> Bool {
   data = unstuffed(span.wire)
@@ -87,7 +103,8 @@ pub spec fn describes(report: Report, span: Span, accepts_damaged: Bool, limit: 
     :checked(payload) => bytes == sealed(payload)
     :damaged(recovered) => not is_sealed(bytes) and accepts_damaged and recovered == bytes
     :dropped => not is_sealed(bytes) and not accepts_damaged
-    :too_long(size) => size == bytes.size
+    :too_long(long) =>
+      long.size == bytes.size and is_first_byte(long.first_byte, bytes, accepts_damaged)
   }
 
   report.offset == span.offset
@@ -119,11 +136,18 @@ pub fn read(
 // Whether a frame fits the limit, if it has this many bits once its padding is out.
 pub fn fits(data_size: Int, limit: PayloadSize) -> Bool { data_size / 8 - check_size <= limit }
 
-// Reports a frame that doesn't fit, which takes none of its bits.
-pub fn too_long(offset: Int, end: Int, data_size: Int, closer: Closer) -> Report {
+// Reports a frame that doesn't fit.
+pub fn too_long(
+  offset: Int,
+  end: Int,
+  data_size: Int,
+  first_byte: FirstByte,
+  closer: Closer,
+) -> Report {
   require data_size >= 0
 
-  Report { offset, end, ending: ending_of(closer, data_size), contents: :too_long(data_size / 8) }
+  contents: Contents = :too_long(TooLong { size: data_size / 8, first_byte })
+  Report { offset, end, ending: ending_of(closer, data_size), contents }
 }
 
 fn ending_of(closer: Closer, data_size: Int) -> Ending {

@@ -1,5 +1,5 @@
-// Measures the open frame as it arrives. Once it's too long, its size is all that will be reported,
-// so its bits needn't be kept.
+// Measures the open frame as it arrives. Once it's too long, its size and its digest are all that
+// its report needs, so its bits needn't be kept.
 
 import ./bits { Bits }
 import ./frame { counted_on }

@@ -55,8 +55,8 @@ pub fn round_trip_with_limit(
       is_intact(report, before.size + 8, payload)
     } else {
       report.offset == before.size + 8
-        and report.contents is :too_long(size)
-        and size == payload.size + 2
+        and report.contents is :too_long(long)
+        and long.size == payload.size + 2
     }
   }
 
@@ -413,14 +413,14 @@ fn make(edit link: Deframer, call: Call) -> List<Report> {
 // Whether a report is what a limit should make of the one that comes with no limit. A frame that's
 // dropped doesn't show its size, so `describes` is what says when one of those is too long.
 spec fn is_limited(report: Report, unlimited: Report, limit: Int) -> Bool {
-  :too_long(size) = report.contents else return report == unlimited
+  :too_long(long) = report.contents else return report == unlimited
   report.offset == unlimited.offset
     and report.end == unlimited.end
     and report.ending == unlimited.ending
-    and size > limit + 2
+    and long.size > limit + 2
     and match unlimited.contents {
-      :checked(payload) => size == payload.size + 2
-      :damaged(bytes) => size == bytes.size
+      :checked(payload) => long.size == payload.size + 2
+      :damaged(bytes) => long.size == bytes.size
       :dropped => true
       :too_long(_) => false
     }
@@ -472,7 +472,7 @@ spec fn joined(chunks: [Bits]) -> List<Bool> { chunks.flat_map(chunk => chunk.li
 proof fn body_reads_back(report: Report, offset: Int, payload: [u8], limit: Int?) {
   require describes(report, Span { offset, wire: body_of(payload), closer: :flag }, false, limit)
   claim if limit is some(largest) and payload.size > largest {
-    report.contents is :too_long(size) and size == payload.size + 2
+    report.contents is :too_long(long) and long.size == payload.size + 2
   } else {
     is_intact(report, offset, payload)
   }

@@ -143,11 +143,21 @@ test "a clean line raises neither count" (frames: List<(List<u8>, u8)>, accepts_
   expect reports.size == frames.size and (spoiled, skipped) == (0, 0)
 }
 
+fn too_long(size: Int, first_byte: frame.FirstByte) -> frame.Contents {
+  :too_long(frame.TooLong { size, first_byte })
+}
+
 test "a payload comes back if it's within the limit, and otherwise its size does" {
   (payload, limit) = (List.filled(each(0..4), u8(0xff)), each(0..4))
   expect round_trip_with_limit(Bits.parse("101"), payload, Bits.new(), limit)
       .map(report => report.contents)
-    == [if payload.size <= limit { :checked(payload) } else { :too_long(payload.size + 2) }]
+    == [
+      if payload.size <= limit {
+        :checked(payload)
+      } else {
+        too_long(payload.size + 2, :checked(0xff))
+      },
+    ]
 }
 
 test "a padded frame that's too long can be split at any two places" {
@@ -170,7 +180,7 @@ test "the laws about any calls return for a line that sticks twice" {
   calls: List<Call> = [:push(stuck), :cut_short, :finish, :push(stuck)]
   (reports, unlimited) = with_and_without_limit(calls, :finish, accepts_damaged: false, limit: 2)
   expect unlimited == [Report { offset: 8, end: 1008, ending: :cut_short, contents: :dropped }]
-  expect reports == [Report { ..unlimited[0], contents: :too_long(125) }]
+  expect reports == [Report { ..unlimited[0], contents: too_long(125, :withheld) }]
   expect held_after(calls, accepts_damaged: false, limit: 2) == 16
 
   var link = Deframer.new(each(2, 200))
@@ -180,7 +190,7 @@ test "the laws about any calls return for a line that sticks twice" {
 
 test "two flips give no bytes, whether or not the frame fits the limit" {
   received = Bits.parse("11010010 10010110 01001111 00010000")
-  (limit, contents) = each((1, frame.Contents.too_long(4)), (4093, frame.Contents.dropped))
+  (limit, contents) = each((1, too_long(4, :withheld)), (4093, frame.Contents.dropped))
   expect flipped_twice(Bits.new(), "Hi", received, Bits.new(), limit).map(report => report.contents)
     == [contents]
 }

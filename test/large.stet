@@ -1,6 +1,6 @@
 // Deframes long captures, checks what comes out, and prints how fast that went.
 
-import deframer { Bits, Contents, Deframer, PayloadSize }
+import deframer { Bits, Contents, Deframer, PayloadSize, TooLong }
 import random
 
 const capture_bytes = 16 << 20
@@ -78,7 +78,9 @@ fn time_open_frame(name: Str, chunk: Bits, data_per_chunk: Size, limit: PayloadS
     }
   }
 
-  expected: List<Contents> = [:too_long(count * data_per_chunk / 8)]
+  expected: List<Contents> = [
+    :too_long(TooLong { size: count * data_per_chunk / 8, first_byte: :withheld }),
+  ]
   if link.finish().map(report => report.contents) != expected { panic("{name}: the wrong report") }
   print_rate(name, count * chunk.size, start)
 }

@@ -1,6 +1,6 @@
 // Flips bits on the cable, to show which errors the check catches and which get past it.
 
-import deframer { Bits, Contents, Deframer, Report, deframe, encode }
+import deframer { Bits, Contents, Deframer, Report, TooLong, deframe, encode }
 
 // Flips the bit at each place. A place that's named twice is flipped back.
 fn flipped(wire: Bits, places: [Int]) -> Bits {
@@ -67,16 +67,20 @@ test "two flips pass if they're 32,767 bits apart" {
   expect is_dropped_whole(flipped(wire, [8, each(32_774, 32_776)]))
 }
 
-test "a limit of 4,093 keeps those two flips out" {
+test "a limit of 4,093 keeps those two flips out of any payload" {
   wire = flipped(encode(List.filled(4200, u8(0))), [8, 32_775])
   expect deframe(wire).map(report => (report.offset, report.end)) == [(8, 33_624)]
+
+  // The check still misses them, so the first byte comes with its flip.
+  contents: Contents = :too_long(TooLong { size: 4202, first_byte: :checked(0x01) })
   expect deframe(wire, largest_payload: 4093)
-    == [Report { offset: 8, end: 33_624, ending: :flag, contents: :too_long(4202) }]
+    == [Report { offset: 8, end: 33_624, ending: :flag, contents }]
 }
 
 test "a limit of 4,094 leaves room for two flips that are that far apart" {
   // The second is the last bit of the check, which has one bit of padding before it.
   wire = flipped(encode(List.filled(4094, u8(0))), [8, 32_776])
   expect deframe(wire, largest_payload: 4094).any(report => report.payload() is not none)
-  expect deframe(wire, largest_payload: 4093).map(report => report.contents) == [:too_long(4096)]
+  expect deframe(wire, largest_payload: 4093).map(report => report.contents)
+    == [:too_long(TooLong { size: 4096, first_byte: :checked(0x01) })]
 }

@@ -1,6 +1,6 @@
 // Shows what a largest payload does to the reports and the counts.
 
-import deframer { Bits, Deframer, Ending, PayloadSize, Report, deframe, encode }
+import deframer { Bits, Deframer, Ending, FirstByte, PayloadSize, Report, TooLong, deframe, encode }
 
 const flag = "01111110"
 const hi = "{encode("Hi")}"
@@ -29,17 +29,25 @@ fn good(offset: Int, end: Int, payload: [u8]) -> Report {
   Report { offset, end, ending: :flag, contents: :checked(payload) }
 }
 
-fn too_long(offset: Int, end: Int, ending: Ending, size: Int) -> Report {
-  Report { offset, end, ending, contents: :too_long(size) }
+fn too_long(offset: Int, end: Int, ending: Ending, size: Int, first_byte: FirstByte) -> Report {
+  Report { offset, end, ending, contents: :too_long(TooLong { size, first_byte }) }
 }
 
-expect "{too_long(56, 96, :flag, 5)}" == "bits 56..96: closed by a flag, too long (5 bytes)"
-expect too_long(56, 96, :flag, 5).payload() is none
+expect "{too_long(56, 96, :flag, 5, :checked(0x48))}"
+  == "bits 56..96: closed by a flag, too long (5 bytes, first byte 48)"
+
+expect "{too_long(56, 96, :flag, 5, :damaged(0x0a))}"
+  == "bits 56..96: closed by a flag, too long (5 bytes, first byte 0a, DAMAGED)"
+
+expect "{too_long(56, 96, :flag, 5, :withheld)}"
+  == "bits 56..96: closed by a flag, too long (5 bytes)"
+
+expect too_long(56, 96, :flag, 5, :checked(0x48)).payload() is none
 
 test "a frame that's over the limit is too long, and the frames around it still come" {
   var link = either_deframer(2)
   expect counts(link) == (0, 0, 0, 0)
-  expected = [good(8, 40, "Hi"), too_long(56, 96, :flag, 5), good(112, 144, "Hi")]
+  expected = [good(8, 40, "Hi"), too_long(56, 96, :flag, 5, :checked('H')), good(112, 144, "Hi")]
   expect push_in_chunks(edit link, hi + hey + hi, each(1, 48, 152)) == expected
   expect counts(link) == (0, 1, 0, 1)
   expect deframe(Bits.parse(hi + hey + hi), largest_payload: 2) == expected
@@ -56,13 +64,13 @@ test "padding doesn't count toward the limit" {
   var link = Deframer.new(largest_payload: 2)
   wire = "{encode([0xff, 0xff])}{encode(List.filled(1000, u8(0xff)))}"
   expect push_in_chunks(edit link, wire, each(1, 61, 10_000))
-    == [good(8, 43, [0xff, 0xff]), too_long(59, 9675, :flag, 1002)]
+    == [good(8, 43, [0xff, 0xff]), too_long(59, 9675, :flag, 1002, :checked(0xff))]
 }
 
 test "a limit of 0 lets only an empty payload through" {
   var link = Deframer.new(largest_payload: 0)
   expect push_in_chunks(edit link, "{encode([])}{encode([0])}", each(1, 100))
-    == [good(8, 24, []), too_long(40, 64, :flag, 3)]
+    == [good(8, 24, []), too_long(40, 64, :flag, 3, :checked(0))]
 }
 
 test "an aborted frame is too long only if it has one more whole byte" {
@@ -72,17 +80,18 @@ test "an aborted frame is too long only if it has one more whole byte" {
     == [Report { offset: 8, end: 47, ending: :aborted, contents: :dropped }]
   expect counts(fitting) == (1, 1, 0, 0)
   expect push_in_chunks(edit over, "{flag}{zeros(40)}111111100{hi}", chunk_size)
-    == [too_long(8, 48, :aborted, 5), good(65, 97, "Hi")]
+    == [too_long(8, 48, :aborted, 5, :withheld), good(65, 97, "Hi")]
   expect counts(over) == (0, 1, 1, 1)
 }
 
-test "a frame that fails its check gives no bytes if it's too long, even with the marked call" {
+test "a too-long frame that fails its check gives only its first byte, and only to the marked call" {
   wire = Bits.parse("{flag} 1 {hi[9..]}")
   var fitting = deframer.accepting_damaged(largest_payload: 2), over = either_deframer(1)
   expect fitting.push(wire)
     == [Report { offset: 8, end: 40, ending: :flag, contents: :damaged([0x49, 0x69, 0xf2, 0x08]) }]
   expect counts(fitting) == (0, 1, 0, 0)
-  expect over.push(wire) == [too_long(8, 40, :flag, 4)] and counts(over) == (0, 1, 0, 1)
+  first_byte: FirstByte = if over.accepts_damaged { :damaged(0x49) } else { :withheld }
+  expect over.push(wire) == [too_long(8, 40, :flag, 4, first_byte)] and counts(over) == (0, 1, 0, 1)
 }
 
 test "chunks don't decide which payloads get through" {
@@ -98,19 +107,22 @@ test "a line that's stuck at zero takes no memory, and is reported when it recov
   var link = Deframer.new(largest_payload: 256)
   expect push_in_chunks(edit link, flag + zeros(1_000_003), each(61, 4096, 2_000_000)) == []
   expect counts(link) == (0, 0, 0, 0) and link.is_overflowing() and link.held_bits() <= 2624
-  expect link.push(Bits.parse(hi))
-    == [too_long(8, 1_000_011, :stray_bits(3), 125_000), good(1_000_019, 1_000_051, "Hi")]
+  expect link.push(Bits.parse(hi)) == [
+    too_long(8, 1_000_011, :stray_bits(3), 125_000, :withheld),
+    good(1_000_019, 1_000_051, "Hi"),
+  ]
   expect counts(link) == (0, 1, 0, 1)
 }
 
 test "a frame that's too long can be cut short, and finishing keeps the limit and the count" {
   var link = Deframer.new(largest_payload: 2)
   expect link.push(Bits.parse(flag + zeros(100))) == [] and link.is_overflowing()
-  expect link.cut_short() == [too_long(8, 108, :cut_short, 12)] and not link.is_overflowing()
+  expect link.cut_short() == [too_long(8, 108, :cut_short, 12, :withheld)]
+    and not link.is_overflowing()
   expect link.push(Bits.parse(zeros(100) + hi)) == [good(216, 248, "Hi")]
   expect link.finish() == []
   expect link.push(Bits.parse(hey[..55])) == []
-  expect link.finish() == [too_long(8, 55, :cut_short, 5)]
+  expect link.finish() == [too_long(8, 55, :cut_short, 5, :checked('H'))]
   expect counts(link) == (0, 2, 0, 2) and link.largest_payload == 2
 }
 
@@ -134,7 +146,7 @@ test "a payload that's just at the limit never overflows as it arrives" (payload
 test "eight stray bits are a byte, and make that frame too long" {
   var link = Deframer.new(largest_payload: 2)
   expect push_in_chunks(edit link, hi[..40] + zeros(8) + flag, each(1, 48, 56))
-    == [too_long(8, 48, :flag, 5)]
+    == [too_long(8, 48, :flag, 5, :withheld)]
 }
 
 test "a frame that has all the padding it can is held within the bound, at every alignment" {
@@ -146,7 +158,7 @@ test "a frame that has all the padding it can is held within the bound, at every
     expect link.held_bits() <= 10 * limit + 64
   }
 
-  expect reports == [too_long(skip + 8, wire.size - 8, :flag, limit + 11)]
+  expect reports == [too_long(skip + 8, wire.size - 8, :flag, limit + 11, :checked(0xff))]
 }
 
 test "the calls that take a limit can still be passed by name" {

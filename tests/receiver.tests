@@ -1,7 +1,7 @@
 // Compares the package with a slow receiver that's written from SPEC.md's words. It works on text,
 // one bit at a time, and shares no code with the package or with the model that the proofs use.
 
-import deframer { Bits, Contents, Deframer, Ending, Report }
+import deframer { Bits, Contents, Deframer, Ending, FirstByte, Report, TooLong }
 
 fn slow_check(payload: [u8]) -> List<u8> {
   var register: u16 = 0xffff
@@ -254,8 +254,18 @@ test "every run of up to 10 bits has the slow receiver's lulls, whole or a bit a
 
 // What a limit makes of a report that would come with no limit.
 fn slow_limited(report: Report, capture: Str, limit: Int) -> Report {
-  size = capture[report.offset..report.end].replace("111110", "11111").size / 8
-  if size > limit + 2 { Report { ..report, contents: :too_long(size) } } else { report }
+  data = capture[report.offset..report.end].replace("111110", "11111")
+  size = data.size / 8
+  if size <= limit + 2 { return report }
+  byte = u8(data.bytes[..8].reversed().parse_digits(2) else panic("these are bits"))
+  first_byte: FirstByte = match report.contents {
+    :checked(_) => :checked(byte)
+    :damaged(_) => :damaged(byte)
+    :dropped => :withheld
+    :too_long(_) => panic("there was no limit")
+  }
+
+  Report { ..report, contents: :too_long(TooLong { size, first_byte }) }
 }
 
 test "a noisy capture gives what the slow receiver does with a limit, whole or in chunks" (
