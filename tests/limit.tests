@@ -161,6 +161,69 @@ test "a frame that has all the padding it can is held within the bound, at every
   expect reports == [too_long(skip + 8, wire.size - 8, :flag, limit + 11, :checked(0xff))]
 }
 
+test "a first byte comes without its padding" {
+  var link = either_deframer(2)
+  wire = "{encode([0x7e, 0x01, 0x02])}{encode(List.filled(1000, u8(0xff)))}"
+  expect push_in_chunks(edit link, wire, each(1, 61, 10_000))
+    == [too_long(8, 49, :flag, 5, :checked(0x7e)), too_long(65, 9681, :flag, 1002, :checked(0xff))]
+}
+
+test "a first byte outlasts 100,000 others, which aren't held" {
+  var capture = Bits.parse("101")
+  capture.extend(encode([0x2a] + List.filled(99_999, u8(0))))
+  capture.extend(encode("Hi"))
+  chunk_size = each(capture.size, 61)
+  var link = Deframer.new(largest_payload: 256), reports = List<Report>()
+  for at in 0..capture.size by chunk_size {
+    reports.append(link.push(capture.slice(at, min(at + chunk_size, capture.size))))
+    expect link.held_bits() <= 2624
+  }
+
+  expect reports
+    == [too_long(11, 800_027, :flag, 100_002, :checked(0x2a)), good(800_043, 800_075, "Hi")]
+}
+
+test "a first byte isn't left over from a frame that shares a flag, or from the last capture" {
+  var link = either_deframer(2)
+  chunk_size = each(1..=104)
+  expect push_in_chunks(edit link, "{encode("Abc")}" + "{encode("Bcd")}"[8..], chunk_size)
+    == [too_long(8, 48, :flag, 5, :checked(0x41)), too_long(56, 96, :flag, 5, :checked(0x42))]
+  expect link.finish() == []
+  expect push_in_chunks(edit link, "{encode("Cde")}", chunk_size)
+    == [too_long(8, 48, :flag, 5, :checked(0x43))]
+  expect counts(link) == (0, 3, 0, 3)
+}
+
+test "a frame that passes its check gives its first byte, however it ended" {
+  var link = either_deframer(2)
+  chunk_size = each(1, 100)
+  expect push_in_chunks(edit link, hey[..48] + "000" + flag, chunk_size)
+    == [too_long(8, 51, :stray_bits(3), 5, :checked(0x48))]
+  expect link.finish() == [] and push_in_chunks(edit link, hey[..55], chunk_size) == []
+  expect link.finish() == [too_long(8, 55, :cut_short, 5, :checked(0x48))]
+  expect counts(link) == (0, 2, 0, 2)
+  expect push_in_chunks(edit link, hey[..48] + "0 1111111", chunk_size)
+    == [too_long(8, 49, :aborted, 5, :checked(0x48))]
+}
+
+test "a frame that's given up on before its check has come gives its first byte only as damaged" {
+  var link = either_deframer(2)
+  expect push_in_chunks(edit link, "{encode("Hello, world")}"[..64], each(1, 64)) == []
+  first_byte: FirstByte = if link.accepts_damaged { :damaged(0x48) } else { :withheld }
+  expect link.is_overflowing() and link.cut_short() == [too_long(8, 64, :cut_short, 7, first_byte)]
+  expect link.push(Bits.parse(hey)) == [too_long(72, 112, :flag, 5, :checked(0x48))]
+}
+
+test "no one flip makes a gateway name the wrong sender of this frame" {
+  wire = "{encode([0x2a, 0xff, 0x7e, 0x00, 0x1f, 0x55])}"
+  at = each(0..wire.size)
+  var link = Deframer.new(largest_payload: 0)
+  flipped = wire[..at] + (if wire[at] == '0' { "1" } else { "0" }) + wire[at + 1..]
+  for report in push_in_chunks(edit link, flipped, each(1, 200)) + link.finish() {
+    if report.contents is :too_long(long) { expect long.first_byte is :withheld | :checked(0x2a) }
+  }
+}
+
 test "the calls that take a limit can still be passed by name" {
   expect [encode("Hi")].flat_map(deframe) == [good(8, 40, "Hi")]
 }
