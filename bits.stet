@@ -72,6 +72,12 @@ pub proof fn unpacking_undoes_packing(bits: [Bool]) {
   prove every i in 0..bits.size { bit_of(packed(bits), i) == bits[i] }
 }
 
+pub proof fn packing_splits(bits: [Bool], count: Int) {
+  require 0 <= 8 * count <= bits.size
+  claim packed(bits[..8 * count]) == packed(bits)[..count]
+  claim packed(bits[8 * count..]) == packed(bits)[count..]
+}
+
 pub fn Bits.new() -> Bits {
   claim result.list() == []
 

@@ -65,3 +65,26 @@ fn compute(payload: [u8]) -> u16 {
 
   u16.wrap(advance(first_register, payload)) ^ final_mask
 }
+
+// The rest of this file is only for the proofs.
+
+// The register once it has taken in these bytes, and no others.
+pub spec fn register_of(bytes: [u8]) -> u32 {
+  Crc.register_after(first_register, polynomial, bytes, bytes.size)
+}
+
+pub proof fn pieces_add_up(first: [u8], second: [u8]) {
+  claim register_of(first + second)
+    == Crc.register_after(register_of(first), polynomial, second, second.size)
+
+  crc.register_after_prefix(first_register, polynomial, first + second, first.size, first.size)
+  crc.register_after_split(first_register, polynomial, first + second, first.size, second.size)
+}
+
+// The register before the last two bytes is all that the check needs of the others.
+pub proof fn register_decides(bytes: [u8]) {
+  require bytes.size >= 2
+
+  spec end = bytes.size - 2
+  claim is_sealed(bytes) == matches(register_of(bytes[..end]), bytes[end], bytes[end + 1])
+}

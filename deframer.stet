@@ -19,7 +19,7 @@ import ./model {
 }
 import ./policy { Policy }
 import ./scanner { is_mark, mark_size, next_mark }
-import ./stuffing
+import ./stuffing { unstuffed }
 
 // The marked call is the only way to damaged bytes. Whatever an importer can call, a frame's bytes
 // are only recovered by `frame.read` or into a Digest. Both withhold damaged ones unless their
@@ -100,7 +100,7 @@ pub type Deframer {
   claim @lull == lull_at(@captured, max(@captured.size - 7, 0))
   claim 0 <= @gauge.end <= max(@heard.size - 7, 0)
   claim if @start is some(start) {
-    can_be_read(start, @buffer_offset, @gauge, @largest_payload, @heard)
+    can_be_read(start, @buffer_offset, @gauge, @digest, @largest_payload, @heard)
   }
   claim @buffer.size <= needed_bits(@heard) + 7
   claim if @largest_payload is some(largest) { @buffer.size <= 10 * largest + 64 }
@@ -198,7 +198,8 @@ pub fn Deframer.push(edit self, chunk: Bits) -> List<Report> {
     @gauge = @gauge.measured(@buffer, @buffer_offset, start, scanned, @heard)
     proof stuffing.padding_is_rare(@heard[@buffer_offset + start..@gauge.end])
     if not frame.fits(@gauge.data_size, largest) {
-      @digest = @digest.continued(@buffer, start, digested, scanned)
+      spec wire = @heard[@buffer_offset + start..@gauge.end]
+      @digest = @digest.continued(@buffer, start, digested, scanned, proof_only(wire))
       needed = scanned - look_back
     }
   }
@@ -353,13 +354,13 @@ fn read_frames(
   proved require 0 <= offset <= heard.size and buffer.list() == heard[offset..]
   proved require is_start(start, offset, open_frame(heard, offset + from))
   proved require 0 <= gauge.end <= offset + from
-  proved require if start is some(first) { can_be_read(first, offset, gauge, limit, heard) }
+  proved require if start is some(first) { can_be_read(first, offset, gauge, digest, limit, heard) }
   proved require captured.size == heard.size and buffer.list() == captured[offset..]
   proved require lull == lull_at(captured, offset + from)
   spec earlier = ended_before(heard, offset + from)
   spec skipped_earlier = old skipped_count - counted_before(captured, offset + from).size
   claim is_start(start, offset, open_frame(heard, heard.size))
-  claim if start is some(first) { can_be_read(first, offset, gauge, limit, heard) }
+  claim if start is some(first) { can_be_read(first, offset, gauge, digest, limit, heard) }
   claim earlier.is_prefix_of(ended(heard))
     and describe_all(result, ended(heard)[earlier.size..], policy.accepts_damaged, limit)
   claim lull == lull_at(captured, offset + first_unscanned(buffer))
@@ -371,7 +372,7 @@ fn read_frames(
     invariant at <= first_unscanned(buffer)
       and is_start(start, offset, open_frame(heard, offset + at))
     invariant from <= at
-      and if start is some(first) { can_be_read(first, offset, gauge, limit, heard) }
+      and if start is some(first) { can_be_read(first, offset, gauge, digest, limit, heard) }
     invariant ended_before(heard, offset + at) == earlier + found
       and describe_all(reports, found, policy.accepts_damaged, limit)
     invariant lull == lull_at(captured, offset + at)
@@ -421,7 +422,8 @@ inline fn read_frame(
 ) -> Report {
   require start <= end <= buffer.size
   proved require 0 <= offset <= heard.size and buffer.list() == heard[offset..]
-  proved require can_be_read(start, offset, gauge, limit, heard) and gauge.end <= offset + end
+  proved require can_be_read(start, offset, gauge, digest, limit, heard)
+    and gauge.end <= offset + end
   spec span = Span { offset: offset + start, wire: heard[offset + start..offset + end], closer }
   claim describes(result, span, policy.accepts_damaged, limit)
 
@@ -435,7 +437,8 @@ inline fn read_frame(
   if limit is some(largest) {
     whole = gauge.measured(buffer, offset, start, end, heard)
     if not frame.fits(whole.data_size, largest) {
-      first_byte = digest.continued(buffer, start, gauge.end - offset, end).first_byte(policy)
+      last = digest.continued(buffer, start, gauge.end - offset, end, proof_only(span.wire))
+      first_byte = last.first_byte(policy, proof_only(unstuffed(span.wire)))
       return frame.too_long(frame_offset, whole.end, whole.data_size, first_byte, closer)
     }
   }
@@ -444,13 +447,21 @@ inline fn read_frame(
 }
 
 // Whether enough is known to report the frame that starts at `start` in the buffer. Either it's all
-// there, or the gauge has found it too long and can go on measuring it.
-spec fn can_be_read(start: Int, offset: Int, gauge: Gauge, limit: Int?, heard: [Bool]) -> Bool {
+// there, or the gauge has found it too long, and it and the digest can go on with it.
+spec fn can_be_read(
+  start: Int,
+  offset: Int,
+  gauge: Gauge,
+  digest: Digest,
+  limit: Int?,
+  heard: [Bool],
+) -> Bool {
   gauge.is_right(heard, offset + start)
     and (start >= 0
       or limit is some(largest)
         and gauge.data_size / 8 > largest + 2
-        and offset + look_back <= gauge.end)
+        and offset + look_back <= gauge.end
+        and digest.is_of(unstuffed(heard[offset + start..gauge.end])))
 }
 
 // Whether a place in a buffer that begins at `offset` is the same as a place in the capture.

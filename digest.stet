@@ -1,12 +1,12 @@
 // Checks a frame that's too long as its bits go by, and keeps its first byte. That byte could be
 // the damaged one, so it's only given out as the check and the policy allow.
 
-import ./bits { Bits }
-import ./check { check_size }
-import ./frame { FirstByte }
+import ./bits { Bits, packed }
+import ./check { check_size, register_of }
+import ./frame { FirstByte, is_first_byte }
 import ./gauge { look_back }
 import ./policy { Policy }
-import ./stuffing { unstuff }
+import ./stuffing { unstuff, unstuffed }
 
 // What's left of a frame, once its padding is out. `tail` has the last two whole bytes, which could
 // be the check, and any bits after them. `register` has taken in all the bytes before those.
@@ -17,31 +17,85 @@ pub fn Digest.new() -> Digest {
   Digest { first: 0, register: check.first_register, tail: Bits.new() }
 }
 
+// Whether it's the digest of a frame that has these bits once its padding is out.
+pub spec fn Digest.is_of(self, data: [Bool]) -> Bool {
+  count = data.size / 8 - 2
+  count > 0
+    and @first == packed(data)[0]
+    and @register == register_of(packed(data)[..count])
+    and @tail.list() == data[8 * count..]
+}
+
 // Digests the frame that starts at `start` in the buffer, up to `to`, where it has at least three
 // whole bytes. If `start` is below 0, this has to be its digest up to `from`. Otherwise the frame
 // is all there, and nothing is carried over, so the scan needn't reset a digest at each flag.
-pub fn Digest.continued(self, buffer: Bits, start: Int, from: Int, to: Size) -> Digest {
+pub fn Digest.continued(
+  self,
+  buffer: Bits,
+  start: Int,
+  from: Int,
+  to: Size,
+  wire: ProofOnly<List<Bool>>,
+) -> Digest {
+  require start <= to <= buffer.size
+  proved require wire.size == to - start and unstuffed(wire).size >= 24
+  proved require wire[max(-start, 0)..] == buffer.list()[max(start, 0)..to]
+  proved require start >= 0 or look_back <= from <= to and @is_of(unstuffed(wire[..from - start]))
+  claim result.is_of(unstuffed(wire))
+
   if start >= 0 {
     data = unstuff(buffer, start, to)
-    return condensed(data.bytes[0], check.first_register, data)
+    proof bits.packing_undoes_unpacking(data.bytes, data.size)
+    return condensed(data.bytes[0], check.first_register, data, proof_only([]))
   }
 
   // The bits that it looks back at all come through, since none has five ones before it.
   more = unstuff(buffer, from - look_back, to)
+  proof stuffing.unstuffing_goes_on(wire, from - start)
+  prove wire[from - start - 5..] == buffer.list()[from - 5..to]
   var data = copy @tail
   data.extend_from(more, look_back, more.size)
-  condensed(@first, @register, data)
+
+  spec earlier = unstuffed(wire[..from - start])
+  spec count = earlier.size / 8 - 2
+  spec taken = earlier[..8 * count]
+  prove unstuffed(wire) == taken + data.list()
+  proof bits.packing_splits(earlier, count)
+  proof bits.packing_splits(unstuffed(wire), count)
+  condensed(@first, @register, data, proof_only(taken))
 }
 
 // Returns what may be said of the first byte, if the frame ends here.
-pub fn Digest.first_byte(self, policy: Policy) -> FirstByte {
+pub fn Digest.first_byte(self, policy: Policy, data: ProofOnly<List<Bool>>) -> FirstByte {
+  proved require @is_of(data)
+  claim is_first_byte(result, packed(data), policy.accepts_damaged)
+
+  spec count = data.size / 8 - 2
+  proof bits.packing_splits(data, count)
+  proof bits.packing_undoes_unpacking(@tail.bytes, @tail.size)
+  proof check.register_decides(packed(data))
   if check.matches(@register, @tail.bytes[0], @tail.bytes[1]) { return :checked(@first) }
   if policy.accepts_damaged { :damaged(@first) } else { :withheld }
 }
 
-// Takes in the bytes of `data` that can't be the check, and keeps a copy of the rest.
-fn condensed(first: u8, register: u32, data: Bits) -> Digest {
+// Takes in the bytes of `data` that can't be the check, and keeps a copy of the rest. `taken` is
+// the part of the frame before `data`.
+fn condensed(first: u8, register: u32, data: Bits, taken: ProofOnly<List<Bool>>) -> Digest {
+  spec all = taken + data.list()
+  proved require taken.size % 8 == 0
+    and data.size >= 16
+    and all.size >= 24
+    and first == packed(all)[0]
+  proved require register == register_of(packed(taken))
+  claim result.is_of(all)
+
   count = data.size / 8 - check_size
+  spec done = taken.size / 8
+  proof bits.packing_splits(all, done)
+  prove all[..8 * done] == taken and all[8 * done..] == data.list()
+  proof bits.packing_undoes_unpacking(data.bytes, data.size)
+  proof check.pieces_add_up(packed(taken), data.bytes[..count])
+  prove packed(all)[..done + count] == packed(taken) + data.bytes[..count]
   Digest {
     first,
     register: check.advance(register, data.bytes[..count]),

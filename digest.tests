@@ -1,25 +1,33 @@
 import ./stuffing { stuff }
 
-fn whole(wire: Bits) -> Digest { Digest.new().continued(wire, 0, 0, wire.size) }
+fn whole(wire: Bits) -> Digest {
+  Digest.new().continued(wire, 0, 0, wire.size, proof_only(wire.list()))
+}
 
 fn wire_of(take bytes: List<u8>) -> Bits { stuff(Bits.of(bytes)) }
 
+fn first_byte_of(take bytes: List<u8>, policy: Policy) -> FirstByte {
+  data = Bits.of(bytes)
+  whole(stuff(data)).first_byte(policy, proof_only(data.list()))
+}
+
 test "a frame that passes its check gives its first byte, without the padding" {
   (first, policy) = (each(u8(0x00), 0x48, 0x7e, 0xff), each(Policy.dropping(), Policy.accepting()))
-  expect whole(wire_of(check.seal([first]))).first_byte(policy) == :checked(first)
+  expect first_byte_of(check.seal([first]), policy) == :checked(first)
 }
 
 test "a frame that fails its check gives it only as damaged" {
   var bytes = check.seal("Hey")
   bytes[each(0..5)] ^= 1
-  digest = whole(wire_of(bytes))
-  expect digest.first_byte(Policy.dropping()) == :withheld
-  expect digest.first_byte(Policy.accepting()) == :damaged(bytes[0])
+  expect first_byte_of(bytes, Policy.dropping()) == :withheld
+  expect first_byte_of(bytes, Policy.accepting()) == :damaged(bytes[0])
 }
 
 test "nothing is carried over to a frame that's all in the buffer" {
   wire = wire_of(check.seal("Bcd"))
-  expect whole(wire_of(check.seal("Abc"))).continued(wire, 0, 40, wire.size) == whole(wire)
+  expect whole(wire_of(check.seal("Abc")))
+      .continued(wire, 0, 40, wire.size, proof_only(wire.list()))
+    == whole(wire)
 }
 
 // These bytes are mostly ones, so they need plenty of padding.
@@ -27,7 +35,8 @@ test "a frame has the same digest wherever it's split" (pairs: List<(u8, u8)>) {
   wire = wire_of([0, 0, 0] + pairs.map(((a, b)) => a | ~b))
   for at in 24..=wire.size {
     rest = wire.slice(at - look_back, wire.size)
-    digest = whole(wire.slice(0, at)).continued(rest, look_back - at, look_back, rest.size)
+    digest = whole(wire.slice(0, at))
+      .continued(rest, look_back - at, look_back, rest.size, proof_only(wire.list()))
     expect digest == whole(wire) and 16 <= digest.tail.size < 24
   }
 }

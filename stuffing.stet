@@ -148,6 +148,19 @@ pub proof fn padding_adds_up(wire: [Bool], middle: Int) {
   if middle < wire.size { padding_adds_up(wire[..wire.size - 1], middle) }
 }
 
+// It can be taken out in two parts in the same way.
+pub proof fn unstuffing_goes_on(wire: [Bool], middle: Int) {
+  require 5 <= middle <= wire.size
+  claim unstuffed(wire[middle - 5..]).size >= 5
+    and unstuffed(wire) == unstuffed(wire[..middle]) + unstuffed(wire[middle - 5..])[5..]
+
+  if middle < wire.size {
+    unstuffing_goes_on(wire[..wire.size - 1], middle)
+  } else {
+    unpadded_bits_are_kept(wire[middle - 5..], 0, 5)
+  }
+}
+
 // Each bit of padding comes after five ones of its own.
 pub proof fn padding_is_rare(wire: [Bool]) {
   decreases wire.size
