@@ -5,7 +5,7 @@ must be proved
 
 import ./bits { Bits, packed, unpacked }
 import ./cable { is_listed_error, keeps_runs }
-import ./check { sealed }
+import ./check { is_sealed, sealed }
 import ./cutting
 import ./deframer { Deframer, PayloadSize, Report, deframe, encode }
 import ./errors { flips, flips_in_bytes, is_sure_to_be_caught }
@@ -49,7 +49,7 @@ pub fn round_trip_with_limit(
   after: Bits,
   limit: PayloadSize,
 ) -> List<Report> {
-  // The payload comes back exactly if it's within the limit, and otherwise its size does.
+  // The payload comes back exactly if it's within the limit, or else its size and first byte do.
   claim any report in result {
     if payload.size <= limit {
       is_intact(report, before.size + 8, payload)
@@ -57,6 +57,7 @@ pub fn round_trip_with_limit(
       report.offset == before.size + 8
         and report.contents is :too_long(long)
         and long.size == payload.size + 2
+        and long.first_byte == :checked(payload[0])
     }
   }
 
@@ -235,7 +236,12 @@ pub fn without_the_marked_call(chunks: [Bits], limit: PayloadSize? = none) -> Li
         and packed(unstuffed(joined(chunks)[report.offset..report.end])) == sealed(payload)
       :damaged(_) => false
       :dropped => true
-      :too_long(_) => limit is not none
+      :too_long(long) => limit is not none and match long.first_byte {
+        :checked(byte) => 0 <= report.offset <= report.end <= joined(chunks).size
+          and starts_good_frame(byte, joined(chunks)[report.offset..report.end])
+        :damaged(_) => false
+        :withheld => true
+      }
     }
   }
 
@@ -281,7 +287,7 @@ pub fn flipped_twice(
 ) -> List<Report> {
   require limit <= 4093
 
-  // However far apart two flips are, and whatever was sent, the frame gives no bytes.
+  // However far apart two flips are, and whatever was sent, the frame gives no payload.
   spec is_two_flips = keeps_runs(body_of(payload), received.list())
     and flips(body_of(payload), received.list(), received.size).size == 2
   claim if is_two_flips {
@@ -297,6 +303,32 @@ pub fn flipped_twice(
     cable.listed_errors_are_caught(payload, received.list())
   }
 
+  between_flags(before, received, after, limit)
+}
+
+// The same, with a limit that the payload is over.
+pub fn flipped_and_too_long(
+  before: Bits,
+  payload: [u8],
+  received: Bits,
+  after: Bits,
+  limit: PayloadSize,
+) -> List<Report> {
+  require payload.size > limit
+
+  // An error of a kind that README.md lists never gets the wrong sender blamed.
+  spec is_listed = is_listed_error(payload, received.list())
+  claim if is_listed {
+    any report in result {
+      report.offset == before.size + 8
+        and report.end == report.offset + received.size
+        and report.contents is :too_long(long)
+        and long.first_byte is :withheld
+    }
+  }
+
+  proof if is_listed { cable.size_is_kept(payload, received.list()) }
+  proof if is_listed { cable.listed_errors_are_caught(payload, received.list()) }
   between_flags(before, received, after, limit)
 }
 
@@ -420,10 +452,19 @@ spec fn is_limited(report: Report, unlimited: Report, limit: Int) -> Bool {
     and long.size > limit + 2
     and match unlimited.contents {
       :checked(payload) => long.size == payload.size + 2
-      :damaged(bytes) => long.size == bytes.size
-      :dropped => true
+        and long.first_byte is :checked(byte)
+        and payload.first() == byte
+      :damaged(bytes) =>
+        long.size == bytes.size and long.first_byte is :damaged(byte) and bytes.first() == byte
+      :dropped => long.first_byte is :withheld
       :too_long(_) => false
     }
+}
+
+// Whether the bits are a frame that passes its check, and this is the first byte of its payload.
+spec fn starts_good_frame(byte: u8, wire: [Bool]) -> Bool {
+  bytes = packed(unstuffed(wire))
+  is_sealed(bytes) and bytes.size > 2 and bytes[0] == byte
 }
 
 spec fn is_intact(report: Report, offset: Int, payload: [u8]) -> Bool {
@@ -469,10 +510,12 @@ spec fn joined(chunks: [Bits]) -> List<Bool> { chunks.flat_map(chunk => chunk.li
 
 // The rest of this file is lemmas.
 
-proof fn body_reads_back(report: Report, offset: Int, payload: [u8], limit: Int?) {
+proof fn body_reads_back(report: Report, offset: Int, payload: [u8], limit: PayloadSize?) {
   require describes(report, Span { offset, wire: body_of(payload), closer: :flag }, false, limit)
   claim if limit is some(largest) and payload.size > largest {
-    report.contents is :too_long(long) and long.size == payload.size + 2
+    report.contents is :too_long(long)
+      and long.size == payload.size + 2
+      and long.first_byte == :checked(payload[0])
   } else {
     is_intact(report, offset, payload)
   }

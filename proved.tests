@@ -147,7 +147,7 @@ fn too_long(size: Int, first_byte: frame.FirstByte) -> frame.Contents {
   :too_long(frame.TooLong { size, first_byte })
 }
 
-test "a payload comes back if it's within the limit, and otherwise its size does" {
+test "a payload comes back if it's within the limit, or else its size and first byte do" {
   (payload, limit) = (List.filled(each(0..4), u8(0xff)), each(0..4))
   expect round_trip_with_limit(Bits.parse("101"), payload, Bits.new(), limit)
       .map(report => report.contents)
@@ -188,9 +188,16 @@ test "the laws about any calls return for a line that sticks twice" {
   expect overflowing_foretells_the_cut(link)
 }
 
-test "two flips give no bytes, whether or not the frame fits the limit" {
+test "two flips give no payload, whether or not the frame fits the limit" {
   received = Bits.parse("11010010 10010110 01001111 00010000")
   (limit, contents) = each((1, too_long(4, :withheld)), (4093, frame.Contents.dropped))
   expect flipped_twice(Bits.new(), "Hi", received, Bits.new(), limit).map(report => report.contents)
     == [contents]
+}
+
+test "a flip in the first byte of a frame that's too long names no sender" {
+  received = Bits.parse("10010010 10010110 01001111 00010000")
+  expect flipped_and_too_long(Bits.new(), "Hi", received, encode("Hi"), limit: 1)
+      .map(report => report.contents)
+    == [too_long(4, :withheld), too_long(4, :checked('H'))]
 }
