@@ -10,15 +10,21 @@ mkdir src
 head -n 1 "$package/package.stet" > package.stet
 stet add "$package" lab/deframer
 
-# Writes a program that gives a bad frame to the deframer that $1 makes.
+# Writes a program that gives a bad frame of three bytes to the deframer that $1 makes.
 write_program() {
   cat > src/main.stet <<END
 import lab/deframer { Bits }
 
 fn main() {
   var link = $1
-  for report in link.push(Bits.parse("01111110 00010010 01111110")) {
-    Console.print(if report.contents is :damaged(_) { "damaged" } else { "withheld" })
+  for report in link.push(Bits.parse("01111110 00010010 00000000 00000000 01111110")) {
+    Console.print(match report.contents {
+      :damaged(_) => "damaged"
+      :too_long(long) if long.first_byte is :damaged(_) => "damaged"
+      :too_long(long) if long.first_byte is :checked(_) => "checked"
+      :checked(_) => "checked"
+      :dropped | :too_long(_) => "withheld"
+    })
   }
 }
 END
@@ -42,9 +48,11 @@ write_program 'deframer.accepting_damaged()'
 expect_output damaged
 write_program 'deframer.accepting_damaged(largest_payload: 2)'
 expect_output damaged
+write_program 'deframer.accepting_damaged(largest_payload: 0)'
+expect_output damaged
 
 printf '\nlimits\n  nobody may use lab/deframer.accepting_damaged\n' >> package.stet
-for limit in '' 'largest_payload: 2'; do
+for limit in '' 'largest_payload: 2' 'largest_payload: 0'; do
   write_program "deframer.accepting_damaged($limit)"
   expect_refusal 'over-limits: .*accepting_damaged, which nobody may use'
 

@@ -34,6 +34,31 @@ fn time_frames(name: Str, payload: [u8], chunk_size: Size, limit: PayloadSize? =
   print_rate(name, capture.size, start)
 }
 
+// Sends frames that are too long from each sender in turn, and reads back who sent them.
+fn time_senders(name: Str, rest: [u8], chunk_size: Size, limit: PayloadSize) {
+  count = capture_bytes.ceil_div(rest.size + 1)
+  var capture = Bits.parse("101")
+  for i in 0..count { capture.extend(deframer.encode([u8((i + 1) % 256)] + rest)) }
+
+  var link = Deframer.new(limit), received = 0
+  start = Clock.monotonic()
+  var at: Size = 0
+  while at < capture.size {
+    end = min(at + chunk_size, capture.size)
+    for report in link.push(capture.slice(at, end)) {
+      received += 1
+      expected = TooLong { size: rest.size + 3, first_byte: :checked(u8(received % 256)) }
+      if report.contents != :too_long(expected) { panic("{name}: frame {received} is wrong") }
+    }
+
+    if link.held_bits() > 10 * limit + 64 { panic("{name}: too much is held") }
+    at = end
+  }
+
+  if received != count { panic("{name}: {received} of {count} frames came") }
+  print_rate(name, capture.size, start)
+}
+
 fn time_line(name: Str, take bytes: List<u8>, has_frames: Bool) {
   capture = Bits.of(bytes)
   start = Clock.monotonic()
@@ -161,5 +186,8 @@ fn main() {
     50,
     12 << 20,
   )
+  time_senders("400-byte frames, too long", noise[..399], 32_771, limit: 256)
+  time_senders("one 16 MB frame, too long", noise[1..], 8 * 2 * capture_bytes, limit: 256)
+  time_senders("the same, in tiny chunks", noise[1..], 61, limit: 256)
   count_losses(50_000)
 }

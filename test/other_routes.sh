@@ -42,3 +42,10 @@ pub fn leak(wire: Bits) -> Report { frame.read(wire, 0, wire.size, 0, :flag, lax
 # The bytes are recovered without the check.
 expect_refusal 'pub fn leak(wire: Bits) -> Bits { stuffing.unstuff(wire, 0, wire.size) }' \
   'error: other-route: .*unstuff'
+
+# The first byte of a frame that's too long is taken from its digest, which may have failed.
+expect_refusal 'pub fn leak(link: Deframer) -> u8 { link.digest.first }' \
+  'error: private-field: .*Digest'
+expect_refusal 'const lax = Policy.accepting()
+pub fn leak(link: Deframer) -> FirstByte { link.digest.first_byte(lax, proof_only([])) }' \
+  'error: other-route: .*Digest.first_byte'
