@@ -62,7 +62,7 @@ learn what was, match on these fields:
 | `:checked(payload)` | passed the check, which has been taken off |
 | `:dropped` | failed the check, and are withheld |
 | `:damaged(bytes)` | failed the check, and are all here, with whatever stood in the check's place |
-| `:too_long(size)` | were over the limit, and aren't kept. There were `size` of them, check included |
+| `:too_long(long)` | were over the limit, and aren't kept. There were `long.size` of them, check included. For `long.first_byte`, see "Who sent it" |
 
 ## Watching for losses
 **Watch `spoiled_count` and `skipped_count`.** They're the same with or without the marked call.
@@ -98,8 +98,8 @@ The counts still can't show:
 
 ## Damaged frames
 Only a deframer from `deframer.accepting_damaged()` reports `:damaged`, which it does in place of
-`:dropped`. It takes a `largest_payload` too. A gateway can forbid that call in its package.stet,
-and a use then stops the build, with a limit or without:
+`:dropped`, and of a first byte that's `:withheld`. It takes a `largest_payload` too. A gateway can
+forbid that call in its package.stet, and a use then stops the build, with a limit or without:
 
     limits
       nobody may use lab/deframer.accepting_damaged
@@ -112,15 +112,16 @@ sticks at zero after a flag is buffered without end.
 
 With a limit of n bytes, it holds at most `10 * n + 64` bits after any call, whatever arrives and
 however big the chunks are. Any n from 0 up works, nothing is reserved ahead, and `finish` keeps the
-limit. `push` copies its chunk while it runs, and the buffer's spare room, which `held_bits()`
-doesn't count, stays within a few times the bound. With no limit, that room stays allocated until a
-frame is cut short or you call `finish`.
+limit. `push` makes up to three copies of its chunk while it runs. `held_bits()` doesn't count the
+few bytes that sum up a frame that's too long, or the buffer's spare room, which stays within a few
+times the bound. With no limit, that room stays allocated until a frame is cut short or you call
+`finish`.
 
 A frame is too long if it has more than n + 2 whole bytes once its padding is out, however it ends
 and whether or not its check would pass. It's reported when and where it would be with no limit, but
-with no bytes, even after the marked call:
+with no payload, and no byte but the first, even after the marked call:
 
-    bits 56..96: closed by a flag, too long (5 bytes)
+    bits 56..96: closed by a flag, too long (5 bytes, first byte 48)
 
 It counts as spoiled and as too long, and never as dropped. Every other report is the same as with
 no limit, and so is `skipped_count`.
@@ -134,6 +135,35 @@ A line that's stuck gives no report until it recovers. To hear of it sooner, do 
 part of the closing flag that has come, so a frame that ends badly can overflow and then turn out to
 fit. An undamaged frame that fits never overflows. If you give up on frames like this, your chunks
 decide where each one is cut.
+
+### Who sent it
+If each payload begins with its sender's address, this logs who sent a frame that's too long:
+
+```stet
+for report in link.push(chunk) {
+  if report.contents is :too_long(long) {
+    if long.first_byte is :checked(sender) {
+      Log.line("device {sender} sent a payload of {long.size - 2} bytes")
+    } else {
+      Log.line("{long.size} bytes came that failed their check, so the sender isn't known")
+    }
+  }
+}
+```
+
+The first byte is the first eight bits after the opening flag, with the padding out. It could be
+the one that was damaged, so the whole frame is checked as it goes by, however long it is and
+however it ends:
+
+| `long.first_byte` | The check | As text |
+|-|-|-|
+| `:checked(byte)` | passed | `too long (5 bytes, first byte 48)` |
+| `:withheld` | failed | `too long (5 bytes)` |
+| `:damaged(byte)` | failed, and you made the marked call | `too long (5 bytes, first byte 48, DAMAGED)` |
+
+**A frame that ends before its check has come fails it,** as when it's aborted part of the way, or
+you give up on it because it's overflowing. So to learn the sender, let the frame end. The limit
+bounds memory all the same.
 
 ## The link
 - A frame is the flag `01111110`, the payload, the check and another flag. Between the flags, a zero
@@ -159,23 +189,27 @@ Each of these errors is outside the guarantee, and delivers a wrong payload as g
 - Flip bit 43 of the encoded payload `48 69 f2 08 76 21`. That makes a flag, and `48 69` comes out,
   since `f2 08` is its check.
 - Flip bits 8 and 32,775 of an encoded payload of 4,200 zero bytes. They're 32,767 apart. **A limit
-  of 4,093 or less keeps this error out,** since a frame with room for it is too long.
+  of 4,093 or less keeps this error out of any payload,** since a frame with room for it is too
+  long. That frame still passes its check, so its first byte is given, and here it's wrong.
 
 As an estimate, one randomly garbled frame in 65,536 passes by chance. The check doesn't stop
 forgery.
 
 ## What's proved
 - An encoded payload is recovered exactly, at the right offset, whatever bits come before and after
-  it. If it's over the limit, it's reported there as too long, with its size.
+  it. If it's over the limit, it's reported there as too long, with its size and its first byte.
 - Splitting a capture into chunks, at any places, gives the same reports and the same four counts
   as pushing it whole, with or without a limit.
-- Without the marked call, no report is `:damaged`, and any bytes in a report were on the wire at
-  that place, followed by their check.
+- Without the marked call, no report or first byte is `:damaged`. Any payload in a report was on the
+  wire at that place, followed by its check, and any first byte began such a payload.
 - Any bits between two flags are reported, however garbled, if they never have six ones in a row.
 - The reports are those of the frames that model.stet defines, each once and in order, with the
   right ending. Just those with more than n + 2 whole bytes are `:too_long`, and each adds one to
   `too_long_count`. Of the rest, with the marked call, just the frames that fail their check are
   tagged `:damaged`. Without it, each of those adds one to `dropped_count`.
+- A first byte is that of the frame that's reported, whatever came before it, in that capture or an
+  earlier one. It's `:checked` just when that frame passes its check. Otherwise it's `:damaged` with
+  the marked call, and `:withheld` without.
 - With a limit, any calls give the same reports as without one, except for the contents of frames
   that are too long. No payload is ever over the limit.
 - `is_overflowing()` is true just when `cut_short` would report a frame as too long.
@@ -188,8 +222,9 @@ forgery.
   gave its payload, with the same exception.
 - The check catches the three kinds of error in a frame's bytes that are listed above, for every
   payload. If they're flips on the cable that make or break no run of five ones, and the marked call
-  wasn't made, a deframer with no limit reports the frame as `:dropped`. With a limit of 4,093 or
-  less, any two such flips leave it dropped or too long, however far apart they are.
+  wasn't made, a deframer with no limit reports the frame as `:dropped`, and one whose limit the
+  frame is over withholds its first byte. With a limit of 4,093 or less, any two such flips leave it
+  dropped or too long, however far apart they are.
 - `held_bits()` counts all that's buffered. That's the open frame so far, or the last seven bits if
   that's more, and at most seven others. It's less only if the open frame is too long. With a limit
   of n bytes, it's at most `10 * n + 64` after any call.
@@ -206,13 +241,15 @@ reports that are returned. `Bits.at` and `Bits.slice` check their range as they 
 
 ## What the compiler checks
 The marked call is the only way to damaged bytes. Whatever an importer can call, a frame's bytes are
-recovered in one place, which withholds damaged ones unless it has a `Policy` that only the marked
-call makes. A change that exposes a Policy, or that calls the package's own code to make that one,
-start a deframer or read a frame from anywhere else, doesn't compile, as test/other_routes.sh shows.
+recovered in one of two places: frame.stet, or digest.stet if it's too long. Each withholds damaged
+ones unless it has a `Policy` that only the marked call makes. A change that exposes a Policy, or
+that calls the package's own code to make that one, start a deframer or read a frame or its first
+byte from anywhere else, doesn't compile, as test/other_routes.sh shows.
 
 The compiler alone wouldn't notice an accepting Policy in a constant, whether that holds a whole
 deframer or a function uses it to set a deframer's private fields. test/marked_policy.sh fails on
-any such change, whatever its names. Neither would notice new code that unstuffs bits by itself.
+any such change, whatever its names. Neither would notice new code that unstuffs bits by itself, or
+a new call in digest.stet that gives out what a digest holds.
 
 ## What's only tested
 - That model.stet and lull_model.stet are a fair reading of the link. Noisy captures are compared
@@ -225,4 +262,5 @@ any such change, whatever its names. Neither would notice new code that unstuffs
 - Reading and printing bits and reports as text.
 - Speed. On 16 MB captures, test/large.stet measured 1 to 2 Gbit/s on one core for random data, and
   0.7 Gbit/s for 61-bit chunks or payloads that are all ones. With a limit, long frames were about a
-  quarter slower, and those of ones nearly half. Allocated memory was only measured by hand.
+  quarter slower, and those of ones nearly half. Frames that were too long went at about 1 Gbit/s,
+  or 0.3 in 61-bit chunks. Allocated memory was only measured by hand.
