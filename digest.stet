@@ -52,16 +52,13 @@ pub fn Digest.continued(
   // The bits that it looks back at all come through, since none has five ones before it.
   more = unstuff(buffer, from - look_back, to)
   proof stuffing.unstuffing_goes_on(wire, from - start)
-  prove wire[from - start - 5..] == buffer.list()[from - 5..to]
   var data = copy @tail
   data.extend_from(more, look_back, more.size)
 
   spec earlier = unstuffed(wire[..from - start])
   spec count = earlier.size / 8 - 2
   spec taken = earlier[..8 * count]
-  prove unstuffed(wire) == taken + data.list()
   proof bits.packing_splits(earlier, count)
-  proof bits.packing_splits(unstuffed(wire), count)
   condensed(@first, @register, data, proof_only(taken))
 }
 
@@ -92,9 +89,10 @@ fn condensed(first: u8, register: u32, data: Bits, taken: ProofOnly<List<Bool>>)
   count = data.size / 8 - check_size
   spec done = taken.size / 8
   proof bits.packing_splits(all, done)
-  prove all[..8 * done] == taken and all[8 * done..] == data.list()
   proof bits.packing_undoes_unpacking(data.bytes, data.size)
   proof check.pieces_add_up(packed(taken), data.bytes[..count])
+
+  // The register goes on from just where it had got to, so it misses no byte and repeats none.
   prove packed(all)[..done + count] == packed(taken) + data.bytes[..count]
   Digest {
     first,

@@ -154,11 +154,7 @@ pub proof fn unstuffing_goes_on(wire: [Bool], middle: Int) {
   claim unstuffed(wire[middle - 5..]).size >= 5
     and unstuffed(wire) == unstuffed(wire[..middle]) + unstuffed(wire[middle - 5..])[5..]
 
-  if middle < wire.size {
-    unstuffing_goes_on(wire[..wire.size - 1], middle)
-  } else {
-    unpadded_bits_are_kept(wire[middle - 5..], 0, 5)
-  }
+  if middle < wire.size { unstuffing_goes_on(wire[..wire.size - 1], middle) }
 }
 
 // Each bit of padding comes after five ones of its own.
