@@ -161,9 +161,9 @@ however it ends:
 | `:withheld` | failed | `too long (5 bytes)` |
 | `:damaged(byte)` | failed, and you made the marked call | `too long (5 bytes, first byte 48, DAMAGED)` |
 
-**A frame that ends before its check has come fails it,** as when it's aborted part of the way, or
-you give up on it because it's overflowing. So to learn the sender, let the frame end. The limit
-bounds memory all the same.
+**A frame that ends before its check has come nearly always fails it,** as when it's aborted part
+of the way, or you give up on it because it's overflowing. So to learn the sender, let the frame
+end. The limit bounds memory all the same.
 
 ## The link
 - A frame is the flag `01111110`, the payload, the check and another flag. Between the flags, a zero

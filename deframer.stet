@@ -118,7 +118,7 @@ pub fn Deframer.new(largest_payload: PayloadSize? = none) -> Deframer {
 }
 
 // Returns a deframer for diagnosing a link. Where another would report `:dropped`, this one reports
-// `:damaged`, with the bytes, and it tags a first byte that another would withhold in the same way.
+// `:damaged`, with the bytes. It does the same for a first byte that would be `:withheld`.
 pub restricted fn accepting_damaged(largest_payload: PayloadSize? = none) -> Deframer {
   weakens "Frames that fail their check are returned, so their bytes may not be what was sent."
   claim result.accepts_damaged and result.heard == [] and result.captured == []
