@@ -31,7 +31,7 @@ demo/main.stet reads a noisy capture as a gateway and as a bench tool. Build it 
 | Call | What it does |
 |-|-|
 | `Bits.of(bytes)`, `Bits.parse("0111 1110")` | Makes a run of bits, which has `size`, `bytes`, `at`, `slice`, `push` and `extend`. |
-| `deframe(bits)` | Reports the frames of a whole capture. |
+| `deframe(bits)` | Reports the frames of a whole capture. It gives no counts, so it can't show a frame that was skipped. |
 | `Deframer.new()` | Starts a capture that comes in chunks. |
 | `Deframer.new(largest_payload: n)`, `deframe(bits, largest_payload: n)` | The same, with a limit of `n` bytes. See "A largest payload". |
 | `link.push(bits)` | Reports the frames that end in this chunk. |
@@ -181,9 +181,9 @@ arrive, it always catches these errors in the payload and the check together:
 - two flipped bits that are less than 32,767 apart, as any two are if the payload has at most
   4,093 bytes
 
-On the cable, that covers flips between the flags **only if they make or break no run of five
-ones.** Any other flip changes the padding or where the frame ends, and so does a lost or extra bit.
-Then nothing is guaranteed, even for one bit.
+On the cable, that covers flips between the flags **only if they don't make, break or lengthen a run
+of five ones.** Any other flip changes the padding or where the frame ends, and so does a lost or
+extra bit. Then nothing is guaranteed, even for one bit.
 
 Each of these errors is outside the guarantee, and delivers a wrong payload as good:
 - Flip bit 43 of the encoded payload `48 69 f2 08 76 21`. That makes a flag, and `48 69` comes out,
@@ -196,48 +196,71 @@ As an estimate, one randomly garbled frame in 65,536 passes by chance. The check
 forgery.
 
 ## What's proved
-- An encoded payload is recovered exactly, at the right offset, whatever bits come before and after
-  it. If it's over the limit, it's reported there as too long, with its size and its first byte.
-- Splitting a capture into chunks, at any places, gives the same reports and the same four counts
-  as pushing it whole, with or without a limit.
-- Without the marked call, no report or first byte is `:damaged`. Any payload in a report was on the
-  wire at that place, followed by its check, and any first byte began such a payload.
-- Any bits between two flags are reported, however garbled, if they never have six ones in a row.
-- The reports are those of the frames that model.stet defines, each once and in order, with the
-  right ending. Just those with more than n + 2 whole bytes are `:too_long`, and each adds one to
-  `too_long_count`. Of the rest, with the marked call, just the frames that fail their check are
-  tagged `:damaged`. Without it, each of those adds one to `dropped_count`.
-- A first byte is that of the frame that's reported, whatever came before it, in that capture or an
-  earlier one. It's `:checked` just when that frame passes its check. Otherwise it's `:damaged` with
-  the marked call, and `:withheld` without.
-- With a limit, any calls give the same reports as without one, except for the contents of frames
-  that are too long. No payload is ever over the limit.
-- `is_overflowing()` is true just when `cut_short` would report a frame as too long.
-- `spoiled_count` goes up by one for each report that has no `payload()`. `skipped_count` counts
-  just the lulls that lull_model.stet defines, as each ends, whatever the chunks and the calls of
-  `cut_short`. Both hold with or without the marked call or a limit.
-- In a finished capture with no call of `cut_short`, every zero after the first flag or seven ones
-  was in a flag, a reported frame or a counted lull, unless it could be the start of a flag at the
-  very end. If `spoiled_count` and `skipped_count` are both 0, each was in a flag or a frame that
-  gave its payload, with the same exception.
-- The check catches the three kinds of error in a frame's bytes that are listed above, for every
-  payload. If they're flips on the cable that make or break no run of five ones, and the marked call
-  wasn't made, a deframer with no limit reports the frame as `:dropped`, and one whose limit the
-  frame is over withholds its first byte. With a limit of 4,093 or less, any two such flips leave it
-  dropped or too long, however far apart they are.
-- `held_bits()` counts all that's buffered. That's the open frame so far, or the last seven bits if
-  that's more, and at most seven others. It's less only if the open frame is too long. With a limit
-  of n bytes, it's at most `10 * n + 64` after any call.
-- With no limit and no marked call, a caller that calls `cut_short` whenever over b bits are held
-  never holds more than b and one chunk, where a b under 14 counts as 14. Each frame is still
-  reported once, at its offset, and one whose encoded size is within b is reported as usual.
+**Frames**
+- An encoded payload comes back exactly, at the right offset, whatever bits come before and after
+  it. If it's over the limit, its size and its first byte come back instead.
+- Each frame is reported once, in order, with the right offset and ending.
+- Any bits between two flags are reported, however garbled, unless they have six ones in a row.
+- However a capture is split into chunks, it gives the same reports and the same four counts, with
+  or without a limit.
 - The word-at-a-time scanner finds the same flags and aborts as a bit-by-bit scan.
-- Deframing always ends, and no index or sum in the package can fail. It can still run out of
-  memory, and it panics if a count reaches 2^63.
 
-The laws about several calls are in proved.stet. The proofs assume the claims of Stet's own
-libraries, such as its CRC. Those about memory count buffered bits, and not what's allocated or the
-reports that are returned. `Bits.at` and `Bits.slice` check their range as they run.
+**Damage**
+- Without the marked call, nothing is reported as `:damaged`. Any payload or first byte comes from a
+  frame that was on the wire at that place, and that passed its check.
+- A frame that fits is `:checked` if it passes its check. Otherwise it's `:dropped`, or `:damaged`
+  after the marked call.
+- The errors that "What the check catches" guarantees always fail the check, for every payload. That
+  includes its flips on the cable, which must be between the flags and leave the runs of five ones
+  as they were.
+- With a limit of 4,093 or less, two such flips never give a payload, however far apart they are.
+
+Other errors can pass the check, so `:checked` doesn't prove that a payload or a first byte is what
+was sent.
+
+**A limit of n bytes**
+- A frame is `:too_long` just when it has more than n + 2 whole bytes, so no payload is ever over
+  the limit.
+- Only the contents of those frames differ from what the same calls would report with no limit.
+- A first byte is always the reported frame's own, and never left from an earlier frame or capture.
+  It's `:checked` if that frame passes its check. Otherwise it's `:withheld`, or `:damaged` after
+  the marked call.
+- `is_overflowing()` is true just when `cut_short` would report a frame as too long.
+
+**Counts**
+- `dropped_count` counts the reports that are `:dropped`, `too_long_count` those that are
+  `:too_long`, and `spoiled_count` those that have no `payload()`.
+- `skipped_count` counts the lulls in which something was skipped, as each ends. Chunks, calls of
+  `cut_short`, a limit and the marked call make no difference to it.
+- If you finish a capture without calling `cut_short`, each zero after its first flag or seven ones
+  was in a flag, a reported frame or a counted lull. The one exception is a last zero that could
+  start a flag.
+- So if `spoiled_count` and `skipped_count` are then both 0, each of those zeros was in a flag or in
+  a frame that gave its payload.
+
+Good reports alone don't prove that nothing was lost. That takes `skipped_count`, which `deframe`
+doesn't give.
+
+**Memory**
+- With a limit of n bytes, at most `10 * n + 64` bits are held after any call.
+- `held_bits()` is the size of the buffer. That's at most seven bits more than the frame that's
+  arriving, or 14 bits if that's more. It's smaller than that frame only if the frame is too long.
+- With no limit and no marked call, you can call `cut_short` whenever more than b bits are held, for
+  any b from 14 up. You then never hold more than b bits and one chunk. Each frame is still reported
+  once, at its offset, and as usual if it takes at most b bits with its flags.
+
+These count only the bits in the buffer. They leave out its spare room, the few bytes that sum up a
+frame that's too long, the copies that `push` makes, and the reports. A big chunk of tiny frames can
+give reports that take some 60 times its size.
+
+**Crashes**
+- Deframing always ends, and no bits can crash it, unless memory runs out or a count reaches 2^63.
+  It's up to the caller to stay in range: a negative limit panics, and so does `Bits.at` or
+  `Bits.slice` outside the bits.
+
+In these rules, a frame is what model.stet defines and a lull is what lull_model.stet defines. The
+laws about several calls are in proved.stet. The proofs assume the claims of Stet's own libraries,
+such as its CRC.
 
 ## What the compiler checks
 The marked call is the only way to damaged bytes. Whatever an importer can call, a frame's bytes are
