@@ -14,7 +14,8 @@
    they're over the deframer's limit, which is the largest payload that it was given.
 2. How the capture is cut into chunks makes no difference to what's reported or counted, with or
    without a limit, so long as any calls of `cut_short` come at the same bits. Chunks, a limit and
-   calls of `cut_short` make no difference to `skipped_count`.
+   calls of `cut_short` make no difference to `skipped_count`. `deframe` gives the reports and all
+   four counts that a new deframer would, once it was pushed the capture and finished.
 3. Nobody gets bytes that fail their check without making the marked call, and a program can forbid
    that call, with a limit or without. The package offers no other way to them, so a program that
    forbids it never gets any.

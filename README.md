@@ -31,7 +31,7 @@ demo/main.stet reads a noisy capture as a gateway and as a bench tool. Build it 
 | Call | What it does |
 |-|-|
 | `Bits.of(bytes)`, `Bits.parse("0111 1110")` | Makes a run of bits, which has `size`, `bytes`, `at`, `slice`, `push` and `extend`. |
-| `deframe(bits)` | Reports the frames of a whole capture. It gives no counts, so it can't show a frame that was skipped. |
+| `deframe(bits)` | Reads a whole capture. It returns a `Deframed`, which has the `reports` and the four counts below, as a new deframer would give them once it had finished. |
 | `Deframer.new()` | Starts a capture that comes in chunks. |
 | `Deframer.new(largest_payload: n)`, `deframe(bits, largest_payload: n)` | The same, with a limit of `n` bytes. See "A largest payload". |
 | `link.push(bits)` | Reports the frames that end in this chunk. |
@@ -67,7 +67,11 @@ learn what was, match on these fields:
 ## Watching for losses
 **Watch `spoiled_count` and `skipped_count`.** They're the same with or without the marked call.
 `dropped_count` and `too_long_count` are separate parts of `spoiled_count`, so don't add them to it.
-All four start at 0, and `finish` keeps them.
+All four start at 0, and `finish` keeps them. For a whole capture, they come with the reports:
+
+    whole = deframer.deframe(capture)
+    for report in whole.reports { Console.print("{report}") }
+    Console.print("{whole.spoiled_count} spoiled, {whole.skipped_count} skipped")
 
 `spoiled_count` goes up for each report that has no `payload()`, even one that passed its check and
 only ended badly.
@@ -202,7 +206,7 @@ forgery.
 - Each frame is reported once, in order, with the right offset and ending.
 - Any bits between two flags are reported, however garbled, unless they have six ones in a row.
 - However a capture is split into chunks, it gives the same reports and the same four counts, with
-  or without a limit.
+  or without a limit. Without the marked call, those are the ones that `deframe` gives.
 - The word-at-a-time scanner finds the same flags and aborts as a bit-by-bit scan.
 
 **Damage**
@@ -238,8 +242,7 @@ was sent.
 - So if `spoiled_count` and `skipped_count` are then both 0, each of those zeros was in a flag or in
   a frame that gave its payload.
 
-Good reports alone don't prove that nothing was lost. That takes `skipped_count`, which `deframe`
-doesn't give.
+Good reports alone don't prove that nothing was lost. That takes `skipped_count` too.
 
 **Memory**
 - With a limit of n bytes, at most `10 * n + 64` bits are held after any call.

@@ -13,7 +13,7 @@ import ./digest { Digest }
 import ./frame { Span, counted_on, describes, is_too_long }
 import ./gauge { Gauge, look_back }
 import ./lull { Lull, lull_at }
-import ./lull_model { counted_before, counted_last, counted_so_far }
+import ./lull_model { counted_before, counted_last, counted_lulls, counted_so_far }
 import ./model {
   describe_all, ended, ended_before, frames, idled, needed_bits, open_frame, unfinished,
 }
@@ -51,14 +51,33 @@ pub fn encode(payload: [u8]) -> Bits {
   frame.encode(payload)
 }
 
-// Reports each frame of a whole capture, in order.
-pub fn deframe(capture: Bits, largest_payload: PayloadSize? = none) -> List<Report> {
-  claim describe_all(result, frames(capture.list()), false, largest_payload)
+// The reports of a whole capture, and the counts that a Deframer has once it has finished it.
+pub data Deframed {
+  reports: List<Report>,
+  dropped_count: Int,
+  spoiled_count: Int,
+  skipped_count: Int,
+  too_long_count: Int,
+}
+
+// Reports each frame of a whole capture, in order, and counts what was lost.
+pub fn deframe(capture: Bits, largest_payload: PayloadSize? = none) -> Deframed {
+  claim describe_all(result.reports, frames(capture.list()), false, largest_payload)
+  claim result.dropped_count == result.reports.count(report => report.contents is :dropped)
+  claim result.spoiled_count == result.reports.count(report => report.payload() is none)
+  claim result.too_long_count == result.reports.count(report => report.contents is :too_long(_))
+  claim result.skipped_count == counted_lulls(capture.list()).size
 
   var link = Deframer.new(largest_payload)
   var reports = link.push(capture)
   reports.append(link.finish())
-  reports
+  Deframed {
+    reports,
+    dropped_count: link.dropped_count,
+    spoiled_count: link.spoiled_count,
+    skipped_count: link.skipped_count,
+    too_long_count: link.too_long_count,
+  }
 }
 
 // Deframes a capture that arrives in chunks.

@@ -2,7 +2,7 @@ const flag = "01111110"
 const hi = "00010010 10010110 01001111 00010000"      // "Hi" and its check.
 const bad_hi = "10010010 10010110 01001111 00010000"  // The same, with its first bit flipped.
 
-fn reports_of(text: Str) -> List<Report> { deframe(Bits.parse(text)) }
+fn reports_of(text: Str) -> List<Report> { deframe(Bits.parse(text)).reports }
 
 fn hi_at(offset: Int) -> Report {
   Report { offset, end: offset + 32, ending: :flag, contents: :checked(['H', 'i']) }

@@ -27,7 +27,7 @@ pub fn round_trip(before: Bits, payload: [u8], after: Bits) -> List<Report> {
   var capture = copy before
   capture.extend(encode(payload))
   capture.extend(after)
-  reports = deframe(capture)
+  reports = deframe(capture).reports
 
   spec stream = capture.list()
   spec body = body_of(payload)
@@ -64,7 +64,7 @@ pub fn round_trip_with_limit(
   var capture = copy before
   capture.extend(encode(payload))
   capture.extend(after)
-  reports = deframe(capture, limit)
+  reports = deframe(capture, limit).reports
 
   spec stream = capture.list()
   spec body = body_of(payload)
@@ -97,7 +97,7 @@ pub fn between_flags(
   capture.extend(body)
   capture.extend(flag)
   capture.extend(after)
-  reports = deframe(capture, limit)
+  reports = deframe(capture, limit).reports
 
   spec stream = capture.list()
   proof if is_frame {
@@ -136,6 +136,19 @@ fn deframe_chunks(edit link: Deframer, chunks: [Bits]) -> List<Report> {
   reports
 }
 
+fn whole_of(chunks: [Bits]) -> Bits {
+  claim result.list() == joined(chunks)
+
+  var whole = Bits.new()
+  for i, chunk in chunks {
+    invariant whole.list() == joined(chunks[..i])
+
+    whole.extend(chunk)
+  }
+
+  whole
+}
+
 // However a capture is split, its chunks give the reports and the counts that it gives whole, with
 // or without the marked call or a limit.
 pub fn chunks_make_no_difference(
@@ -145,16 +158,9 @@ pub fn chunks_make_no_difference(
 ) -> Bool {
   claim result
 
-  var whole = Bits.new()
-  for i, chunk in chunks {
-    invariant whole.list() == joined(chunks[..i])
-
-    whole.extend(chunk)
-  }
-
   var link = if accepts_damaged { deframer.accepting_damaged(limit) } else { Deframer.new(limit) }
   var at_once = copy link
-  var expected = at_once.push(whole)
+  var expected = at_once.push(whole_of(chunks))
   expected.append(at_once.finish())
 
   // Both lists describe the same frames, and a frame has only one right report.
@@ -163,6 +169,19 @@ pub fn chunks_make_no_difference(
     and link.spoiled_count == at_once.spoiled_count
     and link.skipped_count == at_once.skipped_count
     and link.too_long_count == at_once.too_long_count
+}
+
+// The call for a whole capture gives the reports and the counts that any chunks of it give.
+pub fn one_call_gives_the_same(chunks: [Bits], limit: PayloadSize? = none) -> Bool {
+  claim result
+
+  whole = deframe(whole_of(chunks), limit)
+  var link = Deframer.new(limit)
+  deframe_chunks(edit link, chunks) == whole.reports
+    and link.dropped_count == whole.dropped_count
+    and link.spoiled_count == whole.spoiled_count
+    and link.skipped_count == whole.skipped_count
+    and link.too_long_count == whole.too_long_count
 }
 
 // Returns the `skipped_count` of a capture, if `cut_short` is called after the chunks that `cuts`

@@ -30,6 +30,7 @@ test "a capture can be split at any two places" {
         capture.slice(second, capture.size),
       ]
       expect chunks_make_no_difference(chunks, accepts_damaged: first % 2 == 0)
+      expect one_call_gives_the_same(chunks)
     }
   }
 }
@@ -88,7 +89,7 @@ test "any limit keeps every frame's offset, and the frames that fit it" (
     i => capture.slice(size * i, min(size * (i + 1), capture.size)),
   )
 
-  (reports, expected) = (within_limit(chunks, limit), deframe(capture))
+  (reports, expected) = (within_limit(chunks, limit), deframe(capture).reports)
   expect reports.map(report => report.offset) == expected.map(report => report.offset)
   for i, report in expected {
     if report.end - report.offset + 16 <= limit { expect reports[i] == report }

@@ -62,7 +62,7 @@ fn time_senders(name: Str, rest: [u8], chunk_size: Size, limit: PayloadSize) {
 fn time_line(name: Str, take bytes: List<u8>, has_frames: Bool) {
   capture = Bits.of(bytes)
   start = Clock.monotonic()
-  reports = deframer.deframe(capture)
+  reports = deframer.deframe(capture).reports
   if reports.is_empty() == has_frames { panic("{name}: {reports.size} frames came") }
   print_rate(name, capture.size, start)
 }

@@ -10,7 +10,7 @@ fn flipped(wire: Bits, places: [Int]) -> Bits {
 }
 
 fn payloads_in(capture: Bits) -> List<List<u8>> {
-  deframe(capture).filter_map(report => report.payload().map(bytes => copy bytes))
+  deframe(capture).reports.filter_map(report => report.payload().map(bytes => copy bytes))
 }
 
 // Where each run of five ones starts.
@@ -25,7 +25,7 @@ fn runs_in(wire: Bits) -> List<Int> {
 }
 
 fn is_dropped_whole(capture: Bits) -> Bool {
-  deframe(capture)
+  deframe(capture).reports
     == [Report { offset: 8, end: capture.size - 8, ending: :flag, contents: :dropped }]
 }
 
@@ -47,7 +47,7 @@ test "one flip can make a flag, and deliver the start of a payload that holds it
 }
 
 test "one flip in the opening flag, or one that makes seven ones just after it, hides a frame" {
-  expect deframe(flipped(encode("\{}"), [each(0, 1, 2, 3, 4, 5, 6, 7, 10)])) == []
+  expect deframe(flipped(encode("\{}"), [each(0, 1, 2, 3, 4, 5, 6, 7, 10)])).reports == []
 }
 
 test "one flip in the closing flag can lose a payload, which counts as spoiled but not dropped" {
@@ -69,18 +69,18 @@ test "two flips pass if they're 32,767 bits apart" {
 
 test "a limit of 4,093 keeps those two flips out of any payload" {
   wire = flipped(encode(List.filled(4200, u8(0))), [8, 32_775])
-  expect deframe(wire).map(report => (report.offset, report.end)) == [(8, 33_624)]
+  expect deframe(wire).reports.map(report => (report.offset, report.end)) == [(8, 33_624)]
 
   // The check still misses them, so the first byte comes with its flip.
   contents: Contents = :too_long(TooLong { size: 4202, first_byte: :checked(0x01) })
-  expect deframe(wire, largest_payload: 4093)
+  expect deframe(wire, largest_payload: 4093).reports
     == [Report { offset: 8, end: 33_624, ending: :flag, contents }]
 }
 
 test "a limit of 4,094 leaves room for two flips that are that far apart" {
   // The second is the last bit of the check, which has one bit of padding before it.
   wire = flipped(encode(List.filled(4094, u8(0))), [8, 32_776])
-  expect deframe(wire, largest_payload: 4094).any(report => report.payload() is not none)
-  expect deframe(wire, largest_payload: 4093).map(report => report.contents)
+  expect deframe(wire, largest_payload: 4094).reports.any(report => report.payload() is not none)
+  expect deframe(wire, largest_payload: 4093).reports.map(report => report.contents)
     == [:too_long(TooLong { size: 4096, first_byte: :checked(0x01) })]
 }

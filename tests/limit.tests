@@ -50,7 +50,7 @@ test "a frame that's over the limit is too long, and the frames around it still 
   expected = [good(8, 40, "Hi"), too_long(56, 96, :flag, 5, :checked('H')), good(112, 144, "Hi")]
   expect push_in_chunks(edit link, hi + hey + hi, each(1, 48, 152)) == expected
   expect counts(link) == (0, 1, 0, 1)
-  expect deframe(Bits.parse(hi + hey + hi), largest_payload: 2) == expected
+  expect deframe(Bits.parse(hi + hey + hi), largest_payload: 2).reports == expected
 }
 
 test "payloads that are within the limit all come, however large it is" {
@@ -225,5 +225,5 @@ test "no one flip makes a gateway name the wrong sender of this frame" {
 }
 
 test "the calls that take a limit can still be passed by name" {
-  expect [encode("Hi")].flat_map(deframe) == [good(8, 40, "Hi")]
+  expect [encode("Hi")].map(deframe)[0].reports == [good(8, 40, "Hi")]
 }

@@ -1,7 +1,7 @@
 // Compares the package with a slow receiver that's written from SPEC.md's words. It works on text,
 // one bit at a time, and shares no code with the package or with the model that the proofs use.
 
-import deframer { Bits, Contents, Deframer, Ending, FirstByte, Report, TooLong }
+import deframer { Bits, Contents, Deframed, Deframer, Ending, FirstByte, Report, TooLong }
 
 fn slow_check(payload: [u8]) -> List<u8> {
   var register: u16 = 0xffff
@@ -206,7 +206,8 @@ test "every run of up to 12 bits after a flag gives what the slow receiver does"
   for count in 0..=12 {
     for value in 0..1 << count {
       text = "01111110" + value.to_radix(2, 12)[12 - count..]
-      expect deframer.deframe(Bits.parse(text)) == slow_deframe(text, accepts_damaged: false)
+      expect deframer.deframe(Bits.parse(text)).reports
+        == slow_deframe(text, accepts_damaged: false)
     }
   }
 }
@@ -276,7 +277,13 @@ test "a noisy capture gives what the slow receiver does with a limit, whole or i
   (text, limit, size) = (pieces.map(text_of).join(""), small % 12, 1 + step % 70)
   expected =
     slow_deframe(text, accepts_damaged: false).map(report => slow_limited(report, text, limit))
-  expect deframer.deframe(Bits.parse(text), limit) == expected
+  expect deframer.deframe(Bits.parse(text), limit) == Deframed {
+    reports: expected,
+    dropped_count: expected.count(report => report.contents is :dropped),
+    spoiled_count: expected.count(report => report.payload() is none),
+    skipped_count: slow_lulls(text, is_finished: true).size,
+    too_long_count: expected.count(report => report.contents is :too_long(_)),
+  }
 
   var link = Deframer.new(limit), reports = List<Report>()
   for at in 0..text.size by size {
