@@ -246,6 +246,44 @@ pub fn with_counts(
   (reports, link.spoiled_count, link.skipped_count)
 }
 
+// A payload, and how many idle ones come after its frame.
+pub data Sent { payload: List<u8>, idle: Size }
+
+// Deframes a line that starts with `idle` ones and damages nothing, and returns the reports and the
+// deframer.
+pub fn clean_line(
+  idle: Size,
+  sent: [Sent],
+  accepts_damaged: Bool,
+  limit: PayloadSize? = none,
+) -> (List<Report>, Deframer) {
+  require if limit is some(largest) {
+    every one in sent { one.payload.size <= largest }
+  }
+
+  // Each payload comes, nothing else is reported, and no loss is counted.
+  claim deliver_all(result.0, sent) and counts_nothing(result.1)
+
+  var link = if accepts_damaged { deframer.accepting_damaged(limit) } else { Deframer.new(limit) }
+  var reports = link.push(ones(idle))
+  for one in sent {
+    var chunk = encode(one.payload)
+    chunk.extend(ones(one.idle))
+    reports.append(link.push(chunk))
+  }
+
+  reports.append(link.finish())
+  (reports, link)
+}
+
+fn ones(count: Size) -> Bits {
+  claim result.size == count and every i in 0..count { result.list()[i] }
+
+  var bits = Bits.new()
+  for _ in 0..count { bits.push(true) }
+  bits
+}
+
 // Deframes any chunks without the marked call.
 pub fn without_the_marked_call(chunks: [Bits], limit: PayloadSize? = none) -> List<Report> {
   // The only bytes that come out are those that were on the wire at that place, with their check.
@@ -491,6 +529,18 @@ spec fn is_intact(report: Report, offset: Int, payload: [u8]) -> Bool {
     and report.ending is :flag
     and report.contents is :checked(bytes)
     and bytes == payload
+}
+
+spec fn deliver_all(reports: [Report], sent: [Sent]) -> Bool {
+  reports.size == sent.size
+    and every i in 0..sent.size { is_intact(reports[i], reports[i].offset, sent[i].payload) }
+}
+
+spec fn counts_nothing(link: Deframer) -> Bool {
+  link.dropped_count == 0
+    and link.spoiled_count == 0
+    and link.skipped_count == 0
+    and link.too_long_count == 0
 }
 
 // Whether there's a report for each span, in order, and no other. It has to be the right report,

@@ -134,14 +134,18 @@ test "wherever one flip loses a frame on an idle line, it raises a count" {
 }
 
 test "a clean line raises neither count" (frames: List<(List<u8>, u8)>, accepts_damaged: Bool) {
-  // Each frame is followed at once by the next, or by at least seven ones.
-  chunks = frames.flat_map(((payload, idle)) => [
-    encode(payload),
-    Bits.parse("1".repeat(if idle < 7 { 0 } else { idle })),
-  ])
+  chunks = frames.flat_map(((payload, idle)) => [encode(payload), ones(idle)])
 
   (reports, spoiled, skipped) = with_counts(chunks, accepts_damaged)
   expect reports.size == frames.size and (spoiled, skipped) == (0, 0)
+}
+
+test "a clean line gives its payloads and no count, with gaps of 0 to 15 ones" {
+  sent = List.filled_by(1000, i => Sent { payload: [u8(i % 256), u8(i / 256)], idle: i % 16 })
+  (reports, link) = clean_line(each(0, 6, 7), sent, each(false, true), limit: 2)
+  expect reports.map(report => report.contents)
+    == sent.map(one => frame.Contents.checked(one.payload))
+  expect (link.spoiled_count, link.skipped_count) == (0, 0)
 }
 
 fn too_long(size: Int, first_byte: frame.FirstByte) -> frame.Contents {
