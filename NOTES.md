@@ -40,17 +40,20 @@
 12. A frame that's too long gives its first byte if it passes its check, however it ended. If it
     fails, the byte is withheld, or with the marked call it's tagged as damaged. The byte is always
     that frame's own first eight bits, with the padding out, whatever the chunks.
+13. Undamaged frames that fit, with any number of idle ones between them, add to no count.
 
 ## Other rules
 - Bits before the first flag, or between an abort and the next flag, aren't a frame, and aren't
   reported. With no start, their bytes can't be lined up. `skipped_count` counts each lull that has
   a zero among them.
 - Frames may share a flag, and flags may share a zero. Nothing is reported between two flags that
-  touch, or for a flag that's followed at once by seven ones, which is an idle line.
+  touch. One to five ones between two flags are an idle line, and so are seven just after a flag.
+  They get no report and no count, even with the marked call.
 - Any other bits between flags are a frame. One with fewer than two bytes fails its check. A payload
   may be empty.
-- A capture that stops in what could be the start of a flag or of an idle line, just after a flag,
-  has no frame that's cut short.
+- No frame is cut short, by `finish` or `cut_short`, if the bits since the last flag are only ones,
+  or up to five ones and what could be the start of a flag. `cut_short` then does nothing, so it can
+  leave 19 bits held.
 - A frame that's cut short keeps any part of its closing flag that arrived. An aborted frame stops
   before the whole run of ones, so it loses any ones that its data ended in.
 - The check of a frame that ended badly is taken to be its last two whole bytes. If that passes, the
@@ -58,5 +61,3 @@
   as spoiled.
 - `finish` starts the offsets again at 0, and keeps the limit and all four counts. It forgets a flag
   that has partly come.
-- `cut_short` does nothing if the bits since the last flag could be the start of a flag or of an
-  idle line.

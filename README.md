@@ -64,6 +64,10 @@ learn what was, match on these fields:
 | `:damaged(bytes)` | failed the check, and are all here, with whatever stood in the check's place |
 | `:too_long(long)` | were over the limit, and aren't kept. There were `long.size` of them, check included. For `long.first_byte`, see "Who sent it" |
 
+Ones between two flags, with no zero among them, are an idle line. However many there are, they get
+no report and no count, even after the marked call. Nor is a frame cut short if the capture stops,
+or you call `cut_short`, after a flag, up to five ones and what could be the start of the next flag.
+
 ## Watching for losses
 **Watch `spoiled_count` and `skipped_count`.** They're the same with or without the marked call.
 `dropped_count` and `too_long_count` are separate parts of `spoiled_count`, so don't add them to it.
@@ -204,7 +208,8 @@ forgery.
 - An encoded payload comes back exactly, at the right offset, whatever bits come before and after
   it. If it's over the limit, its size and its first byte come back instead.
 - Each frame is reported once, in order, with the right offset and ending.
-- Any bits between two flags are reported, however garbled, unless they have six ones in a row.
+- Any bits between two flags are reported, however garbled, if they have a zero and don't have six
+  ones in a row.
 - However a capture is split into chunks, it gives the same reports and the same four counts, with
   or without a limit. Without the marked call, those are the ones that `deframe` gives.
 - The word-at-a-time scanner finds the same flags and aborts as a bit-by-bit scan.
@@ -246,10 +251,11 @@ Good reports alone don't prove that nothing was lost. That takes `skipped_count`
 
 **Memory**
 - With a limit of n bytes, at most `10 * n + 64` bits are held after any call.
-- `held_bits()` is the size of the buffer. That's at most seven bits more than the frame that's
-  arriving, or 14 bits if that's more. It's smaller than that frame only if the frame is too long.
+- `held_bits()` is the size of the buffer. That's at most seven more than the bits since the last
+  flag, or 14 if that's more or no frame is open. It's smaller than the frame that's arriving only
+  if that frame is too long.
 - With no limit and no marked call, you can call `cut_short` whenever more than b bits are held, for
-  any b from 14 up. You then never hold more than b bits and one chunk. Each frame is still reported
+  any b from 19 up. You then never hold more than b bits and one chunk. Each frame is still reported
   once, at its offset, and as usual if it takes at most b bits with its flags.
 
 These count only the bits in the buffer. They leave out its spare room, the few bytes that sum up a

@@ -163,6 +163,19 @@ internal fn Bits.extend_from(edit self, source: Bits, from: Size, to: Size) {
   }
 }
 
+// Returns where the last zero is, of the bits from `from` up to `to`.
+internal fn Bits.last_zero(self, from: Size, to: Size) -> Size? {
+  require to <= @size
+  claim if result is some(zero) { from <= zero < to and not @list()[zero] }
+  claim every i in (result else from - 1) + 1..to { @list()[i] }
+
+  for i in reverse from..to {
+    if not @at(i) { return i }
+  }
+
+  none
+}
+
 // Removes the first `8 * count` bits.
 internal fn Bits.drop_bytes(edit self, count: Size) {
   require 8 * count <= @size

@@ -246,7 +246,7 @@ pub fn Deframer.cut_short(edit self) -> List<Report> {
   claim @too_long_count
     == old @too_long_count + result.count(report => report.contents is :too_long(_))
   claim @skipped_count == old @skipped_count and @captured == old @captured
-  claim @held_bits() <= 14
+  claim @held_bits() <= 19
 
   proof model.long_frames_are_unfinished(@heard)
   start = @start else return []
@@ -342,15 +342,18 @@ fn Deframer.count_losses(edit self, reports: [Report]) {
 // A mark that starts here or later hasn't all arrived yet.
 fn first_unscanned(buffer: Bits) -> Size { max(buffer.size - (mark_size - 1), 0) }
 
-// Whether the bits from `start` on could be the beginning of a flag or of a run of ones.
+// Whether the open frame's bits could be idle ones and the start of a flag. No mark starts in them,
+// so that's whenever they have no more than one zero.
 fn could_be_idle(buffer: Bits, start: Size) -> Bool {
-  claim result == every i in start + 1..buffer.size { buffer.list()[i] }
+  zero = buffer.last_zero(start, buffer.size) else return true
+  buffer.last_zero(start, zero) is none
+}
 
-  for i in start + 1..buffer.size {
-    if not buffer.at(i) { return false }
-  }
+// Whether the bits between two marks are only a few idle ones. Six would have made another mark.
+inline fn is_idle_gap(buffer: Bits, start: Int, end: Size) -> Bool {
+  require end <= buffer.size
 
-  true
+  0 <= start and end - start <= 5 and buffer.last_zero(start, end) is none
 }
 
 // Reports the frames that are ended by the buffer's marks from `from` on, and moves `start` to the
@@ -404,7 +407,7 @@ fn read_frames(
 
     is_abort = buffer.at(mark + mark_size - 1)
     end = if is_abort { mark + 1 } else { mark }
-    if start is some(first) and first < end {
+    if start is some(first) and first < end and not is_idle_gap(buffer, first, end) {
       closer: frame.Closer = if is_abort { :abort } else { :flag }
       reports.push(
         read_frame(buffer, offset, first, end, closer, gauge, digest, policy, limit, heard)

@@ -36,7 +36,7 @@ test "after an abort, nothing is read until the next flag" {
 }
 
 expect reports_of("{flag} 101 {flag}") == [dropped(8, 11, :stray_bits(3))]
-expect reports_of("{flag} 10") == [dropped(8, 10, :cut_short)]
+expect reports_of("{flag} 10") == [] and reports_of("{flag} 100") == [dropped(8, 11, :cut_short)]
 
 test "a capture that stops inside the closing flag still has the checked bytes" {
   count = each(0..8)

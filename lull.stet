@@ -23,7 +23,7 @@ pub spec fn lull_at(stream: [Bool], at: Int) -> Lull {
 pub fn Lull.at_start(capture: Bits) -> Lull {
   claim result == lull_at(capture.list(), 0)
 
-  is_idle = capture.size >= run_size and last_zero(capture, 0, run_size) is none
+  is_idle = capture.size >= run_size and capture.last_zero(0, run_size) is none
   if is_idle { :only_ones } else { :absent }
 }
 
@@ -46,7 +46,7 @@ pub fn Lull.after_bits(
   proof lull_model.zeros_come_again(stream, offset + from, offset + to)
 
   // Only the last few need a look. If those are ones, the last zero before them would start a mark.
-  if self is :only_ones and last_zero(buffer, max(from, to - run_size), to) is not none {
+  if self is :only_ones and buffer.last_zero(max(from, to - run_size), to) is not none {
     return :has_zero
   }
 
@@ -68,18 +68,6 @@ pub fn Lull.counts_at_end(self, buffer: Bits, from: Size, stream: ProofOnly<List
   claim counted_last(stream).size == if result { 1 } else { 0 }
 
   proof lull_model.only_marks_matter(stream, offset + from, stream.size)
-  end = last_zero(buffer, from, buffer.size) else buffer.size
-  self is :has_zero or self is :only_ones and last_zero(buffer, from, end) is not none
-}
-
-fn last_zero(buffer: Bits, from: Size, to: Size) -> Size? {
-  require to <= buffer.size
-  claim if result is some(zero) { from <= zero < to and not buffer.list()[zero] }
-  claim every i in (result else from - 1) + 1..to { buffer.list()[i] }
-
-  for i in reverse from..to {
-    if not buffer.at(i) { return i }
-  }
-
-  none
+  end = buffer.last_zero(from, buffer.size) else buffer.size
+  self is :has_zero or self is :only_ones and buffer.last_zero(from, end) is not none
 }

@@ -2,6 +2,7 @@
 // proved to report just these. None of this is compiled.
 
 import ./frame { Report, Span, describes }
+import ./lull_model { could_start_flag, has_zero }
 import ./scanner { is_mark }
 
 // Where the frame starts that's open after the marks that start before `at`. A flag opens a frame,
@@ -15,14 +16,15 @@ pub spec fn open_frame(stream: [Bool], at: Int) -> Int? {
   if stream[mark + 7] { none } else { mark + 8 }
 }
 
-// The frame that's ended by a mark at `mark`, if there's such a mark and the frame isn't empty. An
-// abort's zero counts as part of the frame, since only the seven ones are the sender's signal.
+// The frame that's ended by a mark at `mark`, if there's such a mark. No bits are no frame, and up
+// to five ones are an idle line. An abort's zero counts as part of the frame, since only the seven
+// ones are the sender's signal.
 pub spec fn ended_by(stream: [Bool], mark: Int) -> List<Span> {
   if not is_mark(stream, mark) { return [] }
   start = open_frame(stream, mark) else return []
   is_abort = stream[mark + 7]
   end = if is_abort { mark + 1 } else { mark }
-  if end <= start { return [] }
+  if end - start <= 5 and not has_zero(stream, start, end) { return [] }
   [Span { offset: start, wire: stream[start..end], closer: if is_abort { :abort } else { :flag } }]
 }
 
@@ -33,11 +35,11 @@ pub spec fn ended_before(stream: [Bool], at: Int) -> List<Span> {
 
 pub spec fn ended(stream: [Bool]) -> List<Span> { ended_before(stream, stream.size) }
 
-// The frame that's cut short if the capture stops here. Bits that could be the start of a flag or
-// of an idle line don't count as one.
+// The frame that's cut short if the capture stops here. Idle ones, and what could be the start of
+// a flag after them, don't count as one.
 pub spec fn unfinished(stream: [Bool]) -> List<Span> {
   start = open_frame(stream, stream.size) else return []
-  if every i in start + 1..stream.size { stream[i] } { return [] }
+  if every i in start..stream.size { stream[i] or could_start_flag(stream, i) } { return [] }
   [Span { offset: start, wire: stream[start..], closer: :cut }]
 }
 
@@ -87,9 +89,9 @@ pub proof fn later_bits_change_nothing(stream: [Bool], later: [Bool], at: Int) {
   if at > 0 { later_bits_change_nothing(stream, later, at - 1) }
 }
 
-// Eight bits that could be the start of a flag or of an idle line would have made a mark.
+// Idle ones and the start of a flag come to twelve bits at most, or they would have made a mark.
 pub proof fn long_frames_are_unfinished(stream: [Bool]) {
-  claim if open_frame(stream, stream.size) is some(start) and start + 8 <= stream.size {
+  claim if open_frame(stream, stream.size) is some(start) and start + 12 < stream.size {
     unfinished(stream).size == 1
   }
 }

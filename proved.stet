@@ -82,9 +82,9 @@ pub fn between_flags(
   after: Bits,
   limit: PayloadSize? = none,
 ) -> List<Report> {
-  // No frame goes missing, however garbled it is. It just mustn't hold a flag or an abort.
+  // No frame goes missing, however garbled it is. It just needs a zero, and no flag or abort.
   spec span = Span { offset: before.size + 8, wire: body.list(), closer: :flag }
-  spec is_frame = body.size > 0 and never_has_six_ones(body.list())
+  spec is_frame = body.list().has(false) and never_has_six_ones(body.list())
   claim if is_frame {
     any report in result { describes(report, span, false, limit) }
   }
@@ -423,11 +423,11 @@ pub fn within_limit(chunks: [Bits], limit: Size) -> List<Report> {
 // Limits memory in the same way, and returns the most bits that were ever held.
 pub fn most_held(chunks: [Bits], limit: Size, largest_chunk: Size) -> Size {
   require every chunk in chunks { chunk.size <= largest_chunk }
-  claim result <= max(limit, 14) + largest_chunk
+  claim result <= max(limit, 19) + largest_chunk
 
   var link = Deframer.new(), most: Size = 0
   for chunk in chunks {
-    invariant link.held_bits() <= max(limit, 14) and most <= max(limit, 14) + largest_chunk
+    invariant link.held_bits() <= max(limit, 19) and most <= max(limit, 19) + largest_chunk
 
     _ = link.push(chunk)
     most = max(most, link.held_bits())

@@ -108,7 +108,7 @@ test "garbled bits between flags are reported, whatever is around them" (
   offset = 8 * before.size + 8
   expect between_flags(Bits.of(before), body, Bits.of(after))
       .count(report => report.offset == offset and report.end == offset + body.size)
-    == 1
+    == if bytes.is_empty() { 0 } else { 1 }  // With no bytes, the body is one idle bit.
 }
 
 test "a frame with a flipped bit is dropped, and the next one still comes" {

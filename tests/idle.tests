@@ -64,3 +64,18 @@ test "giving up in the flag after a short gap cuts no frame short" {
     == [Report { offset: 61, end: 101, ending: :flag, contents: :checked(['H', 'e', 'y']) }]
   expect counts(link) == (0, 0, 0, 0)
 }
+
+test "giving up there can leave 19 bits held" {
+  var link = Deframer.new()
+  expect link.push(Bits.parse("0000000 01111110 11111 0111111")) == []
+  expect link.cut_short() == [] and link.held_bits() == 19
+}
+
+test "a payload that starts like a gap and a flag still comes, if it's given up on there" {
+  wire = "{encode([0xff, 0xff])}"
+  at = each(8..=19)
+  var link = Deframer.new()
+  expect link.push(Bits.parse(wire[..at])) == [] and link.cut_short() == []
+  expect read(edit link, wire[at..])
+    == [Report { offset: 8, end: 43, ending: :flag, contents: :checked([0xff, 0xff]) }]
+}

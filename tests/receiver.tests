@@ -39,13 +39,24 @@ fn slow_report(offset: Int, wire: Str, ending: Ending, accepts_damaged: Bool) ->
   }
 }
 
+const gaps: List<Text> = ["1", "11", "111", "1111", "11111"]
+
+fn is_slow_gap(wire: Str) -> Bool { gaps.any(gap => gap == wire) }
+
+// Whether these bits after a flag could be the start of a flag, a gap and a flag, or seven ones.
+fn could_be_slow_idle(wire: Str) -> Bool {
+  "01111110".starts_with(wire)
+    or gaps.any(gap => "{gap}01111110".starts_with(wire))
+    or "1111111".starts_with(wire)
+}
+
 fn slow_deframe(capture: Str, accepts_damaged: Bool) -> List<Report> {
   var reports = List<Report>(), open: Int? = none
   for heard in 1..=capture.size {
     is_flag = capture[..heard].ends_with("01111110")
     if not is_flag and not capture[..heard].ends_with("1111111") { continue }
     end = heard - if is_flag { 8 } else { 7 }
-    if open is some(start) and start < end {
+    if open is some(start) and start < end and not (is_flag and is_slow_gap(capture[start..end])) {
       ending: Ending = if is_flag { :flag } else { :aborted }
       reports.push(slow_report(start, capture[start..end], ending, accepts_damaged))
     }
@@ -53,8 +64,7 @@ fn slow_deframe(capture: Str, accepts_damaged: Bool) -> List<Report> {
     open = if is_flag { heard } else { none }
   }
 
-  if open is some(start)
-      and not ["01111110", "1111111"].any(idle => idle.starts_with(capture[start..])) {
+  if open is some(start) and not could_be_slow_idle(capture[start..]) {
     reports.push(slow_report(start, capture[start..], :cut_short, accepts_damaged))
   }
 
@@ -202,10 +212,10 @@ test "one deframer follows the slow receiver at each step, through several captu
   }
 }
 
-test "every run of up to 12 bits after a flag gives what the slow receiver does" {
-  for count in 0..=12 {
+test "every run of up to 13 bits after a flag gives what the slow receiver does" {
+  for count in 0..=13 {
     for value in 0..1 << count {
-      text = "01111110" + value.to_radix(2, 12)[12 - count..]
+      text = "01111110" + value.to_radix(2, 13)[13 - count..]
       expect deframer.deframe(Bits.parse(text)).reports
         == slow_deframe(text, accepts_damaged: false)
     }
