@@ -241,6 +241,8 @@ was sent.
   `:too_long`, and `spoiled_count` those that have no `payload()`.
 - `skipped_count` counts the lulls in which something was skipped, as each ends. Chunks, calls of
   `cut_short`, a limit and the marked call make no difference to it.
+- Undamaged frames that fit, with any number of ones before, between and after them, give their
+  payloads and no other report. They add to no count, if you don't call `cut_short`.
 - If you finish a capture without calling `cut_short`, each zero after its first flag or seven ones
   was in a flag, a reported frame or a counted lull. The one exception is a last zero that could
   start a flag.

@@ -23,7 +23,7 @@ pub spec fn is_listed_error(payload: [u8], received: [Bool]) -> Bool {
 
 pub proof fn listed_errors_are_caught(payload: [u8], received: [Bool]) {
   require is_listed_error(payload, received)
-  claim received.size > 0 and never_has_six_ones(received)
+  claim received.has(false) and never_has_six_ones(received)
   claim not is_sealed(packed(unstuffed(received)))
 
   (bytes, sent) = (sealed(payload), body_of(payload))
@@ -39,7 +39,7 @@ pub proof fn listed_errors_are_caught(payload: [u8], received: [Bool]) {
 // Such flips leave one frame, of the size that was sent.
 pub proof fn size_is_kept(payload: [u8], received: [Bool]) {
   require keeps_runs(body_of(payload), received)
-  claim received.size > 0 and never_has_six_ones(received)
+  claim received.has(false) and never_has_six_ones(received)
   claim unstuffed(received).size == 8 * (payload.size + 2)
 
   bytes = sealed(payload)

@@ -94,6 +94,16 @@ pub proof fn long_frames_are_unfinished(stream: [Bool]) {
   claim if open_frame(stream, stream.size) is some(start) and start + 12 < stream.size {
     unfinished(stream).size == 1
   }
+
+  no_mark_since_the_flag(stream, stream.size)
+}
+
+pub proof fn no_mark_since_the_flag(stream: [Bool], at: Int) {
+  claim if open_frame(stream, at) is some(start) {
+    not stream[start - 1] and every i in start - 7..at { not is_mark(stream, i) }
+  }
+
+  if at > 0 { no_mark_since_the_flag(stream, at - 1) }
 }
 
 pub proof fn found_frames_stay(stream: [Bool], from: Int, to: Int) {

@@ -10,6 +10,7 @@ import ./cutting
 import ./deframer { Deframer, PayloadSize, Report, deframe, encode }
 import ./errors { flips, flips_in_bytes, is_sure_to_be_caught }
 import ./frame { Span, body_of, describes, flag_bits }
+import ./idling { is_idle_from }
 import ./losses { is_in_lulls, is_owed }
 import ./lull_model { counted_lulls, counted_so_far }
 import ./model { describe_all, ended, ended_before, frames, open_frame, unfinished }
@@ -32,9 +33,10 @@ pub fn round_trip(before: Bits, payload: [u8], after: Bits) -> List<Report> {
   spec stream = capture.list()
   spec body = body_of(payload)
   spec index = ended_before(stream, before.size + 1).size
+  proof body_has_a_zero(payload)
   proof frame_is_found(stream, before.list(), body, after.list())
   proof model.found_frames_stay(stream, before.size + 9 + body.size, stream.size)
-  proof body_reads_back(reports[index], before.size + 8, payload, none)
+  proof body_reads_back(reports[index], before.size + 8, payload, false, none)
   proof if after.size == 0 and has_no_mark(before.list()) {
     frame_is_alone(stream, before.list(), body)
   }
@@ -69,9 +71,10 @@ pub fn round_trip_with_limit(
   spec stream = capture.list()
   spec body = body_of(payload)
   spec index = ended_before(stream, before.size + 1).size
+  proof body_has_a_zero(payload)
   proof frame_is_found(stream, before.list(), body, after.list())
   proof model.found_frames_stay(stream, before.size + 9 + body.size, stream.size)
-  proof body_reads_back(reports[index], before.size + 8, payload, limit)
+  proof body_reads_back(reports[index], before.size + 8, payload, false, limit)
   reports
 }
 
@@ -266,12 +269,27 @@ pub fn clean_line(
 
   var link = if accepts_damaged { deframer.accepting_damaged(limit) } else { Deframer.new(limit) }
   var reports = link.push(ones(idle))
-  for one in sent {
+  spec var gap = 0  // Where the last ones began.
+  proof model.only_marks_matter(link.heard, 0, link.heard.size)
+  proof lull_model.only_marks_matter(link.heard, 0, link.heard.size)
+  for i, one in sent {
+    invariant link.captured == link.heard and is_idle_from(link.heard, gap)
+    invariant link.largest_payload == limit and link.accepts_damaged == accepts_damaged
+    invariant deliver_all(reports, sent[..i]) and counts_nothing(link)
+
     var chunk = encode(one.payload)
     chunk.extend(ones(one.idle))
-    reports.append(link.push(chunk))
+    spec before = link.heard
+    spec body = body_of(one.payload)
+    proof body_has_a_zero(one.payload)
+    proof one_more_frame(before + chunk.list(), before, gap, body, chunk.list()[body.size + 16..])
+    more = link.push(chunk)
+    proof body_reads_back(more[0], before.size + 8, one.payload, accepts_damaged, limit)
+    spec gap = before.size + body.size + 16
+    reports.append(more)
   }
 
+  proof idling.stopping_loses_nothing(link.heard, gap)
   reports.append(link.finish())
   (reports, link)
 }
@@ -579,8 +597,25 @@ spec fn joined(chunks: [Bits]) -> List<Bool> { chunks.flat_map(chunk => chunk.li
 
 // The rest of this file is lemmas.
 
-proof fn body_reads_back(report: Report, offset: Int, payload: [u8], limit: PayloadSize?) {
-  require describes(report, Span { offset, wire: body_of(payload), closer: :flag }, false, limit)
+proof fn body_has_a_zero(payload: [u8]) {
+  claim body_of(payload).has(false)
+
+  bytes = sealed(payload)
+  stuffing.unstuffing_undoes_stuffing(unpacked(bytes, 8 * bytes.size))
+  prove any i in 0..6 { not body_of(payload)[i] }
+}
+
+proof fn body_reads_back(
+  report: Report,
+  offset: Int,
+  payload: [u8],
+  accepts_damaged: Bool,
+  limit: PayloadSize?,
+) {
+  spec span = Span { offset, wire: body_of(payload), closer: :flag }
+
+  require describes(report, span, accepts_damaged, limit)
+
   claim if limit is some(largest) and payload.size > largest {
     report.contents is :too_long(long)
       and long.size == payload.size + 2
@@ -594,10 +629,10 @@ proof fn body_reads_back(report: Report, offset: Int, payload: [u8], limit: Payl
   bits.packing_undoes_unpacking(bytes, 8 * bytes.size)
 }
 
-// A body that never has six ones is found whole between its flags.
+// A body that has a zero and never has six ones is found whole between its flags.
 proof fn frame_is_found(stream: [Bool], before: [Bool], body: [Bool], after: [Bool]) {
   require stream == before + flag_bits() + body + flag_bits() + after
-  require body.size > 0, never_has_six_ones(body)
+  require body.has(false), never_has_six_ones(body)
 
   spec start = before.size + 8
   claim ended_before(stream, start + body.size + 1)
@@ -611,9 +646,30 @@ proof fn frame_is_found(stream: [Bool], before: [Bool], body: [Bool], after: [Bo
 
 proof fn frame_is_alone(stream: [Bool], before: [Bool], body: [Bool]) {
   require stream == before + flag_bits() + body + flag_bits(), has_no_mark(before)
-  require body.size > 0, never_has_six_ones(body)
+  require body.has(false), never_has_six_ones(body)
   claim ended(stream).size == 1 and unfinished(stream) == []
 
   frame_is_found(stream, before, body, [])
   model.only_marks_matter(stream, 0, before.size)
+}
+
+// A frame that comes on an idle line, and is followed by ones, is all that's added to the capture.
+proof fn one_more_frame(stream: [Bool], before: [Bool], gap: Int, body: [Bool], idle: [Bool]) {
+  require stream == before + flag_bits() + body + flag_bits() + idle
+  require is_idle_from(before, gap), every bit in idle { bit }
+  require body.has(false), never_has_six_ones(body)
+
+  spec start = before.size + 8
+  claim ended(stream) == ended(before) + [Span { offset: start, wire: body, closer: :flag }]
+  claim counted_so_far(stream) == counted_so_far(before)
+  claim is_idle_from(stream, start + body.size + 8)
+
+  close = start + body.size
+  frame_is_found(stream, before, body, idle)
+  idling.flag_ends_nothing(before, stream[before.size..], gap)
+  prove before + stream[before.size..] == stream
+  prove every at in before.size + 1..close { not is_mark(stream, at) }
+  lull_model.only_marks_matter(stream, before.size + 1, close)
+  prove is_idle_from(stream, close + 8)
+  idling.ones_end_nothing(stream, close + 8, stream.size)
 }
