@@ -29,16 +29,12 @@ pub proof fn only_one_frame_is_cut(heard: [Bool], rest: [Bool]) {
   model.only_marks_matter(stream, cut, mark)
   model.only_marks_matter(idled(stream, cut), 0, mark)
   if mark < stream.size {
-    prove part.offset < mark
     frames_agree_after_mark(stream, cut, mark, stream.size)
     prove ended_by(stream, mark).size == 1
-    prove unfinished(idled(stream, cut)) == unfinished(stream)
 
     // The next mark would have ended the frame, and nothing differs after it.
     prove frames(stream) == ended(heard) + ended_by(stream, mark) + frames(idled(stream, cut))
   } else {
-    prove unfinished(stream).size == 1
-
     // No mark comes, so it would have been the last frame.
     prove frames(stream) == ended(heard) + unfinished(stream)
   }

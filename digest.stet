@@ -88,7 +88,6 @@ fn condensed(first: u8, register: u32, data: Bits, taken: ProofOnly<List<Bool>>)
 
   count = data.size / 8 - check_size
   spec done = taken.size / 8
-  proof bits.packing_splits(all, done)
   proof bits.packing_undoes_unpacking(data.bytes, data.size)
   proof check.pieces_add_up(packed(taken), data.bytes[..count])
 

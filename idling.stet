@@ -28,9 +28,6 @@ pub proof fn ones_end_nothing(stream: [Bool], from: Int, to: Int) {
     model.only_marks_matter(stream, from - 7, from - 1)
     lull_model.only_marks_matter(stream, from - 7, from - 1)
   }
-
-  model.only_marks_matter(stream, from, to)
-  lull_model.only_marks_matter(stream, from, to)
 }
 
 pub proof fn stopping_loses_nothing(stream: [Bool], from: Int) {

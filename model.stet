@@ -94,8 +94,6 @@ pub proof fn long_frames_are_unfinished(stream: [Bool]) {
   claim if open_frame(stream, stream.size) is some(start) and start + 12 < stream.size {
     unfinished(stream).size == 1
   }
-
-  no_mark_since_the_flag(stream, stream.size)
 }
 
 pub proof fn no_mark_since_the_flag(stream: [Bool], at: Int) {

@@ -33,7 +33,6 @@ pub fn round_trip(before: Bits, payload: [u8], after: Bits) -> List<Report> {
   spec stream = capture.list()
   spec body = body_of(payload)
   spec index = ended_before(stream, before.size + 1).size
-  proof body_has_a_zero(payload)
   proof frame_is_found(stream, before.list(), body, after.list())
   proof model.found_frames_stay(stream, before.size + 9 + body.size, stream.size)
   proof body_reads_back(reports[index], before.size + 8, payload, false, none)
@@ -71,7 +70,6 @@ pub fn round_trip_with_limit(
   spec stream = capture.list()
   spec body = body_of(payload)
   spec index = ended_before(stream, before.size + 1).size
-  proof body_has_a_zero(payload)
   proof frame_is_found(stream, before.list(), body, after.list())
   proof model.found_frames_stay(stream, before.size + 9 + body.size, stream.size)
   proof body_reads_back(reports[index], before.size + 8, payload, false, limit)
@@ -143,11 +141,7 @@ fn whole_of(chunks: [Bits]) -> Bits {
   claim result.list() == joined(chunks)
 
   var whole = Bits.new()
-  for i, chunk in chunks {
-    invariant whole.list() == joined(chunks[..i])
-
-    whole.extend(chunk)
-  }
+  for chunk in chunks { whole.extend(chunk) }
 
   whole
 }
@@ -602,7 +596,6 @@ proof fn body_has_a_zero(payload: [u8]) {
 
   bytes = sealed(payload)
   stuffing.unstuffing_undoes_stuffing(unpacked(bytes, 8 * bytes.size))
-  prove any i in 0..6 { not body_of(payload)[i] }
 }
 
 proof fn body_reads_back(
@@ -667,9 +660,6 @@ proof fn one_more_frame(stream: [Bool], before: [Bool], gap: Int, body: [Bool], 
   close = start + body.size
   frame_is_found(stream, before, body, idle)
   idling.flag_ends_nothing(before, stream[before.size..], gap)
-  prove before + stream[before.size..] == stream
-  prove every at in before.size + 1..close { not is_mark(stream, at) }
   lull_model.only_marks_matter(stream, before.size + 1, close)
-  prove is_idle_from(stream, close + 8)
   idling.ones_end_nothing(stream, close + 8, stream.size)
 }
