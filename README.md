@@ -102,7 +102,8 @@ The counts still can't show:
   frame.
 - **What follows a call of `cut_short`,** up to the next flag or seven ones. The frame that was cut
   short counts once, as spoiled.
-- **A wrong payload that passes its check.** See "What the check catches".
+- **A wrong payload that passes its check.** See "What the check catches". Some payloads are far
+  likelier to than others.
 
 ## Damaged frames
 Only a deframer from `deframer.accepting_damaged()` reports `:damaged`, which it does in place of
@@ -203,6 +204,22 @@ Each of these errors is outside the guarantee, and delivers a wrong payload as g
 As an estimate, one randomly garbled frame in 65,536 passes by chance. The check doesn't stop
 forgery.
 
+### Payloads that the estimate doesn't cover
+For some ordinary payloads, one fault **always** makes exactly another good frame, which no receiver
+could tell from one that was sent.
+
+**Zero bytes after a leading `ff ff` aren't counted.** If `ff ff 00 00 00 2a` loses bits 32..40, it's
+delivered as `ff ff 00 00 2a`, with every count at 0. Any number of zero bytes can be lost or added
+there, since each leaves the CRC as it was. After `ff fe`, the same loss is caught.
+- That's so wherever the payload up to the zeros has the check 0x5aa5 or 0xce7e. Of two-byte starts,
+  those are `ff ff` and `24 6b`.
+- Each other byte that has an even number of ones goes uncounted after two starts of its own. For a
+  run of `ff`, they're `b6 73` and `6d e7`.
+
+To guard against this, a sender can begin each payload with its size, or give its payloads a fixed
+size. The receiving program then has to refuse a payload of any other size.
+Starting with something other than `ff ff` or `24 6b` only protects the zeros that come next.
+
 ## What's proved
 **Frames**
 - An encoded payload comes back exactly, at the right offset, whatever bits come before and after
@@ -289,7 +306,8 @@ a new call in digest.stet that gives out what a digest holds.
 - That model.stet and lull_model.stet are a fair reading of the link. Noisy captures are compared
   with a slow receiver that shares no code with them, and `encode` with a slow sender.
 - That if you call `cut_short`, the only other zeros to go missing are in the rest of that frame.
-- That the check is the CRC described above, and that it misses the two errors shown there.
+- That the check is the CRC described above, and that it misses the errors shown there, in the
+  payloads that are named.
 - That the ban stops a build.
 - That a payload of n bytes is encoded in at most `10 * n + 36` bits.
 - That an undamaged frame that fits never overflows, and that asking stays cheap for a long frame.

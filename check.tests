@@ -88,3 +88,33 @@ test "two flipped bits are caught at every distance but 32,767, in the shortest 
     flip(edit bytes, distance)
   }
 }
+
+// The two-byte starts after which this byte leaves the register as it was.
+fn blind_starts(byte: u8) -> List<List<u8>> {
+  var starts = List<List<u8>>()
+  for value in 0..=0xffff {
+    start = u16(value).be_bytes()
+    register = advance(first_register, start)
+    if advance(register, [byte]) == register { starts.push(copy start[..]) }
+  }
+
+  starts
+}
+
+expect blind_starts(0x00) == [[0x24, 0x6b], [0xff, 0xff]]
+expect blind_starts(0xff) == [[0x6d, 0xe7], [0xb6, 0x73]]
+
+test "a byte can go unnoticed just if it has an even number of ones, and never as the first" {
+  changes = List.filled_by(256, byte => advance(0, [u8(byte)]))
+  var starts = List.filled(256, 0)
+  for register in 0..=0xffff {
+    // The CRC is linear, so a byte goes unnoticed if its own change cancels the register's.
+    change = advance(u32(register), [0]) ^ u32(register)
+    if changes.find(change) is some(byte) { starts[byte] += 1 }
+  }
+
+  for byte in 0..256 {
+    expect starts[byte] == if u8(byte).count_ones() % 2 == 0 { 2 } else { 0 }
+    expect advance(first_register, [u8(byte)]) != first_register
+  }
+}

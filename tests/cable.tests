@@ -84,3 +84,48 @@ test "a limit of 4,094 leaves room for two flips that are that far apart" {
   expect deframe(wire, largest_payload: 4093).reports.map(report => report.contents)
     == [:too_long(TooLong { size: 4096, first_byte: :checked(0x01) })]
 }
+
+// Whether a payload has the same check as it would with this byte put in at `at`.
+fn shares_its_check(payload: [u8], at: Size, byte: u8) -> Bool {
+  check_of(payload) == check_of(payload[..at] + [byte] + payload[at..])
+}
+
+fn check_of(payload: [u8]) -> u16 {
+  wire = "{encode(payload)}"
+  data = Bits.parse(wire[8..wire.size - 8].replace("111110", "11111"))
+  data.bytes.le16(payload.size) else panic("it has a check")
+}
+
+// The bits up to `to`, and then those from `from` on, so that some are lost or doubled.
+fn spliced(wire: Bits, to: Size, from: Size) -> Bits {
+  var received = wire.slice(0, to)
+  received.extend(wire.slice(from, wire.size))
+  received
+}
+
+test "a zero byte after ff ff can be lost or doubled, and no count shows it" {
+  wire = encode([0xff, 0xff, 0, 0, 0, 0x2a])
+  lost = deframe(spliced(wire, 32, 40))
+  expect lost.reports
+    == [Report { offset: 8, end: 67, ending: :flag, contents: :checked([0xff, 0xff, 0, 0, 0x2a]) }]
+  expect lost.spoiled_count == 0 and lost.skipped_count == 0
+  expect spliced(wire, 40, 32) == encode([0xff, 0xff, 0, 0, 0, 0, 0x2a])
+}
+
+test "the same loss after ff fe is caught" {
+  expect deframe(spliced(encode([0xff, 0xfe, 0, 0, 0, 0x2a]), 32, 40)).reports
+    == [Report { offset: 8, end: 67, ending: :flag, contents: :dropped }]
+}
+
+test "zero bytes go unnoticed just after a start that has one of two checks" (
+  start: List<u8>,
+  rest: List<u8>,
+) {
+  expect shares_its_check(start + rest, start.size, 0) == (check_of(start) is 0x5aa5 | 0xce7e)
+
+  // Two more bytes can give any start either check.
+  for mask in [u16(0x5aa5), 0xce7e] {
+    blind = start + (check_of(start) ^ mask).le_bytes()
+    expect check_of(blind) == mask and shares_its_check(blind + rest, blind.size, 0)
+  }
+}
