@@ -220,6 +220,15 @@ To guard against this, a sender can begin each payload with its size, or give it
 size. The receiving program then has to refuse a payload of any other size.
 Starting with something other than `ff ff` or `24 6b` only protects the zeros that come next.
 
+**A payload that starts with `5a a5` can deliver an empty one.** That common sync word is also the
+empty payload's check. If the next byte is `3e`, `5e`, `6e`, `76`, `7a`, `7c`, `be` or `fc`, one flip
+turns it into a flag. So with bit 27 flipped, `5a a5 76 01 02` gives an empty payload as good, and
+the rest is dropped, which counts as spoiled. It can happen at a frame's end too, if its own check
+is `5a a5` and the eight bits before that are one flip from a flag, as in `f3 6e 76`.
+
+To guard against this, a sender can use another sync word, or follow it with another byte. If it
+never sends an empty payload, the receiving program can refuse those, which covers both ends.
+
 ## What's proved
 **Frames**
 - An encoded payload comes back exactly, at the right offset, whatever bits come before and after

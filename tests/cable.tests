@@ -129,3 +129,32 @@ test "zero bytes go unnoticed just after a start that has one of two checks" (
     expect check_of(blind) == mask and shares_its_check(blind + rest, blind.size, 0)
   }
 }
+
+test "one flip can deliver an empty payload in place of one that starts with 5a a5" {
+  whole = deframe(flipped(encode([0x5a, 0xa5, 0x76, 0x01, 0x02]), [27]))
+  expect whole.reports == [
+    Report { offset: 8, end: 24, ending: :flag, contents: :checked([]) },
+    Report { offset: 32, end: 64, ending: :flag, contents: :dropped },
+  ]
+  expect (whole.dropped_count, whole.spoiled_count, whole.skipped_count, whole.too_long_count)
+    == (1, 1, 0, 0)
+}
+
+fn one_flip_empties(payload: [u8]) -> Bool {
+  wire = encode(payload)
+  for at in 0..wire.size {
+    if payloads_in(flipped(wire, [at])).any(bytes => bytes.is_empty()) { return true }
+  }
+
+  false
+}
+
+test "that takes one of eight bytes after 5a a5" {
+  expect List.filled_by(256, i => u8(i)).filter(byte => one_flip_empties([0x5a, 0xa5, byte, 1, 2]))
+    == [0x3e, 0x5e, 0x6e, 0x76, 0x7a, 0x7c, 0xbe, 0xfc]
+  expect not one_flip_empties([0x5a, 0xa5]) and not one_flip_empties([0xa5, 0x5a, 0x76, 1, 2])
+}
+
+test "it can also happen to a payload whose own check is 5a a5" {
+  expect check_of([0xf3, 0x6e, 0x76]) == 0xa55a and one_flip_empties([0xf3, 0x6e, 0x76])
+}
