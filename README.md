@@ -182,6 +182,19 @@ end. The limit bounds memory all the same.
 - The check is a 16-bit CRC of the payload, sent low byte first. Its polynomial is 0x6d7b,
   reflected, its initial value is 0xffff, and its final XOR is 0x5aa5. For "123456789" it's 0x8e4c.
 
+## Saving frames as bytes
+**Don't save a frame's `bytes` as they are.** A frame needn't be a whole number of bytes, and `bytes`
+fills the last one with zeros. When they're read back, those can't be told from noise, so they can
+be reported and counted as frames that were lost. Fill it with ones, which are an idle line:
+
+```stet
+var wire = deframer.encode([0xff, 0xff])
+while wire.size % 8 != 0 { wire.push(true) }
+saved.extend(wire.bytes)  // 7e df f7 2d d5 f2 fb
+```
+
+Any number of frames that are saved like this read back from `Bits.of(saved)` with every count at 0.
+
 ## What the check catches
 The check is about a frame's bytes, after the padding is taken out. If the right number of bytes
 arrive, it always catches these errors in the payload and the check together:
@@ -320,7 +333,7 @@ a new call in digest.stet that gives out what a digest holds.
 - That the ban stops a build.
 - That a payload of n bytes is encoded in at most `10 * n + 36` bits.
 - That an undamaged frame that fits never overflows, and that asking stays cheap for a long frame.
-- Reading and printing bits and reports as text.
+- Reading and printing bits and reports as text, and saving frames as bytes.
 - Speed. On 16 MB captures, test/large.stet measured 1 to 2 Gbit/s on one core for random data, and
   0.7 Gbit/s for 61-bit chunks or payloads that are all ones. With a limit, long frames were about a
   quarter slower, and those of ones nearly half. Frames that were too long went at about 1 Gbit/s,

@@ -1,6 +1,6 @@
 // Shows that a short run of ones between frames is an idle line, and that other bits aren't.
 
-import deframer { Bits, Deframer, Ending, Report, encode }
+import deframer { Bits, Deframer, Ending, Report, deframe, encode }
 
 const hi = "{encode("Hi")}"
 const hey = "{encode("Hey")}"
@@ -78,4 +78,40 @@ test "a payload that starts like a gap and a flag still comes, if it's given up 
   expect link.push(Bits.parse(wire[..at])) == [] and link.cut_short() == []
   expect read(edit link, wire[at..])
     == [Report { offset: 8, end: 43, ending: :flag, contents: :checked([0xff, 0xff]) }]
+}
+
+// Saves a frame as README.md shows.
+fn save(edit saved: List<u8>, payload: [u8]) {
+  var wire = encode(payload)
+  while wire.size % 8 != 0 { wire.push(true) }
+  saved.extend(wire.bytes)
+}
+
+fn ff_ff_at(offset: Int) -> Report {
+  Report { offset, end: offset + 35, ending: :flag, contents: :checked([0xff, 0xff]) }
+}
+
+test "a frame that's filled with ones reads back clean, twice over" {
+  var saved = List<u8>(), link = Deframer.new()
+  save(edit saved, [0xff, 0xff])
+  expect saved == [0x7e, 0xdf, 0xf7, 0x2d, 0xd5, 0xf2, 0xfb]
+  expect read(edit link, "{Bits.of(saved + saved)}") == [ff_ff_at(8), ff_ff_at(64)]
+  expect counts(link) == (0, 0, 0, 0)
+}
+
+test "the zeros that fill a frame's own bytes read back as losses" {
+  saved = encode([0xff, 0xff]).bytes
+  expect saved == [0x7e, 0xdf, 0xf7, 0x2d, 0xd5, 0xf2, 0x03]
+  var link = Deframer.new()
+  expect read(edit link, "{Bits.of(saved + saved)}")
+    == [ff_ff_at(8), dropped(51, 56, :stray_bits(5)), ff_ff_at(64), dropped(107, 112, :cut_short)]
+  expect counts(link) == (2, 2, 0, 0)
+}
+
+test "any frames that are filled with ones read back clean" (payloads: List<List<u8>>) {
+  var saved = List<u8>()
+  for payload in payloads { save(edit saved, payload) }
+  whole = deframe(Bits.of(saved))
+  expect whole.reports.filter_map(report => report.payload().map(bytes => copy bytes)) == payloads
+  expect whole.spoiled_count == 0 and whole.skipped_count == 0
 }
