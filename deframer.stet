@@ -346,6 +346,10 @@ fn first_unscanned(buffer: Bits) -> Size { max(buffer.size - (mark_size - 1), 0)
 // Whether the open frame's bits could be idle ones and the start of a flag. No mark starts in them,
 // so that's whenever they have no more than one zero.
 fn could_be_idle(buffer: Bits, start: Size) -> Bool {
+  claim result == every i in start..buffer.size {
+    buffer.list()[i] or every later in i + 1..buffer.size { buffer.list()[later] }
+  }
+
   zero = buffer.last_zero(start, buffer.size) else return true
   buffer.last_zero(start, zero) is none
 }
