@@ -1,14 +1,5 @@
 # Notes
 
-## Open questions
-- **Should a gateway get the first byte of a too-long frame that fails its check?** The ticket "Say
-  who sent a frame that's too long" asks for it however the frame ended, and doesn't mention the
-  check. But that byte may be the damaged one, and rules 3 and 4 forbid giving it out unmarked, so
-  they were kept: see rule 12. An oversized frame that arrives whole always names its sender. One
-  that's garbled, or aborted or cut short before its check, does so only after the marked call. To
-  name those too, the owner would have to make an exception to rule 3, and to SPEC.md's "Without the
-  marked call, no returned frame fails its check".
-
 ## Rules that must always hold
 1. The bytes that were sent are the bytes that come out, whatever bit the capture starts at, unless
    they're over the deframer's limit, which is the largest payload that it was given.
@@ -40,7 +31,8 @@
 12. A frame that's too long gives its first byte if it passes its check, however it ended. If it
     fails, the byte is withheld, or with the marked call it's tagged as damaged. The byte is always
     that frame's own first eight bits, with the padding out, whatever the chunks.
-13. Undamaged frames that fit, with any number of idle ones between them, add to no count.
+13. Undamaged frames that fit, with any number of idle ones between them, add to no count, unless
+    the caller gives up on one.
 
 ## Other rules
 - Bits before the first flag, or between an abort and the next flag, aren't a frame, and aren't

@@ -183,9 +183,10 @@ end. The limit bounds memory all the same.
   reflected, its initial value is 0xffff, and its final XOR is 0x5aa5. For "123456789" it's 0x8e4c.
 
 ## Saving frames as bytes
-**Don't save a frame's `bytes` as they are.** A frame needn't be a whole number of bytes, and `bytes`
-fills the last one with zeros. When they're read back, those can't be told from noise, so they can
-be reported and counted as frames that were lost. Fill it with ones, which are an idle line:
+**Don't save a frame's `bytes` as they are.** A frame needn't be a whole number of bytes, and
+`bytes` fills the last one with zeros. When they're read back, those can't be told from noise, so
+they can be reported and counted as frames that were lost. Fill it with ones, which are an idle
+line:
 
 ```stet
 var wire = deframer.encode([0xff, 0xff])
@@ -221,23 +222,23 @@ forgery.
 For some ordinary payloads, one fault **always** makes exactly another good frame, which no receiver
 could tell from one that was sent.
 
-**Zero bytes after a leading `ff ff` aren't counted.** If `ff ff 00 00 00 2a` loses bits 32..40, it's
-delivered as `ff ff 00 00 2a`, with every count at 0. Any number of zero bytes can be lost or added
-there, since each leaves the CRC as it was. After `ff fe`, the same loss is caught.
+**The check misses a zero byte after a leading `ff ff`.** If `ff ff 00 00 00 2a` loses bits 32..40,
+it's delivered as `ff ff 00 00 2a`, with every count at 0. Any number of zero bytes can be lost or
+added there, since each leaves the CRC as it was. After `ff fe`, the same loss is caught.
 - That's so wherever the payload up to the zeros has the check 0x5aa5 or 0xce7e. Of two-byte starts,
   those are `ff ff` and `24 6b`.
-- Each other byte that has an even number of ones goes uncounted after two starts of its own. For a
+- Each other byte that has an even number of ones is missed after two starts of its own. For a
   run of `ff`, they're `b6 73` and `6d e7`.
 
 To guard against this, a sender can begin each payload with its size, or give its payloads a fixed
-size. The receiving program then has to refuse a payload of any other size.
-Starting with something other than `ff ff` or `24 6b` only protects the zeros that come next.
+size. The receiving program then has to refuse a payload of any other size. Starting with something
+other than `ff ff` or `24 6b` only protects the zeros that come next.
 
 **A payload that starts with `5a a5` can deliver an empty one.** That common sync word is also the
-empty payload's check. If the next byte is `3e`, `5e`, `6e`, `76`, `7a`, `7c`, `be` or `fc`, one flip
-turns it into a flag. So with bit 27 flipped, `5a a5 76 01 02` gives an empty payload as good, and
-the rest is dropped, which counts as spoiled. It can happen at a frame's end too, if its own check
-is `5a a5` and the eight bits before that are one flip from a flag, as in `f3 6e 76`.
+empty payload's check. If the next byte is `3e`, `5e`, `6e`, `76`, `7a`, `7c`, `be` or `fc`, one
+flip turns it into a flag. So with bit 27 flipped, `5a a5 76 01 02` gives an empty payload as good,
+and the rest is dropped, which counts as spoiled. It can happen at a frame's end too, if its own
+check is `5a a5` and the eight bits before that are one flip from a flag, as in `f3 6e 76`.
 
 To guard against this, a sender can use another sync word, or follow it with another byte. If it
 never sends an empty payload, the receiving program can refuse those, which covers both ends.
@@ -301,7 +302,7 @@ Good reports alone don't prove that nothing was lost. That takes `skipped_count`
 
 These count only the bits in the buffer. They leave out its spare room, the few bytes that sum up a
 frame that's too long, the copies that `push` makes, and the reports. A big chunk of tiny frames can
-give reports that take some 60 times its size.
+give reports that take some 60 times its size, or over 70 after the marked call.
 
 **Crashes**
 - Deframing always ends, and no bits can crash it, unless memory runs out or a count reaches 2^63.
