@@ -67,6 +67,23 @@ fn time_line(name: Str, take bytes: List<u8>, has_frames: Bool) {
   print_rate(name, capture.size, start)
 }
 
+// Reads a whole clean capture whose frames have gaps of 0 to 15 ones, which has to count no loss.
+fn time_gaps(name: Str, payload: [u8]) {
+  wire = deframer.encode(payload)
+  var capture = Bits.new(), count = 0
+  while capture.size < 8 * capture_bytes {
+    capture.extend(wire)
+    for _ in 0..count % 16 { capture.push(true) }
+    count += 1
+  }
+
+  start = Clock.monotonic()
+  whole = deframer.deframe(capture)
+  if whole.reports.size != count { panic("{name}: {whole.reports.size} of {count} frames came") }
+  if whole.spoiled_count + whole.skipped_count != 0 { panic("{name}: a loss was counted") }
+  print_rate(name, capture.size, start)
+}
+
 // Reads a line that sticks at zero after each flag, as a caller that cuts frames short would.
 fn time_stuck_line(name: Str) {
   (limit, chunks_per_flag) = (1 << 20, 64)
@@ -170,6 +187,7 @@ fn main() {
   time_frames("one 16 MB frame, in tiny chunks", noise, 61)
   time_line("idle flags", List.filled(capture_bytes, u8(0x7e)), has_frames: false)
   time_line("idle ones", List.filled(capture_bytes, u8(0xff)), has_frames: false)
+  time_gaps("16-byte frames, with short gaps", noise[..16])
   time_stuck_line("stuck at zero, and cut short")
   time_line("noise", noise, has_frames: true)
   time_lull("a lull of ones", 0xff)
