@@ -249,7 +249,6 @@ pub fn Deframer.cut_short(edit self) -> List<Report> {
   claim @held_bits() <= 19
 
   proof model.long_frames_are_unfinished(@heard)
-  proof model.no_mark_since_the_flag(@heard, @heard.size)
   start = @start else return []
   if start >= 0 and could_be_idle(@buffer, start) { return [] }
   reports: List<Report> = [

@@ -96,14 +96,6 @@ pub proof fn long_frames_are_unfinished(stream: [Bool]) {
   }
 }
 
-pub proof fn no_mark_since_the_flag(stream: [Bool], at: Int) {
-  claim if open_frame(stream, at) is some(start) {
-    not stream[start - 1] and every i in start - 7..at { not is_mark(stream, i) }
-  }
-
-  if at > 0 { no_mark_since_the_flag(stream, at - 1) }
-}
-
 pub proof fn found_frames_stay(stream: [Bool], from: Int, to: Int) {
   require from <= to
   claim ended_before(stream, from).is_prefix_of(ended_before(stream, to))
