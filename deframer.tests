@@ -1,28 +1,18 @@
-const flag = "01111110"
-const hi = "00010010 10010110 01001111 00010000"      // "Hi" and its check.
-const bad_hi = "10010010 10010110 01001111 00010000"  // The same, with its first bit flipped.
+import ./helpers { bad_hi_body, chunks_of, dropped, either_deframer, flag, hi, hi_at, hi_body }
 
 fn reports_of(text: Str) -> List<Report> { deframe(Bits.parse(text)).reports }
 
-fn hi_at(offset: Int) -> Report {
-  Report { offset, end: offset + 32, ending: :flag, contents: :checked(['H', 'i']) }
-}
-
-fn dropped(offset: Int, end: Int, ending: Ending) -> Report {
-  Report { offset, end, ending, contents: :dropped }
-}
-
 expect reports_of("") == []
-expect reports_of("{flag} {hi} {flag}") == [hi_at(8)]
+expect reports_of("{flag} {hi_body} {flag}") == [hi_at(8)]
 
 test "what comes before the first flag is skipped" {
-  expect reports_of("{hi} 101 {flag} {hi} {flag}") == [hi_at(43)]
-  expect reports_of("1111110 {hi} {flag}") == []
+  expect reports_of("{hi_body} 101 {flag} {hi_body} {flag}") == [hi_at(43)]
+  expect reports_of("1111110 {hi_body} {flag}") == []
 }
 
 test "frames can share a flag, and flags can share a zero" {
-  expect reports_of("{flag} {hi} {flag} {hi} {flag}") == [hi_at(8), hi_at(48)]
-  expect reports_of("0111111 0111111 0 {hi} {flag}") == [hi_at(15)]
+  expect reports_of("{flag} {hi_body} {flag} {hi_body} {flag}") == [hi_at(8), hi_at(48)]
+  expect reports_of("0111111 0111111 0 {hi_body} {flag}") == [hi_at(15)]
 }
 
 test "an idle line has no frames, wherever the capture stops" {
@@ -31,7 +21,7 @@ test "an idle line has no frames, wherever the capture stops" {
 }
 
 test "after an abort, nothing is read until the next flag" {
-  expect reports_of("{flag} 1010 1111111 {hi} {flag} {hi} {flag}")
+  expect reports_of("{flag} 1010 1111111 {hi_body} {flag} {hi_body} {flag}")
     == [dropped(8, 12, :aborted), hi_at(59)]
 }
 
@@ -40,31 +30,33 @@ expect reports_of("{flag} 10") == [] and reports_of("{flag} 100") == [dropped(8,
 
 test "a capture that stops inside the closing flag still has the checked bytes" {
   count = each(0..8)
-  expect reports_of("{flag} {hi} {flag[..count]}")
+  expect reports_of("{flag} {hi_body} {flag[..count]}")
     == [Report { ..hi_at(8), end: 40 + count, ending: :cut_short }]
 }
 
 test "dropped frames are counted, and a new capture starts afresh" {
   var link = Deframer.new()
-  expect link.push(Bits.parse("{flag} {bad_hi} {flag} {hi} {flag} 1010"))
+  expect link.push(Bits.parse("{flag} {bad_hi_body} {flag} {hi_body} {flag} 1010"))
     == [dropped(8, 40, :flag), hi_at(48)]
   expect link.dropped_count == 1
   expect link.finish() == [dropped(88, 92, :cut_short)]
-  expect link.push(Bits.parse("{hi} {flag} {hi} {flag}")) == [hi_at(40)]
+  expect link.push(Bits.parse("{hi_body} {flag} {hi_body} {flag}")) == [hi_at(40)]
   expect link.finish() == [] and link.dropped_count == 2
 }
 
 test "each report with no payload is counted as spoiled, whichever call returns it" {
-  var link = if each(false, true) { accepting_damaged() } else { Deframer.new() }
-  _ = link.push(Bits.parse("{flag} {hi} {flag}"))
+  var link = either_deframer()
+  _ = link.push(Bits.parse("{flag} {hi_body} {flag}"))
   expect link.spoiled_count == 0
 
   // A failed check, stray bits and an abort. The last two pass their check.
-  _ = link.push(Bits.parse("{bad_hi} {flag} {hi} 0 {flag} {hi} 1111111 {flag} {hi}"))
+  _ = link.push(
+    Bits.parse("{bad_hi_body} {flag} {hi_body} 0 {flag} {hi_body} 1111111 {flag} {hi_body}")
+  )
   expect link.spoiled_count == 3
   _ = link.cut_short()
   expect link.spoiled_count == 4
-  _ = link.push(Bits.parse("{flag} {hi}"))
+  _ = link.push(Bits.parse("{flag} {hi_body}"))
   _ = link.finish()
   expect link.spoiled_count == 5
   _ = link.finish()
@@ -73,9 +65,8 @@ test "each report with no payload is counted as spoiled, whichever call returns 
 
 test "a frame is reported as soon as the last bit of its flag comes" {
   var link = Deframer.new()
-  wire = encode("Hi")
-  for i in 0..wire.size {
-    expect link.push(wire.slice(i, i + 1)) == if i == wire.size - 1 { [hi_at(8)] } else { [] }
+  for i, bit in chunks_of(hi, 1) {
+    expect link.push(bit) == if i == hi.size - 1 { [hi_at(8)] } else { [] }
   }
 }
 
@@ -95,8 +86,8 @@ test "a limit of a frame's encoded size never cuts that frame off" (payload: Lis
   wire = encode(payload)
   var link = Deframer.new()
   _ = link.push(Bits.parse("0".repeat(skip % 8)))
-  for i in 0..2 * wire.size {
-    _ = link.push(wire.slice(i % wire.size, i % wire.size + 1))
+  for bit in chunks_of("{wire}{wire}", 1) {
+    _ = link.push(bit)
     expect link.held_bits() <= wire.size
   }
 }
@@ -105,7 +96,7 @@ test "finishing forgets a flag that has partly come, and so skips the frame that
   var link = Deframer.new()
   _ = link.push(Bits.parse("{flag} {"0".repeat(100)} 0111"))
   expect link.finish() == [dropped(8, 112, :cut_short)] and link.held_bits() == 0
-  expect link.push(Bits.parse("1110 {hi} {flag} {hi} {flag}")) == [hi_at(44)]
+  expect link.push(Bits.parse("1110 {hi_body} {flag} {hi_body} {flag}")) == [hi_at(44)]
 }
 
 test "cutting a frame short keeps a flag that has partly come, and the offsets" {
@@ -114,7 +105,7 @@ test "cutting a frame short keeps a flag that has partly come, and the offsets" 
   _ = link.push(Bits.parse("{flag} {"0".repeat(100)} {flag[..count]}"))
   expect link.cut_short() == [dropped(8, 108 + count, :cut_short)] and link.held_bits() == 7
   expect link.cut_short() == []
-  expect link.push(Bits.parse("{flag[count..]} {hi} {flag}")) == [hi_at(116)]
+  expect link.push(Bits.parse("{flag[count..]} {hi_body} {flag}")) == [hi_at(116)]
   expect link.finish() == [] and link.dropped_count == 1
 }
 
@@ -122,7 +113,7 @@ test "just after a flag, there's no frame to cut short" {
   var link = Deframer.new()
   _ = link.push(Bits.parse(flag))
   expect link.cut_short() == []
-  expect link.push(Bits.parse("{hi} {flag}")) == [hi_at(8)]
+  expect link.push(Bits.parse("{hi_body} {flag}")) == [hi_at(8)]
 }
 
 test "the marked call still gives damaged frames after one is cut short" {
@@ -136,7 +127,8 @@ test "the marked call still gives damaged frames after one is cut short" {
 
 test "the marked call gives damaged frames, tagged, and drops none" {
   var link = accepting_damaged()
-  wire = Bits.parse("{flag} {bad_hi} {flag} {hi} {flag} 00010010 0 1111111 {flag} 00010010 1")
+  wire =
+    Bits.parse("{flag} {bad_hi_body} {flag} {hi_body} {flag} 00010010 0 1111111 {flag} 00010010 1")
   var reports = link.push(wire)
   reports.append(link.finish())
   expect reports == [

@@ -1,5 +1,7 @@
 // The laws are proved. Running them shows that their calls return, which a proof leaves out.
 
+import ./helpers { bad_hi_body, chunks_of, flipped, split_at }
+
 test "a payload comes back from between any bits" (noise: List<u8>, payload: List<u8>, skip: u8) {
   all = Bits.of(noise + [0x7e])
   before = all.slice(0, all.size - skip % 8)
@@ -24,11 +26,7 @@ test "a capture can be split at any two places" {
   capture.extend(Bits.parse("1111110 111110 101"))
   for second in 0..=capture.size {
     for first in 0..=second {
-      chunks = [
-        capture.slice(0, first),
-        capture.slice(first, second),
-        capture.slice(second, capture.size),
-      ]
+      chunks = split_at(capture, first, second)
       expect chunks_make_no_difference(chunks, accepts_damaged: first % 2 == 0)
       expect one_call_gives_the_same(chunks)
     }
@@ -39,12 +37,8 @@ test "no single flipped bit in this frame gives a wrong payload" {
   payload: List<u8> = [0x7e, 0xff, 0xff, 0x00, 0x3e, 0x1f]
   wire = encode(payload)
   at = each(0..wire.size)
-  flipped = Bits.parse(if wire.at(at) { "0" } else { "1" })
-  for report in without_the_marked_call([
-    wire.slice(0, at),
-    flipped,
-    wire.slice(at + 1, wire.size),
-  ]) {
+  wrong = Bits.parse(if wire.at(at) { "0" } else { "1" })
+  for report in without_the_marked_call([wire.slice(0, at), wrong, wire.slice(at + 1, wire.size)]) {
     expect report.payload() is none
     expect report.contents == :dropped or report.contents == :checked(payload)
   }
@@ -64,7 +58,7 @@ test "the frames after a stuck line still come, if the limit is passed inside a 
   var capture = Bits.parse("01111110 {"0".repeat(115)}")
   capture.extend(encode("one"))
   capture.extend(encode("two"))
-  chunks = [capture.slice(0, 64), capture.slice(64, 128), capture.slice(128, capture.size)]
+  chunks = split_at(capture, 64, 128)
   expect within_limit(chunks, limit: 100) == [
     Report { offset: 8, end: 128, ending: :cut_short, contents: :dropped },
     Report { offset: 131, end: 171, ending: :flag, contents: :checked(['o', 'n', 'e']) },
@@ -83,12 +77,7 @@ test "any limit keeps every frame's offset, and the frames that fit it" (
     capture.extend(Bits.parse("0".repeat(zeros)))
   }
 
-  size = 1 + step % 64
-  chunks = List.filled_by(
-    capture.size.ceil_div(size),
-    i => capture.slice(size * i, min(size * (i + 1), capture.size)),
-  )
-
+  chunks = chunks_of("{capture}", 1 + step % 64)
   (reports, expected) = (within_limit(chunks, limit), deframe(capture).reports)
   expect reports.map(report => report.offset) == expected.map(report => report.offset)
   for i, report in expected {
@@ -112,7 +101,7 @@ test "garbled bits between flags are reported, whatever is around them" (
 }
 
 test "a frame with a flipped bit is dropped, and the next one still comes" {
-  received = Bits.parse("10010010 10010110 01001111 00010000")
+  received = Bits.parse(bad_hi_body)
   reports = flipped_on_cable(Bits.parse("101"), "Hi", received, encode("Hi"))
   expect reports.map(report => report.contents) == [:dropped, :checked(['H', 'i'])]
 }
@@ -126,8 +115,8 @@ test "a lull after a frame that was aborted or cut short counts once" {
 test "wherever one flip loses a frame on an idle line, it raises a count" {
   (wire, idle) = (encode(each("Hi", "\{}")), Bits.parse("11111111"))
   for at in 0..wire.size {
-    flipped = Bits.parse(if wire.at(at) { "0" } else { "1" })
-    chunks = [idle, wire.slice(0, at), flipped, wire.slice(at + 1, wire.size), idle]
+    wrong = Bits.parse(if wire.at(at) { "0" } else { "1" })
+    chunks = [idle, wire.slice(0, at), wrong, wire.slice(at + 1, wire.size), idle]
     (reports, spoiled, skipped) = with_counts(chunks, accepts_damaged: false)
     expect reports.all(report => report.payload() is none) and spoiled + skipped > 0
   }
@@ -170,11 +159,7 @@ test "a padded frame that's too long can be split at any two places" {
   capture.extend(Bits.parse("{"111110".repeat(5)} 11111 01111110"))
   for second in 0..=capture.size {
     for first in 0..=second {
-      chunks = [
-        capture.slice(0, first),
-        capture.slice(first, second),
-        capture.slice(second, capture.size),
-      ]
+      chunks = split_at(capture, first, second)
       expect chunks_make_no_difference(chunks, accepts_damaged: first % 2 == 0, limit: 0)
     }
   }
@@ -194,14 +179,14 @@ test "the laws about any calls return for a line that sticks twice" {
 }
 
 test "two flips give no payload, whether or not the frame fits the limit" {
-  received = Bits.parse("11010010 10010110 01001111 00010000")
+  received = Bits.parse(flipped(bad_hi_body, [1]))
   (limit, contents) = each((1, too_long(4, :withheld)), (4093, frame.Contents.dropped))
   expect flipped_twice(Bits.new(), "Hi", received, Bits.new(), limit).map(report => report.contents)
     == [contents]
 }
 
 test "a flip in the first byte of a frame that's too long names no sender" {
-  received = Bits.parse("10010010 10010110 01001111 00010000")
+  received = Bits.parse(bad_hi_body)
   expect flipped_and_too_long(Bits.new(), "Hi", received, encode("Hi"), limit: 1)
       .map(report => report.contents)
     == [too_long(4, :withheld), too_long(4, :checked('H'))]

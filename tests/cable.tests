@@ -1,13 +1,10 @@
 // Flips bits on the cable, to show which errors the check catches and which get past it.
 
 import deframer { Bits, Contents, Deframer, Report, TooLong, deframe, encode }
+import ../helpers { counts_of_whole, flipped }
 
-// Flips the bit at each place. A place that's named twice is flipped back.
-fn flipped(wire: Bits, places: [Int]) -> Bits {
-  var bytes = copy wire.bytes
-  for at in places { bytes[at / 8] ^= u8(1) << (at % 8) }
-  Bits.of(bytes).slice(0, wire.size)
-}
+// What arrives if the cable flips the bits at these places.
+fn after_flips(wire: Bits, places: [Int]) -> Bits { Bits.parse(flipped("{wire}", places)) }
 
 fn payloads_in(capture: Bits) -> List<List<u8>> {
   deframe(capture).reports.filter_map(report => report.payload().map(bytes => copy bytes))
@@ -36,24 +33,24 @@ test "up to three flips are caught, if they make or break no run of five ones" (
   wire = encode(payload)
   places = picks.map(pick => 8 + pick % (wire.size - 16))
   for count in 1..=3 {
-    damaged = flipped(wire, places[..count])
+    damaged = after_flips(wire, places[..count])
     if damaged != wire and runs_in(damaged) == runs_in(wire) { expect is_dropped_whole(damaged) }
   }
 }
 
 test "one flip can make a flag, and deliver the start of a payload that holds its own check" {
   wire = encode([0x48, 0x69, 0xf2, 0x08, 0x76, 0x21])
-  expect payloads_in(flipped(wire, [43])) == [[0x48, 0x69]]
+  expect payloads_in(after_flips(wire, [43])) == [[0x48, 0x69]]
 }
 
 test "one flip in the opening flag, or one that makes seven ones just after it, hides a frame" {
-  expect deframe(flipped(encode("\{}"), [each(0, 1, 2, 3, 4, 5, 6, 7, 10)])).reports == []
+  expect deframe(after_flips(encode("\{}"), [each(0, 1, 2, 3, 4, 5, 6, 7, 10)])).reports == []
 }
 
 test "one flip in the closing flag can lose a payload, which counts as spoiled but not dropped" {
   wire = encode("Hi")
   var link = Deframer.new()
-  reports = link.push(flipped(wire, [wire.size - 1]))
+  reports = link.push(after_flips(wire, [wire.size - 1]))
   expect reports
     == [Report { offset: 8, end: 41, ending: :aborted, contents: :checked(['H', 'i']) }]
   expect reports[0].payload() is none and link.dropped_count == 0 and link.spoiled_count == 1
@@ -63,12 +60,12 @@ test "two flips pass if they're 32,767 bits apart" {
   wire = encode(List.filled(4200, u8(0)))
   var wrong = List.filled(4200, u8(0))
   (wrong[0], wrong[4095]) = (0x01, 0x80)
-  expect payloads_in(flipped(wire, [8, 32_775])) == [wrong]
-  expect is_dropped_whole(flipped(wire, [8, each(32_774, 32_776)]))
+  expect payloads_in(after_flips(wire, [8, 32_775])) == [wrong]
+  expect is_dropped_whole(after_flips(wire, [8, each(32_774, 32_776)]))
 }
 
 test "a limit of 4,093 keeps those two flips out of any payload" {
-  wire = flipped(encode(List.filled(4200, u8(0))), [8, 32_775])
+  wire = after_flips(encode(List.filled(4200, u8(0))), [8, 32_775])
   expect deframe(wire).reports.map(report => (report.offset, report.end)) == [(8, 33_624)]
 
   // The check still misses them, so the first byte comes with its flip.
@@ -79,7 +76,7 @@ test "a limit of 4,093 keeps those two flips out of any payload" {
 
 test "a limit of 4,094 leaves room for two flips that are that far apart" {
   // The second is the last bit of the check, which has one bit of padding before it.
-  wire = flipped(encode(List.filled(4094, u8(0))), [8, 32_776])
+  wire = after_flips(encode(List.filled(4094, u8(0))), [8, 32_776])
   expect deframe(wire, largest_payload: 4094).reports.any(report => report.payload() is not none)
   expect deframe(wire, largest_payload: 4093).reports.map(report => report.contents)
     == [:too_long(TooLong { size: 4096, first_byte: :checked(0x01) })]
@@ -131,19 +128,18 @@ test "zero bytes go unnoticed just after a start that has one of two checks" (
 }
 
 test "one flip can deliver an empty payload in place of one that starts with 5a a5" {
-  whole = deframe(flipped(encode([0x5a, 0xa5, 0x76, 0x01, 0x02]), [27]))
+  whole = deframe(after_flips(encode([0x5a, 0xa5, 0x76, 0x01, 0x02]), [27]))
   expect whole.reports == [
     Report { offset: 8, end: 24, ending: :flag, contents: :checked([]) },
     Report { offset: 32, end: 64, ending: :flag, contents: :dropped },
   ]
-  expect (whole.dropped_count, whole.spoiled_count, whole.skipped_count, whole.too_long_count)
-    == (1, 1, 0, 0)
+  expect counts_of_whole(whole) == (1, 1, 0, 0)
 }
 
 fn one_flip_empties(payload: [u8]) -> Bool {
   wire = encode(payload)
   for at in 0..wire.size {
-    if payloads_in(flipped(wire, [at])).any(bytes => bytes.is_empty()) { return true }
+    if payloads_in(after_flips(wire, [at])).any(bytes => bytes.is_empty()) { return true }
   }
 
   false

@@ -1,33 +1,11 @@
 // Shows that a short run of ones between frames is an idle line, and that other bits aren't.
 
-import deframer { Bits, Deframer, Ending, Report, deframe, encode }
-
-const hi = "{encode("Hi")}"
-const hey = "{encode("Hey")}"
-
-fn ones(count: Size) -> Text { "1".repeat(count) }
-
-fn counts(link: Deframer) -> (Int, Int, Int, Int) {
-  (link.dropped_count, link.spoiled_count, link.skipped_count, link.too_long_count)
-}
-
-fn hi_at(offset: Int) -> Report {
-  Report { offset, end: offset + 32, ending: :flag, contents: :checked(['H', 'i']) }
-}
-
-fn dropped(offset: Int, end: Int, ending: Ending) -> Report {
-  Report { offset, end, ending, contents: :dropped }
-}
+import deframer { Bits, Deframer, Report, deframe, encode }
+import ../helpers { counts, dropped, good, hey, hi, hi_at, ones, push_in_chunks }
 
 // Pushes a capture, whole or a bit at a time, and finishes it.
 fn read(edit link: Deframer, text: Str) -> List<Report> {
-  var reports = List<Report>()
-  chunk_size = each(1, 200)
-  for at in 0..text.size by chunk_size {
-    reports.append(link.push(Bits.parse(text[at..min(at + chunk_size, text.size)])))
-  }
-
-  reports + link.finish()
+  push_in_chunks(edit link, text, each(1, 200)) + link.finish()
 }
 
 test "any number of ones between two frames gets no report and no count" {
@@ -60,8 +38,7 @@ test "giving up in the flag after a short gap cuts no frame short" {
   var link = Deframer.new()
   expect link.push(Bits.parse(hi + "11111" + hey[..7])) == [hi_at(8)]
   expect link.cut_short() == []
-  expect read(edit link, hey[7..])
-    == [Report { offset: 61, end: 101, ending: :flag, contents: :checked(['H', 'e', 'y']) }]
+  expect read(edit link, hey[7..]) == [good(61, 101, "Hey")]
   expect counts(link) == (0, 0, 0, 0)
 }
 
@@ -76,8 +53,7 @@ test "a payload that starts like a gap and a flag still comes, if it's given up 
   at = each(8..=19)
   var link = Deframer.new()
   expect link.push(Bits.parse(wire[..at])) == [] and link.cut_short() == []
-  expect read(edit link, wire[at..])
-    == [Report { offset: 8, end: 43, ending: :flag, contents: :checked([0xff, 0xff]) }]
+  expect read(edit link, wire[at..]) == [ff_ff_at(8)]
 }
 
 // Saves a frame as README.md shows.
@@ -87,9 +63,7 @@ fn save(edit saved: List<u8>, payload: [u8]) {
   saved.extend(wire.bytes)
 }
 
-fn ff_ff_at(offset: Int) -> Report {
-  Report { offset, end: offset + 35, ending: :flag, contents: :checked([0xff, 0xff]) }
-}
+fn ff_ff_at(offset: Int) -> Report { good(offset, offset + 35, [0xff, 0xff]) }
 
 test "a frame that's filled with ones reads back clean, twice over" {
   var saved = List<u8>(), link = Deframer.new()

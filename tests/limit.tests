@@ -1,36 +1,8 @@
 // Shows what a largest payload does to the reports and the counts.
 
-import deframer { Bits, Deframer, Ending, FirstByte, PayloadSize, Report, TooLong, deframe, encode }
-
-const flag = "01111110"
-const hi = "{encode("Hi")}"
-const hey = "{encode("Hey")}"
-
-fn zeros(count: Size) -> Text { "0".repeat(count) }
-
-fn counts(link: Deframer) -> (Int, Int, Int, Int) {
-  (link.dropped_count, link.spoiled_count, link.skipped_count, link.too_long_count)
-}
-
-fn either_deframer(limit: PayloadSize) -> Deframer {
-  if each(false, true) { deframer.accepting_damaged(limit) } else { Deframer.new(limit) }
-}
-
-fn push_in_chunks(edit link: Deframer, text: Str, chunk_size: Size) -> List<Report> {
-  var reports = List<Report>()
-  for at in 0..text.size by chunk_size {
-    reports.append(link.push(Bits.parse(text[at..min(at + chunk_size, text.size)])))
-  }
-
-  reports
-}
-
-fn good(offset: Int, end: Int, payload: [u8]) -> Report {
-  Report { offset, end, ending: :flag, contents: :checked(payload) }
-}
-
-fn too_long(offset: Int, end: Int, ending: Ending, size: Int, first_byte: FirstByte) -> Report {
-  Report { offset, end, ending, contents: :too_long(TooLong { size, first_byte }) }
+import deframer { Bits, Deframer, FirstByte, Report, deframe, encode }
+import ../helpers {
+  chunks_of, counts, either_deframer, flag, flipped, good, hey, hi, push_in_chunks, too_long, zeros,
 }
 
 expect "{too_long(56, 96, :flag, 5, :checked(0x48))}"
@@ -135,10 +107,9 @@ test "the start of a closing flag can overflow a frame that then turns out to fi
 }
 
 test "a payload that's just at the limit never overflows as it arrives" (payload: List<u8>) {
-  wire = encode(payload)
   var link = Deframer.new(largest_payload: payload.size)
-  for i in 0..wire.size {
-    _ = link.push(wire.slice(i, i + 1))
+  for bit in chunks_of("{encode(payload)}", 1) {
+    _ = link.push(bit)
     expect not link.is_overflowing()
   }
 }
@@ -151,10 +122,10 @@ test "eight stray bits are a byte, and make that frame too long" {
 
 test "a frame that has all the padding it can is held within the bound, at every alignment" {
   (limit, skip) = (each(0, 1, 2, 3, 40), each(0..8))
-  wire = Bits.parse("{zeros(skip)}{encode(List.filled(limit + 9, u8(0xff)))}")
+  wire = "{zeros(skip)}{encode(List.filled(limit + 9, u8(0xff)))}"
   var link = Deframer.new(limit), reports = List<Report>()
-  for i in 0..wire.size {
-    reports.append(link.push(wire.slice(i, i + 1)))
+  for bit in chunks_of(wire, 1) {
+    reports.append(link.push(bit))
     expect link.held_bits() <= 10 * limit + 64
   }
 
@@ -169,13 +140,10 @@ test "a first byte comes without its padding" {
 }
 
 test "a first byte outlasts 100,000 others, which aren't held" {
-  var capture = Bits.parse("101")
-  capture.extend(encode([0x2a] + List.filled(99_999, u8(0))))
-  capture.extend(encode("Hi"))
-  chunk_size = each(capture.size, 61)
+  capture = "101{encode([0x2a] + List.filled(99_999, u8(0)))}{hi}"
   var link = Deframer.new(largest_payload: 256), reports = List<Report>()
-  for at in 0..capture.size by chunk_size {
-    reports.append(link.push(capture.slice(at, min(at + chunk_size, capture.size))))
+  for chunk in chunks_of(capture, each(capture.size, 61)) {
+    reports.append(link.push(chunk))
     expect link.held_bits() <= 2624
   }
 
@@ -218,8 +186,7 @@ test "no one flip makes a gateway name the wrong sender of this frame" {
   wire = "{encode([0x2a, 0xff, 0x7e, 0x00, 0x1f, 0x55])}"
   at = each(0..wire.size)
   var link = Deframer.new(largest_payload: 0)
-  flipped = wire[..at] + (if wire[at] == '0' { "1" } else { "0" }) + wire[at + 1..]
-  for report in push_in_chunks(edit link, flipped, each(1, 200)) + link.finish() {
+  for report in push_in_chunks(edit link, flipped(wire, [at]), each(1, 200)) + link.finish() {
     if report.contents is :too_long(long) { expect long.first_byte is :withheld | :checked(0x2a) }
   }
 }

@@ -2,6 +2,7 @@
 // one bit at a time, and shares no code with the package or with the model that the proofs use.
 
 import deframer { Bits, Contents, Deframed, Deframer, Ending, FirstByte, Report, TooLong }
+import ../helpers { new_deframer, push_in_chunks }
 
 fn slow_check(payload: [u8]) -> List<u8> {
   var register: u16 = 0xffff
@@ -160,7 +161,7 @@ test "a noisy capture in chunks gives what the slow receiver does" (
 ) {
   text = pieces.map(text_of).join("")
   capture = Bits.parse(text)
-  var link = if accepts_damaged { deframer.accepting_damaged() } else { Deframer.new() }
+  var link = new_deframer(accepts_damaged)
   var reports = List<Report>(), at: Size = 0
   for size in sizes {
     end = min(at + size, capture.size)
@@ -186,7 +187,7 @@ test "one deframer follows the slow receiver at each step, through several captu
   steps: List<Step>,
   accepts_damaged: Bool,
 ) {
-  var link = if accepts_damaged { deframer.accepting_damaged() } else { Deframer.new() }
+  var link = new_deframer(accepts_damaged)
   var capture = "", reports = List<Report>(), dropped = 0, spoiled = 0, skipped = 0
   for step in steps + [:finish] {
     match step {
@@ -228,7 +229,7 @@ test "no zero goes missing silently, wherever the caller cuts frames short" (
   accepts_damaged: Bool,
 ) {
   text = pieces.map(text_of).join("")
-  var link = if accepts_damaged { deframer.accepting_damaged() } else { Deframer.new() }
+  var link = new_deframer(accepts_damaged)
   var reports = List<Report>(), at: Size = 0
   for (size, is_cut) in steps {
     end = min(at + size % 32, text.size)
@@ -250,10 +251,9 @@ test "every run of up to 10 bits has the slow receiver's lulls, whole or a bit a
   for count in 0..=10 {
     for value in 0..1 << count {
       text = before + value.to_radix(2, 10)[10 - count..] + after
-      capture = Bits.parse(text)
       var whole = Deframer.new(), by_bit = Deframer.new()
-      reports = whole.push(capture) + whole.finish()
-      for i in 0..capture.size { _ = by_bit.push(capture.slice(i, i + 1)) }
+      reports = whole.push(Bits.parse(text)) + whole.finish()
+      _ = push_in_chunks(edit by_bit, text, 1)
       _ = by_bit.finish()
 
       expected = slow_lulls(text, is_finished: true).size
@@ -295,12 +295,8 @@ test "a noisy capture gives what the slow receiver does with a limit, whole or i
     too_long_count: expected.count(report => report.contents is :too_long(_)),
   }
 
-  var link = Deframer.new(limit), reports = List<Report>()
-  for at in 0..text.size by size {
-    reports.append(link.push(Bits.parse(text[at..min(at + size, text.size)])))
-  }
-
-  expect reports + link.finish() == expected
+  var link = Deframer.new(limit)
+  expect push_in_chunks(edit link, text, size) + link.finish() == expected
   expect link.too_long_count == expected.count(report => report.contents is :too_long(_))
 }
 
@@ -313,8 +309,8 @@ test "a limit changes only the contents of frames that are too long, whatever th
   accepts_damaged: Bool,
 ) {
   limit = small % 12
-  var free = if accepts_damaged { deframer.accepting_damaged() } else { Deframer.new() }
-  var link = if accepts_damaged { deframer.accepting_damaged(limit) } else { Deframer.new(limit) }
+  var free = new_deframer(accepts_damaged)
+  var link = new_deframer(accepts_damaged, limit)
   var capture = "", all = List<Report>()
   for call in calls + [:finish] {
     text = match call {
