@@ -58,6 +58,11 @@ pub fn push_in_chunks(edit link: Deframer, text: Str, size: Size) -> List<Report
   reports
 }
 
+// Pushes a capture and finishes it. The test runs twice, with single bits and with big chunks.
+pub fn read_all(edit link: Deframer, text: Str) -> List<Report> {
+  push_in_chunks(edit link, text, each(1, 200)) + link.finish()
+}
+
 // Gives the counts as (dropped, spoiled, skipped, too long).
 pub fn counts(link: Deframer) -> (Int, Int, Int, Int) {
   (link.dropped_count, link.spoiled_count, link.skipped_count, link.too_long_count)

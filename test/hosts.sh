@@ -1,5 +1,6 @@
 #!/bin/sh
-# Adds the package to another project, and shows that a program there can forbid the marked call.
+# Adds the package to another project, and shows that a program there can forbid the marked call,
+# and can make claims about a deframer.
 set -e
 
 package=$PWD
@@ -69,3 +70,23 @@ for field in dropped_count spoiled_count skipped_count too_long_count largest_pa
   write_program "deframer.Deframer.new(); link.$field = 1"
   expect_refusal 'error: private-field: .*Deframer'
 done
+
+# A program's own claims can name the counts and the fields that only proofs keep.
+cat > src/main.stet <<'END'
+import lab/deframer { Bits, Deframer, Report }
+
+fn feed(edit link: Deframer, chunk: Bits) -> List<Report> {
+  claim link.heard == old link.heard + chunk.list()
+  claim link.captured == old link.captured + chunk.list()
+  claim link.spoiled_count
+    == old link.spoiled_count + result.count(report => report.payload() is none)
+
+  link.push(chunk)
+}
+
+fn main() {
+  var link = Deframer.new()
+  Console.print("{feed(edit link, deframer.encode("Hi"))}")
+}
+END
+stet prove

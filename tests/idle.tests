@@ -1,29 +1,25 @@
 // Shows that a short run of ones between frames is an idle line, and that other bits aren't.
 
 import deframer { Bits, Deframer, Report, deframe, encode }
-import ../helpers { counts, dropped, good, hey, hi, hi_at, ones, push_in_chunks }
-
-// Pushes a capture, whole or a bit at a time, and finishes it.
-fn read(edit link: Deframer, text: Str) -> List<Report> {
-  push_in_chunks(edit link, text, each(1, 200)) + link.finish()
-}
+import ../helpers { counts, dropped, good, hey, hi, hi_at, ones, read_all }
 
 test "any number of ones between two frames gets no report and no count" {
   gap = each(0..=16)
   var link = each(Deframer.new(), Deframer.new(largest_payload: 2), deframer.accepting_damaged())
-  expect read(edit link, hi + ones(gap) + hi) == [hi_at(8), hi_at(56 + gap)]
+  expect read_all(edit link, hi + ones(gap) + hi) == [hi_at(8), hi_at(56 + gap)]
   expect counts(link) == (0, 0, 0, 0)
 }
 
 test "a short gap with a zero in it is a frame" {
   var link = Deframer.new()
-  expect read(edit link, hi + "101" + hi) == [hi_at(8), dropped(48, 51, :stray_bits(3)), hi_at(59)]
+  expect read_all(edit link, hi + "101" + hi)
+    == [hi_at(8), dropped(48, 51, :stray_bits(3)), hi_at(59)]
   expect counts(link) == (1, 1, 0, 0)
 }
 
 test "a capture can stop in the flag after a short gap" {
   var link = Deframer.new()
-  expect read(edit link, hi + ones(each(0..=5)) + "0111111"[..each(0..=7)]) == [hi_at(8)]
+  expect read_all(edit link, hi + ones(each(0..=5)) + "0111111"[..each(0..=7)]) == [hi_at(8)]
   expect counts(link) == (0, 0, 0, 0)
 }
 
@@ -31,14 +27,15 @@ test "a short gap is part of a frame, if what follows it can't be a flag" {
   (rest, report) =
     each(("00", dropped(48, 53, :cut_short)), ("01111111", dropped(48, 52, :aborted)))
   var link = Deframer.new()
-  expect read(edit link, hi + "111" + rest) == [hi_at(8), report] and counts(link) == (1, 1, 0, 0)
+  expect read_all(edit link, hi + "111" + rest) == [hi_at(8), report]
+    and counts(link) == (1, 1, 0, 0)
 }
 
 test "giving up in the flag after a short gap cuts no frame short" {
   var link = Deframer.new()
   expect link.push(Bits.parse(hi + "11111" + hey[..7])) == [hi_at(8)]
   expect link.cut_short() == []
-  expect read(edit link, hey[7..]) == [good(61, 101, "Hey")]
+  expect read_all(edit link, hey[7..]) == [good(61, 101, "Hey")]
   expect counts(link) == (0, 0, 0, 0)
 }
 
@@ -53,7 +50,7 @@ test "a payload that starts like a gap and a flag still comes, if it's given up 
   at = each(8..=19)
   var link = Deframer.new()
   expect link.push(Bits.parse(wire[..at])) == [] and link.cut_short() == []
-  expect read(edit link, wire[at..]) == [ff_ff_at(8)]
+  expect read_all(edit link, wire[at..]) == [ff_ff_at(8)]
 }
 
 // Saves a frame as README.md shows.
@@ -69,7 +66,7 @@ test "a frame that's filled with ones reads back clean, twice over" {
   var saved = List<u8>(), link = Deframer.new()
   save(edit saved, [0xff, 0xff])
   expect saved == [0x7e, 0xdf, 0xf7, 0x2d, 0xd5, 0xf2, 0xfb]
-  expect read(edit link, "{Bits.of(saved + saved)}") == [ff_ff_at(8), ff_ff_at(64)]
+  expect read_all(edit link, "{Bits.of(saved + saved)}") == [ff_ff_at(8), ff_ff_at(64)]
   expect counts(link) == (0, 0, 0, 0)
 }
 
@@ -77,7 +74,7 @@ test "the zeros that fill a frame's own bytes read back as losses" {
   saved = encode([0xff, 0xff]).bytes
   expect saved == [0x7e, 0xdf, 0xf7, 0x2d, 0xd5, 0xf2, 0x03]
   var link = Deframer.new()
-  expect read(edit link, "{Bits.of(saved + saved)}")
+  expect read_all(edit link, "{Bits.of(saved + saved)}")
     == [ff_ff_at(8), dropped(51, 56, :stray_bits(5)), ff_ff_at(64), dropped(107, 112, :cut_short)]
   expect counts(link) == (2, 2, 0, 0)
 }
