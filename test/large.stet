@@ -1,63 +1,71 @@
 // Deframes long captures, checks what comes out, and prints how fast that went.
 
-import deframer { Bits, Contents, Deframer, PayloadSize, TooLong }
+import deframer { Bits, Contents, Deframer, PayloadSize, Report, TooLong }
 import random
 
 const capture_bytes = 16 << 20
 
-// Sends one payload over and over, after three stray bits, and reads it back in chunks.
-fn time_frames(name: Str, payload: [u8], chunk_size: Size, limit: PayloadSize? = none) {
-  wire = deframer.encode(payload)
-  count = (8 * capture_bytes).ceil_div(wire.size)
-  var capture = Bits.parse("101")
-  for _ in 0..count { capture.extend(wire) }
+// A capture, and how many frames are in it.
+data Sent { capture: Bits, frame_count: Int }
 
+// Reads a capture in chunks. `is_right` judges each report, given how many came before it, and no
+// more than `max_held` bits may be held after any chunk.
+fn time_chunks(
+  name: Str,
+  sent: Sent,
+  chunk_size: Size,
+  limit: PayloadSize?,
+  max_held: Int,
+  is_right: fn(Int, Report) -> Bool,
+) {
   var link = Deframer.new(limit), received = 0
   start = Clock.monotonic()
   var at: Size = 0
-  while at < capture.size {
-    end = min(at + chunk_size, capture.size)
-    for report in link.push(capture.slice(at, end)) {
-      is_right = report.offset == 11 + received * wire.size and report.payload() == payload
-      if not is_right { panic("{name}: frame {received} is wrong") }
+  while at < sent.capture.size {
+    end = min(at + chunk_size, sent.capture.size)
+    for report in link.push(sent.capture.slice(at, end)) {
+      if not is_right(received, report) { panic("{name}: frame {received} is wrong") }
       received += 1
     }
 
-    if link.held_bits() > wire.size + 8 { panic("{name}: more than a frame is held") }
+    if link.held_bits() > max_held { panic("{name}: too much is held") }
     at = end
   }
 
-  if received != count or not link.finish().is_empty() {
-    panic("{name}: {received} of {count} frames came")
+  if received != sent.frame_count or not link.finish().is_empty() {
+    panic("{name}: {received} of {sent.frame_count} frames came")
   }
 
-  print_rate(name, capture.size, start)
+  print_rate(name, sent.capture.size, start)
+}
+
+// Sends one payload over and over, after three stray bits, and reads it back in chunks.
+fn time_frames(name: Str, payload: [u8], chunk_size: Size, limit: PayloadSize? = none) {
+  wire = deframer.encode(payload)
+  var sent = Sent {
+    capture: Bits.parse("101"),
+    frame_count: (8 * capture_bytes).ceil_div(wire.size),
+  }
+
+  for _ in 0..sent.frame_count { sent.capture.extend(wire) }
+
+  time_chunks(name, sent, chunk_size, limit, wire.size + 8, (i, report) => {
+    report.offset == 11 + i * wire.size and report.payload() == payload
+  })
 }
 
 // Sends frames that are too long from each sender in turn, and reads back who sent them.
 fn time_senders(name: Str, rest: [u8], chunk_size: Size, limit: PayloadSize) {
-  count = capture_bytes.ceil_div(rest.size + 1)
-  var capture = Bits.parse("101")
-  for i in 0..count { capture.extend(deframer.encode([u8((i + 1) % 256)] + rest)) }
+  var sent = Sent { capture: Bits.parse("101"), frame_count: capture_bytes.ceil_div(rest.size + 1) }
+  for i in 0..sent.frame_count { sent.capture.extend(deframer.encode([sender_of(i)] + rest)) }
 
-  var link = Deframer.new(limit), received = 0
-  start = Clock.monotonic()
-  var at: Size = 0
-  while at < capture.size {
-    end = min(at + chunk_size, capture.size)
-    for report in link.push(capture.slice(at, end)) {
-      received += 1
-      expected = TooLong { size: rest.size + 3, first_byte: :checked(u8(received % 256)) }
-      if report.contents != :too_long(expected) { panic("{name}: frame {received} is wrong") }
-    }
-
-    if link.held_bits() > 10 * limit + 64 { panic("{name}: too much is held") }
-    at = end
-  }
-
-  if received != count { panic("{name}: {received} of {count} frames came") }
-  print_rate(name, capture.size, start)
+  time_chunks(name, sent, chunk_size, limit, 10 * limit + 64, (i, report) => {
+    report.contents
+      == :too_long(TooLong { size: rest.size + 3, first_byte: :checked(sender_of(i)) })
+  })
 }
+
+fn sender_of(frame: Int) -> u8 { u8((frame + 1) % 256) }
 
 fn time_line(name: Str, take bytes: List<u8>, has_frames: Bool) {
   capture = Bits.of(bytes)
