@@ -9,8 +9,9 @@ must only panic explicitly
 must terminate
 
 import ./bits
+import ./bounds { byte_slack, most_held_after_cut, most_held_with }
 import ./digest { Digest }
-import ./frame { Span, counted_on, describes, is_too_long }
+import ./frame { Span, add_or_panic, describes, is_too_long }
 import ./gauge { Gauge, look_back }
 import ./lull { Lull, lull_at }
 import ./lull_model { counted_before, counted_last, counted_lulls, counted_so_far }
@@ -18,7 +19,7 @@ import ./model {
   describe_all, ended, ended_before, frames, idled, needed_bits, open_frame, unfinished,
 }
 import ./policy { Policy }
-import ./scanner { is_mark, mark_size, next_mark }
+import ./scanner { is_mark, mark_size, next_mark, partial_mark_size }
 import ./stuffing { unstuffed }
 
 // The marked call is the only way to damaged bytes. Whatever an importer can call, a frame's bytes
@@ -112,17 +113,17 @@ pub type Deframer {
   // The lull at the first bit that hasn't been scanned.
   lull: Lull,
 }
-  claim 0 <= @buffer_offset <= max(@heard.size - 7, 0)
+  claim 0 <= @buffer_offset <= max(@heard.size - partial_mark_size, 0)
     and @buffer.list() == @heard[@buffer_offset..]
   claim is_start(@start, @buffer_offset, open_frame(@heard, @heard.size))
   claim @captured.size == @heard.size and @buffer.list() == @captured[@buffer_offset..]
-  claim @lull == lull_at(@captured, max(@captured.size - 7, 0))
-  claim 0 <= @gauge.end <= max(@heard.size - 7, 0)
+  claim @lull == lull_at(@captured, max(@captured.size - partial_mark_size, 0))
+  claim 0 <= @gauge.end <= max(@heard.size - partial_mark_size, 0)
   claim if @start is some(start) {
     can_be_read(start, @buffer_offset, @gauge, @digest, @largest_payload, @heard)
   }
-  claim @buffer.size <= needed_bits(@heard) + 7
-  claim if @largest_payload is some(largest) { @buffer.size <= 10 * largest + 64 }
+  claim @buffer.size <= needed_bits(@heard) + byte_slack
+  claim if @largest_payload is some(largest) { @buffer.size <= most_held_with(largest) }
   claim @accepts_damaged == @policy.accepts_damaged
   claim every method { @accepts_damaged == old @accepts_damaged }
   claim every method { @largest_payload == old @largest_payload }
@@ -189,7 +190,11 @@ pub fn Deframer.push(edit self, chunk: Bits) -> List<Report> {
   proof model.only_marks_matter(@heard, @buffer_offset + from, @heard.size)
   proof model.later_bits_change_nothing(@heard, chunk.list(), @buffer_offset + from)
   proof lull_model.only_marks_matter(@captured, @buffer_offset + from, @captured.size)
-  proof lull_model.later_bits_change_nothing(@captured, chunk.list(), @captured.size - 7)
+  proof lull_model.later_bits_change_nothing(
+    @captured,
+    chunk.list(),
+    @captured.size - partial_mark_size,
+  )
 
   @buffer.extend(chunk)
   @heard = proof_only(@heard + chunk.list())
@@ -225,7 +230,7 @@ pub fn Deframer.push(edit self, chunk: Bits) -> List<Report> {
 
   spent_bytes = needed / 8
   @buffer.drop_bytes(spent_bytes)
-  @buffer_offset = counted_on(@buffer_offset, 8 * spent_bytes)
+  @buffer_offset = add_or_panic(@buffer_offset, 8 * spent_bytes)
   if @start is some(start) { @start = start - 8 * spent_bytes }
 
   // With a limit, a big chunk mustn't leave a big buffer behind.
@@ -239,18 +244,23 @@ pub fn Deframer.push(edit self, chunk: Bits) -> List<Report> {
 // goes on, so the rest of that frame is skipped, and the frames after it come as they would have.
 pub fn Deframer.cut_short(edit self) -> List<Report> {
   claim @heard
-    == if result.is_empty() { old @heard } else { idled(old @heard, old @heard.size - 7) }
+    == if result.is_empty() {
+      old @heard
+    } else {
+      idled(old @heard, old @heard.size - partial_mark_size)
+    }
+
   claim describe_all(result, unfinished(old @heard), @accepts_damaged, @largest_payload)
   claim @dropped_count == old @dropped_count + result.count(report => report.contents is :dropped)
   claim @spoiled_count == old @spoiled_count + result.count(report => report.payload() is none)
   claim @too_long_count
     == old @too_long_count + result.count(report => report.contents is :too_long(_))
   claim @skipped_count == old @skipped_count and @captured == old @captured
-  claim @held_bits() <= 19
+  claim @held_bits() <= most_held_after_cut
 
   proof model.long_frames_are_unfinished(@heard)
   start = @start else return []
-  if start >= 0 and could_be_idle(@buffer, start) { return [] }
+  if start >= 0 and is_idle_if_cut(@buffer, start) { return [] }
   reports: List<Report> = [
     read_frame(
       @buffer, @buffer_offset, start, @buffer.size, :cut, @gauge, @digest, @policy,
@@ -261,8 +271,8 @@ pub fn Deframer.cut_short(edit self) -> List<Report> {
   // The last bits are kept, since they could be the start of the next frame's flag.
   spent = first_unscanned(@buffer)
   @buffer = @buffer.slice(spent, @buffer.size)
-  (@buffer_offset, @start) = (counted_on(@buffer_offset, spent), none)
-  @heard = proof_only(idled(@heard, @heard.size - 7))
+  (@buffer_offset, @start) = (add_or_panic(@buffer_offset, spent), none)
+  @heard = proof_only(idled(@heard, @heard.size - partial_mark_size))
   proof model.only_marks_matter(@heard, 0, @heard.size)
 
   @count_losses(reports)
@@ -282,7 +292,7 @@ pub fn Deframer.finish(edit self) -> List<Report> {
 
   reports = @cut_short()
   if @lull.counts_at_end(@buffer, first_unscanned(@buffer), @captured) {
-    @skipped_count = counted_on(@skipped_count, 1)
+    @skipped_count = add_or_panic(@skipped_count, 1)
   }
 
   (@buffer, @buffer_offset, @start, @gauge, @lull) = (Bits.new(), 0, none, Gauge {}, :absent)
@@ -313,12 +323,12 @@ pub fn Deframer.held_bits(self) -> Size {
   claim @buffer.bytes.size == (result + 7) / 8
 
   // That's only the bits that are still needed, and the rest of the byte that they start in.
-  claim result <= needed_bits(@heard) + 7
+  claim result <= needed_bits(@heard) + byte_slack
 
   // It has all of those, unless the open frame is too long.
   claim needed_bits(@heard) <= result
     or unfinished(@heard).any(span => is_too_long(span, @largest_payload))
-  claim if @largest_payload is some(largest) { result <= 10 * largest + 64 }
+  claim if @largest_payload is some(largest) { result <= most_held_with(largest) }
 
   proof model.long_frames_are_unfinished(@heard)
   proof if @start is some(start) and start < 0 {
@@ -333,18 +343,20 @@ fn Deframer.count_losses(edit self, reports: [Report]) {
   spoiled = reports.count(report => report.payload() is none)
   if spoiled == 0 { return }
 
-  @dropped_count = counted_on(@dropped_count, reports.count(report => report.contents is :dropped))
-  @spoiled_count = counted_on(@spoiled_count, spoiled)
+  @dropped_count =
+    add_or_panic(@dropped_count, reports.count(report => report.contents is :dropped))
+  @spoiled_count = add_or_panic(@spoiled_count, spoiled)
   @too_long_count =
-    counted_on(@too_long_count, reports.count(report => report.contents is :too_long(_)))
+    add_or_panic(@too_long_count, reports.count(report => report.contents is :too_long(_)))
 }
 
 // A mark that starts here or later hasn't all arrived yet.
-fn first_unscanned(buffer: Bits) -> Size { max(buffer.size - (mark_size - 1), 0) }
+fn first_unscanned(buffer: Bits) -> Size { max(buffer.size - partial_mark_size, 0) }
 
-// Whether the open frame's bits could be idle ones and the start of a flag. No mark starts in them,
-// so that's whenever they have no more than one zero.
-fn could_be_idle(buffer: Bits, start: Size) -> Bool {
+// Whether there's no frame to report if the caller gives up now, because the bits since the flag
+// could be idle ones and the start of the next. No mark starts in them, so that's whenever they
+// have no more than one zero.
+fn is_idle_if_cut(buffer: Bits, start: Size) -> Bool {
   claim result == every i in start..buffer.size {
     buffer.list()[i] or every later in i + 1..buffer.size { buffer.list()[later] }
   }
@@ -353,8 +365,9 @@ fn could_be_idle(buffer: Bits, start: Size) -> Bool {
   buffer.last_zero(start, zero) is none
 }
 
-// Whether the bits between two marks are only a few idle ones. Six would have made another mark.
-inline fn is_idle_gap(buffer: Bits, start: Int, end: Size) -> Bool {
+// Whether there's no frame for a mark to end at `end`, because the bits since the flag are only a
+// few idle ones. Six would have made another mark.
+inline fn is_idle_up_to_mark(buffer: Bits, start: Int, end: Size) -> Bool {
   require end <= buffer.size
 
   0 <= start and end - start <= 5 and buffer.last_zero(start, end) is none
@@ -409,9 +422,9 @@ fn read_frames(
     proof lull_model.only_marks_matter(captured, offset + at, offset + mark)
     spec found = found + model.ended_by(heard, offset + mark)
 
-    is_abort = buffer.at(mark + mark_size - 1)
+    is_abort = buffer.at(mark + mark_size - 1)  // Its last bit says which it is.
     end = if is_abort { mark + 1 } else { mark }
-    if start is some(first) and first < end and not is_idle_gap(buffer, first, end) {
+    if start is some(first) and first < end and not is_idle_up_to_mark(buffer, first, end) {
       closer: frame.Closer = if is_abort { :abort } else { :flag }
       reports.push(
         read_frame(buffer, offset, first, end, closer, gauge, digest, policy, limit, heard)
@@ -419,7 +432,7 @@ fn read_frames(
     }
 
     lull = lull.after_bits(buffer, at, mark, captured)
-    if lull is :has_zero and not is_abort { skipped_count = counted_on(skipped_count, 1) }
+    if lull is :has_zero and not is_abort { skipped_count = add_or_panic(skipped_count, 1) }
     lull = if is_abort { lull.after_abort() } else { :absent }
 
     start = if is_abort { none } else { mark + mark_size }
@@ -459,7 +472,7 @@ inline fn read_frame(
     prove span.wire[..gauge.end - span.offset] == heard[span.offset..gauge.end]
   }
 
-  frame_offset = counted_on(offset, start)
+  frame_offset = add_or_panic(offset, start)
   if limit is some(largest) {
     whole = gauge.measured(buffer, offset, start, end, heard)
     if not frame.fits(whole.data_size, largest) {

@@ -82,7 +82,10 @@ test "only the open frame is held" {
   expect 1000 <= link.held_bits() < 1008
 }
 
-test "a limit of a frame's encoded size never cuts that frame off" (payload: List<u8>, skip: u8) {
+test "no more bits are held than the arriving frame has with its flags" (
+  payload: List<u8>,
+  skip: u8,
+) {
   wire = encode(payload)
   var link = Deframer.new()
   _ = link.push(Bits.parse("0".repeat(skip % 8)))

@@ -12,7 +12,8 @@ pub data Report { offset: Int, end: Int, ending: Ending, contents: Contents }
 
 pub type StrayCount = Int where 1 <= it <= 7
 
-// A number of bytes, without the check.
+// A number of bytes, without the check. In this package, a limit is always one of these: the
+// largest payload that a deframer lets through.
 pub type PayloadSize = Int where it >= 0
 
 pub type Ending =
@@ -130,7 +131,7 @@ pub fn read(
   data = unstuff(buffer, from, to)
   ending = ending_of(closer, data.size)
   contents = judge(data.into_whole_bytes(), policy)
-  Report { offset, end: counted_on(offset, to - from), ending, contents }
+  Report { offset, end: add_or_panic(offset, to - from), ending, contents }
 }
 
 // Whether a frame fits the limit, if it has this many bits once its padding is out.
@@ -161,7 +162,7 @@ fn ending_of(closer: Closer, data_size: Int) -> Ending {
 }
 
 // Adds to a count of bits or frames. At 10 Gbit/s, it takes 29 years to overflow one.
-pub fn counted_on(count: Int, more: Int) -> Int {
+pub fn add_or_panic(count: Int, more: Int) -> Int {
   count.checked_add(more) else panic("the deframer has counted 2^63 bits or frames")
 }
 

@@ -2,7 +2,7 @@
 // its report needs, so its bits needn't be kept.
 
 import ./bits { Bits }
-import ./frame { counted_on }
+import ./frame { add_or_panic }
 import ./stuffing { count_padding, unstuffed }
 
 // The open frame has `data_size` bits up to `end` in the capture, once its padding is out. This
@@ -40,5 +40,5 @@ pub fn Gauge.measured(
   spec wire = stream[offset + start..offset + to]
   proof stuffing.padding_adds_up(wire, from - start)
   padding = count_padding(buffer, max(start, from - look_back), to)
-  Gauge { end: counted_on(offset, to), data_size: known + (to - from - padding) }
+  Gauge { end: add_or_panic(offset, to), data_size: known + (to - from - padding) }
 }

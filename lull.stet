@@ -3,7 +3,7 @@
 
 import ./bits { Bits }
 import ./lull_model { counted_last, has_zero, open_lull }
-import ./scanner { is_mark }
+import ./scanner { is_mark, partial_mark_size }
 
 // What's known of the lull at the place that the scan has reached.
 pub type Lull =
@@ -11,7 +11,8 @@ pub type Lull =
   | only_ones  // The line has been idle since the lull began.
   | has_zero   // Something has been skipped, so the lull will be counted.
 
-const run_size = 7
+// This many ones in a row begin a lull.
+const opening_ones = 7
 
 // What lull_model.stet says it should be, once the scan has reached `at`.
 pub spec fn lull_at(stream: [Bool], at: Int) -> Lull {
@@ -23,7 +24,7 @@ pub spec fn lull_at(stream: [Bool], at: Int) -> Lull {
 pub fn Lull.at_start(capture: Bits) -> Lull {
   claim result == lull_at(capture.list(), 0)
 
-  is_idle = capture.size >= run_size and capture.last_zero(0, run_size) is none
+  is_idle = capture.size >= opening_ones and capture.last_zero(0, opening_ones) is none
   if is_idle { :only_ones } else { :absent }
 }
 
@@ -46,7 +47,7 @@ pub fn Lull.after_bits(
   proof lull_model.zeros_come_again(stream, offset + from, offset + to)
 
   // Only the last few need a look. If those are ones, the last zero before them would start a mark.
-  if self is :only_ones and buffer.last_zero(max(from, to - run_size), to) is not none {
+  if self is :only_ones and buffer.last_zero(max(from, to - opening_ones), to) is not none {
     return :has_zero
   }
 
@@ -61,9 +62,10 @@ pub fn Lull.after_abort(self) -> Lull {
 // Whether the lull counts if the capture ends with these bits, which the scan hasn't reached. Their
 // last zero could be the start of a flag, so it's left out.
 pub fn Lull.counts_at_end(self, buffer: Bits, from: Size, stream: ProofOnly<List<Bool>>) -> Bool {
-  require from == max(buffer.size - run_size, 0)
+  require from == max(buffer.size - partial_mark_size, 0)
   spec offset = stream.size - buffer.size
-  proved require 0 <= offset <= max(stream.size - 7, 0) and buffer.list() == stream[offset..]
+  proved require 0 <= offset <= max(stream.size - partial_mark_size, 0)
+    and buffer.list() == stream[offset..]
   proved require self == lull_at(stream, offset + from)
   claim counted_last(stream).size == if result { 1 } else { 0 }
 

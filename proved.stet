@@ -401,22 +401,22 @@ pub fn flipped_and_too_long(
   between_flags(before, received, after, limit)
 }
 
-// Deframes a capture with no largest payload, and cuts a frame short when over `limit` bits are
+// Deframes a capture with no limit, and cuts a frame short when over `max_held` bits are
 // held.
-pub fn within_limit(chunks: [Bits], limit: Size) -> List<Report> {
-  // Each frame is reported once, at its offset, and only one that's over the limit is cut short.
-  claim account_for_all(result, frames(joined(chunks)), limit)
+pub fn cut_when_full(chunks: [Bits], max_held: Size) -> List<Report> {
+  // Each frame is reported once, at its offset, and only one that's over `max_held` is cut short.
+  claim account_for_all(result, frames(joined(chunks)), max_held)
 
   var link = Deframer.new(), reports = List<Report>()
   spec var past: List<Span> = []  // The frames up to the last one that was cut short.
   for i, chunk in chunks {
     invariant frames(joined(chunks)) == past + frames(link.heard + joined(chunks[i..]))
-    invariant account_for_all(reports, past + ended(link.heard), limit)
+    invariant account_for_all(reports, past + ended(link.heard), max_held)
 
     spec rest = joined(chunks[i + 1..])
     prove link.heard + joined(chunks[i..]) == link.heard + chunk.list() + rest
     reports.append(link.push(chunk))
-    if link.held_bits() > limit {
+    if link.held_bits() > max_held {
       proof if unfinished(link.heard).size > 0 { cutting.only_one_frame_is_cut(link.heard, rest) }
       spec past = if unfinished(link.heard).size > 0 {
         past + ended(link.heard) + [cutting.uncut(link.heard, rest)]
@@ -432,18 +432,18 @@ pub fn within_limit(chunks: [Bits], limit: Size) -> List<Report> {
   reports
 }
 
-// Limits memory in the same way, and returns the most bits that were ever held.
-pub fn most_held(chunks: [Bits], limit: Size, largest_chunk: Size) -> Size {
+// Bounds memory as `cut_when_full` does, and returns the most bits that were ever held.
+pub fn most_held(chunks: [Bits], max_held: Size, largest_chunk: Size) -> Size {
   require every chunk in chunks { chunk.size <= largest_chunk }
-  claim result <= max(limit, 19) + largest_chunk
+  claim result <= max(max_held, 19) + largest_chunk
 
   var link = Deframer.new(), most: Size = 0
   for chunk in chunks {
-    invariant link.held_bits() <= max(limit, 19) and most <= max(limit, 19) + largest_chunk
+    invariant link.held_bits() <= max(max_held, 19) and most <= max(max_held, 19) + largest_chunk
 
     _ = link.push(chunk)
     most = max(most, link.held_bits())
-    if link.held_bits() > limit { _ = link.cut_short() }
+    if link.held_bits() > max_held { _ = link.cut_short() }
   }
 
   most
@@ -556,11 +556,11 @@ spec fn counts_nothing(link: Deframer) -> Bool {
 }
 
 // Whether there's a report for each span, in order, and no other. It has to be the right report,
-// unless the span and its two flags come to more than the limit.
-spec fn account_for_all(reports: [Report], spans: [Span], limit: Int) -> Bool {
+// unless the span and its two flags come to more than `max_held` bits.
+spec fn account_for_all(reports: [Report], spans: [Span], max_held: Int) -> Bool {
   reports.size == spans.size and every i in 0..spans.size {
     describes(reports[i], spans[i], false, none)
-      or spans[i].wire.size + 16 > limit
+      or spans[i].wire.size + 16 > max_held
         and reports[i].offset == spans[i].offset
         and reports[i].ending is :cut_short
   }

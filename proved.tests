@@ -49,27 +49,27 @@ test "without the marked call, a good frame still comes out after a bad one" {
   expect reports.map(report => report.contents) == [:dropped, :checked(['H', 'i'])]
 }
 
-test "a line that's stuck at zero is cut off at the first chunk past the limit" {
+test "a line that's stuck at zero is cut off at the first chunk that holds too much" {
   chunks = [Bits.parse("01111110")] + List.filled(100, Bits.parse("0".repeat(10)))
-  expect most_held(chunks, limit: 200, largest_chunk: 10) == 210
+  expect most_held(chunks, max_held: 200, largest_chunk: 10) == 210
 }
 
-test "the frames after a stuck line still come, if the limit is passed inside a flag" {
+test "the frames after a stuck line still come, if it's cut inside a flag" {
   var capture = Bits.parse("01111110 {"0".repeat(115)}")
   capture.extend(encode("one"))
   capture.extend(encode("two"))
   chunks = split_at(capture, 64, 128)
-  expect within_limit(chunks, limit: 100) == [
+  expect cut_when_full(chunks, max_held: 100) == [
     Report { offset: 8, end: 128, ending: :cut_short, contents: :dropped },
     Report { offset: 131, end: 171, ending: :flag, contents: :checked(['o', 'n', 'e']) },
     Report { offset: 187, end: 227, ending: :flag, contents: :checked(['t', 'w', 'o']) },
   ]
 }
 
-test "any limit keeps every frame's offset, and the frames that fit it" (
+test "any bound on held bits keeps every frame's offset, and the frames that fit it" (
   parts: List<(List<u8>, u8)>,
   step: u8,
-  limit: u8,
+  max_held: u8,
 ) {
   var capture = Bits.new()
   for (payload, zeros) in parts {
@@ -78,10 +78,10 @@ test "any limit keeps every frame's offset, and the frames that fit it" (
   }
 
   chunks = chunks_of("{capture}", 1 + step % 64)
-  (reports, expected) = (within_limit(chunks, limit), deframe(capture).reports)
+  (reports, expected) = (cut_when_full(chunks, max_held), deframe(capture).reports)
   expect reports.map(report => report.offset) == expected.map(report => report.offset)
   for i, report in expected {
-    if report.end - report.offset + 16 <= limit { expect reports[i] == report }
+    if report.end - report.offset + 16 <= max_held { expect reports[i] == report }
   }
 }
 

@@ -5,6 +5,10 @@ import ./bits { Bits, word_size }
 
 pub const mark_size = 8
 
+// The last bits of a stream could be the start of a mark that hasn't all arrived. There can be this
+// many of them.
+pub const partial_mark_size = mark_size - 1
+
 // Whether a whole mark starts at `at`.
 pub spec fn is_mark(stream: [Bool], at: Int) -> Bool {
   0 <= at and at + 8 <= stream.size and not stream[at] and every i in at + 1..at + 7 { stream[i] }

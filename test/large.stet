@@ -94,7 +94,7 @@ fn time_gaps(name: Str, payload: [u8]) {
 
 // Reads a line that sticks at zero after each flag, as a caller that cuts frames short would.
 fn time_stuck_line(name: Str) {
-  (limit, chunks_per_flag) = (1 << 20, 64)
+  (max_held, chunks_per_flag) = (1 << 20, 64)
   zeros = Bits.of(List.filled(4096, u8(0)))
   count = 8 * capture_bytes / zeros.size
   var link = Deframer.new()
@@ -102,8 +102,8 @@ fn time_stuck_line(name: Str) {
   for i in 0..count {
     if i % chunks_per_flag == 0 { _ = link.push(Bits.of([0x7e])) }
     _ = link.push(zeros)
-    if link.held_bits() > limit + zeros.size { panic("{name}: too much is held") }
-    if link.held_bits() > limit { _ = link.cut_short() }
+    if link.held_bits() > max_held + zeros.size { panic("{name}: too much is held") }
+    if link.held_bits() > max_held { _ = link.cut_short() }
   }
 
   if link.dropped_count != count / chunks_per_flag {
