@@ -5,23 +5,23 @@ import ./frame { Span }
 import ./model { ended, ended_before, ended_by, frames, idled, open_frame, unfinished }
 import ./scanner { is_mark }
 
-// Returns the frame that's cut short after `heard`, as it would have been once `rest` had come.
-pub spec fn uncut(heard: [Bool], rest: [Bool]) -> Span {
-  frames(heard + rest).get(ended(heard).size) else Span { offset: 0, wire: [], closer: :cut }
+// Returns the frame that's cut short after `so_far`, as it would have been once `rest` had come.
+pub spec fn uncut(so_far: [Bool], rest: [Bool]) -> Span {
+  frames(so_far + rest).get(ended(so_far).size) else Span { offset: 0, wire: [], closer: :cut }
 }
 
-pub proof fn only_one_frame_is_cut(heard: [Bool], rest: [Bool]) {
-  require unfinished(heard).size > 0
+pub proof fn only_one_frame_is_cut(so_far: [Bool], rest: [Bool]) {
+  require unfinished(so_far).size > 0
 
-  spec kept = idled(heard, heard.size - 7)
-  spec part = unfinished(heard)[0]
-  spec whole = uncut(heard, rest)
-  claim frames(heard + rest) == ended(heard) + [whole] + frames(kept + rest) and ended(kept) == []
+  spec kept = idled(so_far, so_far.size - 7)
+  spec part = unfinished(so_far)[0]
+  spec whole = uncut(so_far, rest)
+  claim frames(so_far + rest) == ended(so_far) + [whole] + frames(kept + rest) and ended(kept) == []
   claim whole.offset == part.offset and part.wire.size <= whole.wire.size + 7
 
-  (stream, cut) = (heard + rest, heard.size - 7)
-  model.only_marks_matter(heard, cut, heard.size)
-  model.later_bits_change_nothing(heard, rest, cut)
+  (stream, cut) = (so_far + rest, so_far.size - 7)
+  model.only_marks_matter(so_far, cut, so_far.size)
+  model.later_bits_change_nothing(so_far, rest, cut)
   model.only_marks_matter(kept, 0, kept.size)
   prove kept + rest == idled(stream, cut)
 
@@ -33,10 +33,10 @@ pub proof fn only_one_frame_is_cut(heard: [Bool], rest: [Bool]) {
     prove ended_by(stream, mark).size == 1
 
     // The next mark would have ended the frame, and nothing differs after it.
-    prove frames(stream) == ended(heard) + ended_by(stream, mark) + frames(idled(stream, cut))
+    prove frames(stream) == ended(so_far) + ended_by(stream, mark) + frames(idled(stream, cut))
   } else {
     // No mark comes, so it would have been the last frame.
-    prove frames(stream) == ended(heard) + unfinished(stream)
+    prove frames(stream) == ended(so_far) + unfinished(stream)
   }
 }
 

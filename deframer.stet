@@ -21,6 +21,7 @@ import ./model {
 import ./policy { Policy }
 import ./scanner { is_mark, mark_size, next_mark, partial_mark_size }
 import ./stuffing { unstuffed }
+import ./window { Window }
 
 // The marked call is the only way to damaged bytes. Whatever an importer can call, a frame's bytes
 // are only recovered by `frame.read` or into a Digest. Both withhold damaged ones unless their
@@ -95,15 +96,13 @@ pub type Deframer {
   pub readonly skipped_count: Int,
   // How many frames were too long, in all its captures. Each is also counted as spoiled.
   pub readonly too_long_count: Int,
-  // The capture so far, which only the proofs keep. What `cut_short` gave up on counts as idle.
+  // These two are copies of `window.blanked` and `window.captured`, under the names that importers'
+  // claims use. Only the proofs keep them.
   pub readonly heard: ProofOnly<List<Bool>>,
-  // The same, but just as it came, since giving up on a frame doesn't begin a lull.
   pub readonly captured: ProofOnly<List<Bool>>,
   policy: Policy,
-  // The end of the capture, from `buffer_offset` on. It has all of the open frame, unless that's
-  // too long, and any bits that could be the start of a mark.
-  buffer: Bits,
-  buffer_offset: Int,
+  // It has all of the open frame, unless that's too long.
+  internal readonly window: Window,
   // Where the open frame starts in the buffer. That's below 0 if its first bits weren't kept.
   start: Int?,
   // If there's a limit, this keeps up with the scan.
@@ -113,24 +112,22 @@ pub type Deframer {
   // The lull at the first bit that hasn't been scanned.
   lull: Lull,
 }
-  claim 0 <= @buffer_offset <= max(@heard.size - partial_mark_size, 0)
-    and @buffer.list() == @heard[@buffer_offset..]
-  claim is_start(@start, @buffer_offset, open_frame(@heard, @heard.size))
-  claim @captured.size == @heard.size and @buffer.list() == @captured[@buffer_offset..]
-  claim @lull == lull_at(@captured, max(@captured.size - partial_mark_size, 0))
-  claim 0 <= @gauge.end <= max(@heard.size - partial_mark_size, 0)
+  claim @heard == @window.blanked and @captured == @window.captured
+  claim is_start(@start, @window.offset, open_frame(@window.blanked, @window.blanked.size))
+  claim @lull == lull_at(@window.captured, max(@window.captured.size - partial_mark_size, 0))
+  claim 0 <= @gauge.end <= max(@window.blanked.size - partial_mark_size, 0)
   claim if @start is some(start) {
-    can_be_read(start, @buffer_offset, @gauge, @digest, @largest_payload, @heard)
+    can_be_read(start, @window.offset, @gauge, @digest, @largest_payload, @window.blanked)
   }
-  claim @buffer.size <= needed_bits(@heard) + byte_slack
-  claim if @largest_payload is some(largest) { @buffer.size <= most_held_with(largest) }
+  claim @window.bits.size <= needed_bits(@window.blanked) + byte_slack
+  claim if @largest_payload is some(largest) { @window.bits.size <= most_held_with(largest) }
   claim @accepts_damaged == @policy.accepts_damaged
   claim every method { @accepts_damaged == old @accepts_damaged }
   claim every method { @largest_payload == old @largest_payload }
 
 // Returns a deframer that drops the bytes of each frame that fails its check.
 pub fn Deframer.new(largest_payload: PayloadSize? = none) -> Deframer {
-  claim not result.accepts_damaged and result.heard == [] and result.captured == []
+  claim not result.accepts_damaged and result.window.blanked == [] and result.window.captured == []
   claim result.dropped_count == 0 and result.spoiled_count == 0 and result.skipped_count == 0
   claim result.largest_payload == largest_payload and result.too_long_count == 0
 
@@ -141,7 +138,7 @@ pub fn Deframer.new(largest_payload: PayloadSize? = none) -> Deframer {
 // `:damaged`, with the bytes. It does the same for a first byte that would be `:withheld`.
 pub restricted fn accepting_damaged(largest_payload: PayloadSize? = none) -> Deframer {
   weakens "Frames that fail their check are returned, so their bytes may not be what was sent."
-  claim result.accepts_damaged and result.heard == [] and result.captured == []
+  claim result.accepts_damaged and result.window.blanked == [] and result.window.captured == []
   claim result.dropped_count == 0 and result.spoiled_count == 0 and result.skipped_count == 0
   claim result.largest_payload == largest_payload and result.too_long_count == 0
 
@@ -159,8 +156,7 @@ fn fresh(policy: Policy, largest_payload: PayloadSize?) -> Deframer {
     heard: proof_only([]),
     captured: proof_only([]),
     policy,
-    buffer: Bits.new(),
-    buffer_offset: 0,
+    window: Window.new(),
     start: none,
     gauge: Gauge {},
     digest: Digest.new(),
@@ -170,11 +166,12 @@ fn fresh(policy: Policy, largest_payload: PayloadSize?) -> Deframer {
 
 // Adds the next bits of the capture, and reports each frame that ends in them.
 pub fn Deframer.push(edit self, chunk: Bits) -> List<Report> {
-  claim @heard == old @heard + chunk.list() and @captured == old @captured + chunk.list()
-  claim ended(old @heard).is_prefix_of(ended(@heard))
+  claim @window.blanked == old @window.blanked + chunk.list()
+    and @window.captured == old @window.captured + chunk.list()
+  claim ended(old @window.blanked).is_prefix_of(ended(@window.blanked))
   claim describe_all(
     result,
-    ended(@heard)[ended(old @heard).size..],
+    ended(@window.blanked)[ended(old @window.blanked).size..],
     @accepts_damaged,
     @largest_payload,
   )
@@ -183,26 +180,26 @@ pub fn Deframer.push(edit self, chunk: Bits) -> List<Report> {
   claim @too_long_count
     == old @too_long_count + result.count(report => report.contents is :too_long(_))
   claim @skipped_count
-    == old @skipped_count + counted_so_far(@captured).size - counted_so_far(old @captured).size
+    == old @skipped_count
+      + counted_so_far(@window.captured).size
+      - counted_so_far(old @window.captured).size
   claim @held_bits() <= (old self).held_bits() + chunk.size
 
-  from = first_unscanned(@buffer)
-  proof model.only_marks_matter(@heard, @buffer_offset + from, @heard.size)
-  proof model.later_bits_change_nothing(@heard, chunk.list(), @buffer_offset + from)
-  proof lull_model.only_marks_matter(@captured, @buffer_offset + from, @captured.size)
+  from = @window.first_unscanned()
+  proof model.only_marks_matter(@window.blanked, @window.offset + from, @window.blanked.size)
+  proof model.later_bits_change_nothing(@window.blanked, chunk.list(), @window.offset + from)
+  proof lull_model.only_marks_matter(@window.captured, @window.offset + from, @window.captured.size)
   proof lull_model.later_bits_change_nothing(
-    @captured,
+    @window.captured,
     chunk.list(),
-    @captured.size - partial_mark_size,
+    @window.captured.size - partial_mark_size,
   )
 
-  @buffer.extend(chunk)
-  @heard = proof_only(@heard + chunk.list())
-  @captured = proof_only(@captured + chunk.list())
-  if @buffer_offset == 0 and from == 0 { @lull = Lull.at_start(@buffer) }
+  @window.extend(chunk)
+  (@heard, @captured) = (@window.blanked, @window.captured)
+  if @window.offset == 0 and from == 0 { @lull = Lull.at_start(@window) }
   reports = read_frames(
-    @buffer,
-    @buffer_offset,
+    @window,
     from,
     edit @start,
     edit @lull,
@@ -211,30 +208,26 @@ pub fn Deframer.push(edit self, chunk: Bits) -> List<Report> {
     @digest,
     @policy,
     @largest_payload,
-    @heard,
-    @captured,
   )
 
-  scanned = first_unscanned(@buffer)
+  scanned = @window.first_unscanned()
   var needed = min(@start else scanned, scanned)
   if @largest_payload is some(largest) and @start is some(start) and start < scanned {
-    digested = @gauge.end - @buffer_offset
-    @gauge = @gauge.measured(@buffer, @buffer_offset, start, scanned, @heard)
-    proof stuffing.padding_is_rare(@heard[@buffer_offset + start..@gauge.end])
+    digested = @gauge.end - @window.offset
+    @gauge = @gauge.measured(@window, start, scanned)
+    proof stuffing.padding_is_rare(@window.blanked[@window.offset + start..@gauge.end])
     if not frame.fits(@gauge.data_size, largest) {
-      spec wire = @heard[@buffer_offset + start..@gauge.end]
-      @digest = @digest.continued(@buffer, start, digested, scanned, proof_only(wire))
+      spec wire = @window.blanked[@window.offset + start..@gauge.end]
+      @digest = @digest.continued(@window.bits, start, digested, scanned, proof_only(wire))
       needed = scanned - look_back
     }
   }
 
-  spent_bytes = needed / 8
-  @buffer.drop_bytes(spent_bytes)
-  @buffer_offset = add_or_panic(@buffer_offset, 8 * spent_bytes)
-  if @start is some(start) { @start = start - 8 * spent_bytes }
+  @window.drop_before(needed)
+  if @start is some(start) { @start = start - 8 * (needed / 8) }
 
   // With a limit, a big chunk mustn't leave a big buffer behind.
-  if @largest_payload is some(largest) and chunk.size / 8 > largest { @buffer.shrink_to_fit() }
+  if @largest_payload is some(largest) and chunk.size / 8 > largest { @window.shrink_to_fit() }
 
   @count_losses(reports)
   reports
@@ -243,37 +236,31 @@ pub fn Deframer.push(edit self, chunk: Bits) -> List<Report> {
 // Gives up on the frame that's arriving, if there is one, and reports it as cut short. The capture
 // goes on, so the rest of that frame is skipped, and the frames after it come as they would have.
 pub fn Deframer.cut_short(edit self) -> List<Report> {
-  claim @heard
+  claim @window.blanked
     == if result.is_empty() {
-      old @heard
+      old @window.blanked
     } else {
-      idled(old @heard, old @heard.size - partial_mark_size)
+      idled(old @window.blanked, old @window.blanked.size - partial_mark_size)
     }
 
-  claim describe_all(result, unfinished(old @heard), @accepts_damaged, @largest_payload)
+  claim describe_all(result, unfinished(old @window.blanked), @accepts_damaged, @largest_payload)
   claim @dropped_count == old @dropped_count + result.count(report => report.contents is :dropped)
   claim @spoiled_count == old @spoiled_count + result.count(report => report.payload() is none)
   claim @too_long_count
     == old @too_long_count + result.count(report => report.contents is :too_long(_))
-  claim @skipped_count == old @skipped_count and @captured == old @captured
+  claim @skipped_count == old @skipped_count and @window.captured == old @window.captured
   claim @held_bits() <= most_held_after_cut
 
-  proof model.long_frames_are_unfinished(@heard)
+  proof model.long_frames_are_unfinished(@window.blanked)
   start = @start else return []
-  if start >= 0 and is_idle_if_cut(@buffer, start) { return [] }
+  if start >= 0 and is_idle_if_cut(@window.bits, start) { return [] }
   reports: List<Report> = [
-    read_frame(
-      @buffer, @buffer_offset, start, @buffer.size, :cut, @gauge, @digest, @policy,
-      @largest_payload, @heard,
-    ),
+    read_frame(@window, start, @window.bits.size, :cut, @gauge, @digest, @policy, @largest_payload),
   ]
 
-  // The last bits are kept, since they could be the start of the next frame's flag.
-  spent = first_unscanned(@buffer)
-  @buffer = @buffer.slice(spent, @buffer.size)
-  (@buffer_offset, @start) = (add_or_panic(@buffer_offset, spent), none)
-  @heard = proof_only(idled(@heard, @heard.size - partial_mark_size))
-  proof model.only_marks_matter(@heard, 0, @heard.size)
+  @window.cut()
+  (@start, @heard) = (none, @window.blanked)
+  proof model.only_marks_matter(@window.blanked, 0, @window.blanked.size)
 
   @count_losses(reports)
   reports
@@ -282,60 +269,56 @@ pub fn Deframer.cut_short(edit self) -> List<Report> {
 // Ends the capture, and reports the frame that this cuts short, if there is one. The next `push`
 // begins a new capture, whose offsets start at 0.
 pub fn Deframer.finish(edit self) -> List<Report> {
-  claim @heard == [] and @captured == [] and @held_bits() == 0
-  claim describe_all(result, unfinished(old @heard), @accepts_damaged, @largest_payload)
+  claim @window.blanked == [] and @window.captured == [] and @held_bits() == 0
+  claim describe_all(result, unfinished(old @window.blanked), @accepts_damaged, @largest_payload)
   claim @dropped_count == old @dropped_count + result.count(report => report.contents is :dropped)
   claim @spoiled_count == old @spoiled_count + result.count(report => report.payload() is none)
   claim @too_long_count
     == old @too_long_count + result.count(report => report.contents is :too_long(_))
-  claim @skipped_count == old @skipped_count + counted_last(old @captured).size
+  claim @skipped_count == old @skipped_count + counted_last(old @window.captured).size
 
   reports = @cut_short()
-  if @lull.counts_at_end(@buffer, first_unscanned(@buffer), @captured) {
-    @skipped_count = add_or_panic(@skipped_count, 1)
-  }
+  if @lull.counts_at_end(@window) { @skipped_count = add_or_panic(@skipped_count, 1) }
 
-  (@buffer, @buffer_offset, @start, @gauge, @lull) = (Bits.new(), 0, none, Gauge {}, :absent)
-  @digest = Digest.new()
-  @heard = proof_only([])
-  @captured = proof_only([])
+  (@window, @start, @gauge, @digest, @lull) = (Window.new(), none, Gauge {}, Digest.new(), :absent)
+  (@heard, @captured) = (@window.blanked, @window.captured)
   reports
 }
 
 // Returns whether `cut_short` would now report a frame as too long. It looks at no more than twelve
 // bits, so it can be asked after every push.
 pub fn Deframer.is_overflowing(self) -> Bool {
-  claim result == unfinished(@heard).any(span => is_too_long(span, @largest_payload))
+  claim result == unfinished(@window.blanked).any(span => is_too_long(span, @largest_payload))
 
-  proof model.long_frames_are_unfinished(@heard)
+  proof model.long_frames_are_unfinished(@window.blanked)
   largest = @largest_payload else return false
   start = @start else return false
-  not frame.fits(
-    @gauge.measured(@buffer, @buffer_offset, start, @buffer.size, @heard).data_size,
-    largest,
-  )
+  not frame.fits(@gauge.measured(@window, start, @window.bits.size).data_size, largest)
 }
 
 // Returns how many bits it's holding. With no limit, that grows for as long as a frame stays open,
 // as it does on a line that's stuck at zero.
 pub fn Deframer.held_bits(self) -> Size {
   // It counts all that's in the buffer.
-  claim @buffer.bytes.size == (result + 7) / 8
+  claim @window.bits.bytes.size == (result + 7) / 8
 
   // That's only the bits that are still needed, and the rest of the byte that they start in.
-  claim result <= needed_bits(@heard) + byte_slack
+  claim result <= needed_bits(@window.blanked) + byte_slack
 
   // It has all of those, unless the open frame is too long.
-  claim needed_bits(@heard) <= result
-    or unfinished(@heard).any(span => is_too_long(span, @largest_payload))
+  claim needed_bits(@window.blanked) <= result
+    or unfinished(@window.blanked).any(span => is_too_long(span, @largest_payload))
   claim if @largest_payload is some(largest) { result <= most_held_with(largest) }
 
-  proof model.long_frames_are_unfinished(@heard)
+  proof model.long_frames_are_unfinished(@window.blanked)
   proof if @start is some(start) and start < 0 {
-    stuffing.padding_adds_up(@heard[@buffer_offset + start..], @gauge.end - @buffer_offset - start)
+    stuffing.padding_adds_up(
+      @window.blanked[@window.offset + start..],
+      @gauge.end - @window.offset - start,
+    )
   }
 
-  @buffer.size
+  @window.bits.size
 }
 
 fn Deframer.count_losses(edit self, reports: [Report]) {
@@ -349,9 +332,6 @@ fn Deframer.count_losses(edit self, reports: [Report]) {
   @too_long_count =
     add_or_panic(@too_long_count, reports.count(report => report.contents is :too_long(_)))
 }
-
-// A mark that starts here or later hasn't all arrived yet.
-fn first_unscanned(buffer: Bits) -> Size { max(buffer.size - partial_mark_size, 0) }
 
 // Whether there's no frame to report if the caller gives up now, because the bits since the flag
 // could be idle ones and the start of the next. No mark starts in them, so that's whenever they
@@ -373,11 +353,10 @@ inline fn is_idle_up_to_mark(buffer: Bits, start: Int, end: Size) -> Bool {
   0 <= start and end - start <= 5 and buffer.last_zero(start, end) is none
 }
 
-// Reports the frames that are ended by the buffer's marks from `from` on, and moves `start` to the
+// Reports the frames that are ended by the window's marks from `from` on, and moves `start` to the
 // frame that's open after them. It also moves `lull` on, and counts the lulls that those marks end.
 fn read_frames(
-  buffer: Bits,
-  offset: Int,
+  window: Window,
   from: Size,
   edit start: Int?,
   edit lull: Lull,
@@ -386,52 +365,57 @@ fn read_frames(
   digest: Digest,
   policy: Policy,
   limit: PayloadSize?,
-  heard: ProofOnly<List<Bool>>,
-  captured: ProofOnly<List<Bool>>,
 ) -> List<Report> {
-  require from <= first_unscanned(buffer)
-  proved require 0 <= offset <= heard.size and buffer.list() == heard[offset..]
-  proved require is_start(start, offset, open_frame(heard, offset + from))
-  proved require 0 <= gauge.end <= offset + from
-  proved require if start is some(first) { can_be_read(first, offset, gauge, digest, limit, heard) }
-  proved require captured.size == heard.size and buffer.list() == captured[offset..]
-  proved require lull == lull_at(captured, offset + from)
-  spec earlier = ended_before(heard, offset + from)
-  spec skipped_earlier = old skipped_count - counted_before(captured, offset + from).size
-  claim is_start(start, offset, open_frame(heard, heard.size))
-  claim if start is some(first) { can_be_read(first, offset, gauge, digest, limit, heard) }
-  claim earlier.is_prefix_of(ended(heard))
-    and describe_all(result, ended(heard)[earlier.size..], policy.accepts_damaged, limit)
-  claim lull == lull_at(captured, offset + first_unscanned(buffer))
-  claim skipped_count == skipped_earlier + counted_so_far(captured).size
+  require from <= window.first_unscanned()
+  proved require is_start(start, window.offset, open_frame(window.blanked, window.offset + from))
+  proved require 0 <= gauge.end <= window.offset + from
+  proved require if start is some(first) {
+    can_be_read(first, window.offset, gauge, digest, limit, window.blanked)
+  }
+
+  proved require lull == lull_at(window.captured, window.offset + from)
+  spec earlier = ended_before(window.blanked, window.offset + from)
+  spec skipped_earlier =
+    old skipped_count - counted_before(window.captured, window.offset + from).size
+  claim is_start(start, window.offset, open_frame(window.blanked, window.blanked.size))
+  claim if start is some(first) {
+    can_be_read(first, window.offset, gauge, digest, limit, window.blanked)
+  }
+
+  claim earlier.is_prefix_of(ended(window.blanked))
+    and describe_all(result, ended(window.blanked)[earlier.size..], policy.accepts_damaged, limit)
+  claim lull == lull_at(window.captured, window.offset + window.first_unscanned())
+  claim skipped_count == skipped_earlier + counted_so_far(window.captured).size
 
   var reports = List<Report>(), at = from
   spec var found: List<Span> = []
-  while next_mark(buffer, at) is some(mark) {
-    invariant at <= first_unscanned(buffer)
-      and is_start(start, offset, open_frame(heard, offset + at))
+  while next_mark(window.bits, at) is some(mark) {
+    invariant at <= window.first_unscanned()
+      and is_start(start, window.offset, open_frame(window.blanked, window.offset + at))
     invariant from <= at
-      and if start is some(first) { can_be_read(first, offset, gauge, digest, limit, heard) }
-    invariant ended_before(heard, offset + at) == earlier + found
+      and if start is some(first) {
+        can_be_read(first, window.offset, gauge, digest, limit, window.blanked)
+      }
+
+    invariant ended_before(window.blanked, window.offset + at) == earlier + found
       and describe_all(reports, found, policy.accepts_damaged, limit)
-    invariant lull == lull_at(captured, offset + at)
-    invariant skipped_count == skipped_earlier + counted_before(captured, offset + at).size
-    decreases buffer.size - at
+    invariant lull == lull_at(window.captured, window.offset + at)
+    invariant skipped_count
+      == skipped_earlier + counted_before(window.captured, window.offset + at).size
+    decreases window.bits.size - at
 
-    proof model.only_marks_matter(heard, offset + at, offset + mark)
-    proof lull_model.only_marks_matter(captured, offset + at, offset + mark)
-    spec found = found + model.ended_by(heard, offset + mark)
+    proof model.only_marks_matter(window.blanked, window.offset + at, window.offset + mark)
+    proof lull_model.only_marks_matter(window.captured, window.offset + at, window.offset + mark)
+    spec found = found + model.ended_by(window.blanked, window.offset + mark)
 
-    is_abort = buffer.at(mark + mark_size - 1)  // Its last bit says which it is.
+    is_abort = window.bits.at(mark + mark_size - 1)  // Its last bit says which it is.
     end = if is_abort { mark + 1 } else { mark }
-    if start is some(first) and first < end and not is_idle_up_to_mark(buffer, first, end) {
+    if start is some(first) and first < end and not is_idle_up_to_mark(window.bits, first, end) {
       closer: frame.Closer = if is_abort { :abort } else { :flag }
-      reports.push(
-        read_frame(buffer, offset, first, end, closer, gauge, digest, policy, limit, heard)
-      )
+      reports.push(read_frame(window, first, end, closer, gauge, digest, policy, limit))
     }
 
-    lull = lull.after_bits(buffer, at, mark, captured)
+    lull = lull.after_bits(window, at, mark)
     if lull is :has_zero and not is_abort { skipped_count = add_or_panic(skipped_count, 1) }
     lull = if is_abort { lull.after_abort() } else { :absent }
 
@@ -439,17 +423,16 @@ fn read_frames(
     at = mark + 1
   }
 
-  proof model.only_marks_matter(heard, offset + at, heard.size)
-  proof lull_model.only_marks_matter(captured, offset + at, captured.size)
-  lull = lull.after_bits(buffer, at, first_unscanned(buffer), captured)
+  proof model.only_marks_matter(window.blanked, window.offset + at, window.blanked.size)
+  proof lull_model.only_marks_matter(window.captured, window.offset + at, window.captured.size)
+  lull = lull.after_bits(window, at, window.first_unscanned())
   reports
 }
 
-// Reports the frame from `start` up to `end`, in a buffer that begins at `offset` in the capture.
+// Reports the frame from `start` up to `end` in the window.
 // One that's too long needn't all be there.
 inline fn read_frame(
-  buffer: Bits,
-  offset: Int,
+  window: Window,
   start: Int,
   end: Size,
   closer: frame.Closer,
@@ -457,32 +440,36 @@ inline fn read_frame(
   digest: Digest,
   policy: Policy,
   limit: PayloadSize?,
-  heard: ProofOnly<List<Bool>>,
 ) -> Report {
-  require start <= end <= buffer.size
-  proved require 0 <= offset <= heard.size and buffer.list() == heard[offset..]
-  proved require can_be_read(start, offset, gauge, digest, limit, heard)
-    and gauge.end <= offset + end
-  spec span = Span { offset: offset + start, wire: heard[offset + start..offset + end], closer }
+  require start <= end <= window.bits.size
+  proved require can_be_read(start, window.offset, gauge, digest, limit, window.blanked)
+    and gauge.end <= window.offset + end
+  spec span = Span {
+    offset: window.offset + start,
+    wire: window.blanked[window.offset + start..window.offset + end],
+    closer,
+  }
+
   claim describes(result, span, policy.accepts_damaged, limit)
 
   // A frame that was too long can't have become shorter.
   proof if start < 0 {
     stuffing.padding_adds_up(span.wire, gauge.end - span.offset)
-    prove span.wire[..gauge.end - span.offset] == heard[span.offset..gauge.end]
+    prove span.wire[..gauge.end - span.offset] == window.blanked[span.offset..gauge.end]
   }
 
-  frame_offset = add_or_panic(offset, start)
+  frame_offset = window.offset + start
   if limit is some(largest) {
-    whole = gauge.measured(buffer, offset, start, end, heard)
+    whole = gauge.measured(window, start, end)
     if not frame.fits(whole.data_size, largest) {
-      last = digest.continued(buffer, start, gauge.end - offset, end, proof_only(span.wire))
+      last =
+        digest.continued(window.bits, start, gauge.end - window.offset, end, proof_only(span.wire))
       first_byte = last.first_byte(policy, proof_only(unstuffed(span.wire)))
       return frame.too_long(frame_offset, whole.end, whole.data_size, first_byte, closer)
     }
   }
 
-  frame.read(buffer, start, end, frame_offset, closer, policy)
+  frame.read(window.bits, start, end, frame_offset, closer, policy)
 }
 
 // Whether enough is known to report the frame that starts at `start` in the buffer. Either it's all
@@ -493,14 +480,14 @@ spec fn can_be_read(
   gauge: Gauge,
   digest: Digest,
   limit: Int?,
-  heard: [Bool],
+  stream: [Bool],
 ) -> Bool {
-  gauge.is_right(heard, offset + start)
+  gauge.is_right(stream, offset + start)
     and (start >= 0
       or limit is some(largest)
         and gauge.data_size / 8 > largest + 2
         and offset + look_back <= gauge.end
-        and digest.is_of(unstuffed(heard[offset + start..gauge.end])))
+        and digest.is_of(unstuffed(stream[offset + start..gauge.end])))
 }
 
 // Whether a place in a buffer that begins at `offset` is the same as a place in the capture.

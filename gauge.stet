@@ -1,9 +1,8 @@
 // Measures the open frame as it arrives. Once it's too long, its size and its digest are all that
 // its report needs, so its bits needn't be kept.
 
-import ./bits { Bits }
-import ./frame { add_or_panic }
 import ./stuffing { count_padding, unstuffed }
+import ./window { Window }
 
 // The open frame has `data_size` bits up to `end` in the capture, once its padding is out. This
 // says nothing of a frame that starts there or later, so the scan needn't reset it at each flag.
@@ -19,26 +18,24 @@ pub spec fn Gauge.is_right(self, stream: [Bool], start: Int) -> Bool {
     and if start < @end { @data_size == unstuffed(stream[start..@end]).size }
 }
 
-// Measures the frame from `start` up to `to`, in a buffer that begins at `offset` in the capture.
+// Measures the frame from `start` up to `to`, in the window.
 // It doesn't go over what has been measured already.
-pub fn Gauge.measured(
-  self,
-  buffer: Bits,
-  offset: Int,
-  start: Int,
-  to: Size,
-  stream: ProofOnly<List<Bool>>,
-) -> Gauge {
-  require start <= to <= buffer.size
-  proved require 0 <= offset <= stream.size and buffer.list() == stream[offset..]
-  proved require @is_right(stream, offset + start) and @end <= offset + to
-  proved require start >= 0 or offset + look_back <= @end
-  claim result.end == offset + to
-  claim result.data_size == unstuffed(stream[offset + start..offset + to]).size
+pub fn Gauge.measured(self, window: Window, start: Int, to: Size) -> Gauge {
+  require start <= to <= window.bits.size
+  spec stream = window.blanked
+  proved require @is_right(stream, window.offset + start) and @end <= window.offset + to
+  proved require start >= 0 or window.offset + look_back <= @end
+  claim result.end == window.offset + to
+  claim result.data_size == unstuffed(stream[window.offset + start..window.offset + to]).size
 
-  (from, known) = if start < @end - offset { (@end - offset, @data_size) } else { (start, 0) }
-  spec wire = stream[offset + start..offset + to]
+  (from, known) = if start < @end - window.offset {
+    (@end - window.offset, @data_size)
+  } else {
+    (start, 0)
+  }
+
+  spec wire = stream[window.offset + start..window.offset + to]
   proof stuffing.padding_adds_up(wire, from - start)
-  padding = count_padding(buffer, max(start, from - look_back), to)
-  Gauge { end: add_or_panic(offset, to), data_size: known + (to - from - padding) }
+  padding = count_padding(window.bits, max(start, from - look_back), to)
+  Gauge { end: window.offset + to, data_size: known + (to - from - padding) }
 }

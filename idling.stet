@@ -37,13 +37,15 @@ pub proof fn stopping_loses_nothing(stream: [Bool], from: Int) {
   ones_end_nothing(stream, from, stream.size)
 }
 
-pub proof fn flag_ends_nothing(heard: [Bool], later: [Bool], from: Int) {
-  require is_idle_from(heard, from), is_flag(heard + later, heard.size)
-  claim ended_before(heard + later, heard.size + 1) == ended(heard)
-  claim counted_before(heard + later, heard.size + 1) == counted_so_far(heard)
+pub proof fn flag_ends_nothing(so_far: [Bool], later: [Bool], from: Int) {
+  require is_idle_from(so_far, from), is_flag(so_far + later, so_far.size)
+  claim ended_before(so_far + later, so_far.size + 1) == ended(so_far)
+  claim counted_before(so_far + later, so_far.size + 1) == counted_so_far(so_far)
 
-  ones_end_nothing(heard, from, heard.size)
-  ones_end_nothing(heard + later, from, heard.size)
-  model.later_bits_change_nothing(heard, later, max(from - 7, 0))
-  if from > 0 { lull_model.later_bits_change_nothing(heard, later, from - 7) }
+  ones_end_nothing(so_far, from, so_far.size)
+  ones_end_nothing(so_far + later, from, so_far.size)
+  model.later_bits_change_nothing(so_far, later, max(from - 7, 0))
+  if from > 0 {
+    lull_model.later_bits_change_nothing(so_far, later, from - 7)
+  }
 }

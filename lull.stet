@@ -1,9 +1,9 @@
 // Follows the lulls in a capture. A lull begins at seven ones and lasts up to the next flag. Its
 // bits aren't kept, since all that matters is whether any was a zero.
 
-import ./bits { Bits }
 import ./lull_model { counted_last, has_zero, open_lull }
-import ./scanner { is_mark, partial_mark_size }
+import ./scanner { is_mark }
+import ./window { Window }
 
 // What's known of the lull at the place that the scan has reached.
 pub type Lull =
@@ -21,24 +21,19 @@ pub spec fn lull_at(stream: [Bool], at: Int) -> Lull {
 }
 
 // Seven ones at the very start have no zero before them, so the scanner finds no abort there.
-pub fn Lull.at_start(capture: Bits) -> Lull {
-  claim result == lull_at(capture.list(), 0)
+pub fn Lull.at_start(window: Window) -> Lull {
+  proved require window.offset == 0
+  claim result == lull_at(window.captured, 0)
 
-  is_idle = capture.size >= opening_ones and capture.last_zero(0, opening_ones) is none
+  is_idle = window.bits.size >= opening_ones and window.bits.last_zero(0, opening_ones) is none
   if is_idle { :only_ones } else { :absent }
 }
 
 // Passes over the bits from `from` up to `to`, where no mark starts.
-pub fn Lull.after_bits(
-  self,
-  buffer: Bits,
-  from: Size,
-  to: Size,
-  stream: ProofOnly<List<Bool>>,
-) -> Lull {
-  require from <= to <= buffer.size
-  spec offset = stream.size - buffer.size
-  proved require offset >= 0 and buffer.list() == stream[offset..]
+pub fn Lull.after_bits(self, window: Window, from: Size, to: Size) -> Lull {
+  require from <= to <= window.bits.size
+  spec stream = window.captured
+  spec offset = window.offset
   proved require every at in offset + from..offset + to { not is_mark(stream, at) }
   proved require self == lull_at(stream, offset + from)
   claim result == lull_at(stream, offset + to)
@@ -47,7 +42,7 @@ pub fn Lull.after_bits(
   proof lull_model.zeros_come_again(stream, offset + from, offset + to)
 
   // Only the last few need a look. If those are ones, the last zero before them would start a mark.
-  if self is :only_ones and buffer.last_zero(max(from, to - opening_ones), to) is not none {
+  if self is :only_ones and window.bits.last_zero(max(from, to - opening_ones), to) is not none {
     return :has_zero
   }
 
@@ -59,17 +54,15 @@ pub fn Lull.after_abort(self) -> Lull {
   if self is :absent { :only_ones } else { :has_zero }
 }
 
-// Whether the lull counts if the capture ends with these bits, which the scan hasn't reached. Their
-// last zero could be the start of a flag, so it's left out.
-pub fn Lull.counts_at_end(self, buffer: Bits, from: Size, stream: ProofOnly<List<Bool>>) -> Bool {
-  require from == max(buffer.size - partial_mark_size, 0)
-  spec offset = stream.size - buffer.size
-  proved require 0 <= offset <= max(stream.size - partial_mark_size, 0)
-    and buffer.list() == stream[offset..]
-  proved require self == lull_at(stream, offset + from)
+// Whether the lull counts if the capture ends here, with the bits that the scan hasn't reached.
+// Their last zero could be the start of a flag, so it's left out.
+pub fn Lull.counts_at_end(self, window: Window) -> Bool {
+  spec stream = window.captured
+  proved require self == lull_at(stream, window.offset + window.first_unscanned())
   claim counted_last(stream).size == if result { 1 } else { 0 }
 
-  proof lull_model.only_marks_matter(stream, offset + from, stream.size)
-  end = buffer.last_zero(from, buffer.size) else buffer.size
-  self is :has_zero or self is :only_ones and buffer.last_zero(from, end) is not none
+  from = window.first_unscanned()
+  proof lull_model.only_marks_matter(stream, window.offset + from, stream.size)
+  end = window.bits.last_zero(from, window.bits.size) else window.bits.size
+  self is :has_zero or self is :only_ones and window.bits.last_zero(from, end) is not none
 }

@@ -112,7 +112,7 @@ pub fn between_flags(
 
 // Pushes each chunk in turn, and then ends the capture.
 fn deframe_chunks(edit link: Deframer, chunks: [Bits]) -> List<Report> {
-  proved require link.heard == [] and link.captured == []
+  proved require link.window.blanked == [] and link.window.captured == []
   claim describe_all(
     result,
     frames(joined(chunks)),
@@ -126,9 +126,16 @@ fn deframe_chunks(edit link: Deframer, chunks: [Bits]) -> List<Report> {
 
   var reports = List<Report>()
   for i, chunk in chunks {
-    invariant link.heard == joined(chunks[..i]) and link.accepts_damaged == old link.accepts_damaged
-    invariant describe_all(reports, ended(link.heard), link.accepts_damaged, link.largest_payload)
-    invariant link.captured == link.heard and link.largest_payload == old link.largest_payload
+    invariant link.window.blanked == joined(chunks[..i])
+      and link.accepts_damaged == old link.accepts_damaged
+    invariant describe_all(
+      reports,
+      ended(link.window.blanked),
+      link.accepts_damaged,
+      link.largest_payload,
+    )
+    invariant link.window.captured == link.window.blanked
+      and link.largest_payload == old link.largest_payload
 
     reports.append(link.push(chunk))
   }
@@ -194,10 +201,10 @@ pub fn skipped_with_cuts(
 
   var link = if accepts_damaged { deframer.accepting_damaged(limit) } else { Deframer.new(limit) }
   for i, chunk in chunks {
-    invariant link.captured == joined(chunks[..i])
+    invariant link.window.captured == joined(chunks[..i])
 
     // A push counts the lulls that it ends, and a cut changes neither side of this.
-    invariant link.skipped_count == counted_so_far(link.captured).size
+    invariant link.skipped_count == counted_so_far(link.window.captured).size
 
     _ = link.push(chunk)
     if cuts.has(i) { _ = link.cut_short() }
@@ -264,16 +271,16 @@ pub fn clean_line(
   var link = if accepts_damaged { deframer.accepting_damaged(limit) } else { Deframer.new(limit) }
   var reports = link.push(ones(idle))
   spec var gap = 0  // Where the last ones began.
-  proof model.only_marks_matter(link.heard, 0, link.heard.size)
-  proof lull_model.only_marks_matter(link.heard, 0, link.heard.size)
+  proof model.only_marks_matter(link.window.blanked, 0, link.window.blanked.size)
+  proof lull_model.only_marks_matter(link.window.blanked, 0, link.window.blanked.size)
   for i, one in sent {
-    invariant link.captured == link.heard and is_idle_from(link.heard, gap)
+    invariant link.window.captured == link.window.blanked and is_idle_from(link.window.blanked, gap)
     invariant link.largest_payload == limit and link.accepts_damaged == accepts_damaged
     invariant deliver_all(reports, sent[..i]) and counts_nothing(link)
 
     var chunk = encode(one.payload)
     chunk.extend(ones(one.idle))
-    spec before = link.heard
+    spec before = link.window.blanked
     spec body = body_of(one.payload)
     proof body_has_a_zero(one.payload)
     proof one_more_frame(before + chunk.list(), before, gap, body, chunk.list()[body.size + 16..])
@@ -283,7 +290,7 @@ pub fn clean_line(
     reports.append(more)
   }
 
-  proof idling.stopping_loses_nothing(link.heard, gap)
+  proof idling.stopping_loses_nothing(link.window.blanked, gap)
   reports.append(link.finish())
   (reports, link)
 }
@@ -410,16 +417,19 @@ pub fn cut_when_full(chunks: [Bits], max_held: Size) -> List<Report> {
   var link = Deframer.new(), reports = List<Report>()
   spec var past: List<Span> = []  // The frames up to the last one that was cut short.
   for i, chunk in chunks {
-    invariant frames(joined(chunks)) == past + frames(link.heard + joined(chunks[i..]))
-    invariant account_for_all(reports, past + ended(link.heard), max_held)
+    invariant frames(joined(chunks)) == past + frames(link.window.blanked + joined(chunks[i..]))
+    invariant account_for_all(reports, past + ended(link.window.blanked), max_held)
 
     spec rest = joined(chunks[i + 1..])
-    prove link.heard + joined(chunks[i..]) == link.heard + chunk.list() + rest
+    prove link.window.blanked + joined(chunks[i..]) == link.window.blanked + chunk.list() + rest
     reports.append(link.push(chunk))
     if link.held_bits() > max_held {
-      proof if unfinished(link.heard).size > 0 { cutting.only_one_frame_is_cut(link.heard, rest) }
-      spec past = if unfinished(link.heard).size > 0 {
-        past + ended(link.heard) + [cutting.uncut(link.heard, rest)]
+      proof if unfinished(link.window.blanked).size > 0 {
+        cutting.only_one_frame_is_cut(link.window.blanked, rest)
+      }
+
+      spec past = if unfinished(link.window.blanked).size > 0 {
+        past + ended(link.window.blanked) + [cutting.uncut(link.window.blanked, rest)]
       } else {
         past
       }
@@ -475,7 +485,8 @@ pub fn with_and_without_limit(
   var link = if accepts_damaged { deframer.accepting_damaged(limit) } else { Deframer.new(limit) }
   var free = if accepts_damaged { deframer.accepting_damaged() } else { Deframer.new() }
   for call in calls {
-    invariant link.heard == free.heard and link.accepts_damaged == free.accepts_damaged
+    invariant link.window.blanked == free.window.blanked
+      and link.accepts_damaged == free.accepts_damaged
     invariant link.largest_payload == limit and free.largest_payload is none
 
     _ = make(edit link, call)
