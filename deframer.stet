@@ -11,23 +11,21 @@ must terminate
 import ./bits
 import ./bounds { byte_slack, most_held_after_cut, most_held_with }
 import ./digest { Digest }
-import ./frame { Span, add_or_panic, describes, is_too_long }
-import ./gauge { Gauge, look_back }
+import ./frame { Span, add_or_panic, is_too_long }
 import ./lull { Lull, lull_at }
 import ./lull_model { counted_before, counted_last, counted_lulls, counted_so_far }
-import ./model {
-  describe_all, ended, ended_before, frames, idled, needed_bits, open_frame, unfinished,
-}
+import ./model { describe_all, ended, ended_before, frames, idled, needed_bits, unfinished }
+import ./open_frame { OpenFrame, is_open_at }
 import ./policy { Policy }
 import ./scanner { is_mark, mark_size, next_mark, partial_mark_size }
-import ./stuffing { unstuffed }
+import ./stuffing
 import ./window { Window }
 
 // The marked call is the only way to damaged bytes. Whatever an importer can call, a frame's bytes
 // are only recovered by `frame.read` or into a Digest. Both withhold damaged ones unless their
 // policy accepts them, and only the marked call makes such a policy. These claims don't see into a
 // constant, so test/marked_policy.sh checks that none holds one.
-claim never uses stuffing.unstuff except [frame.read, Digest.continued]
+claim never uses stuffing.unstuff except [frame.read, Digest.of, Digest.continued]
 claim never uses Policy.accepting except [accepting_damaged]
 
 // However a Policy is made, only these calls can use it, and their own claims say what they allow.
@@ -103,22 +101,13 @@ pub type Deframer {
   policy: Policy,
   // It has all of the open frame, unless that's too long.
   internal readonly window: Window,
-  // Where the open frame starts in the buffer. That's below 0 if its first bits weren't kept.
-  start: Int?,
-  // If there's a limit, this keeps up with the scan.
-  gauge: Gauge,
-  // If the open frame's first bits weren't kept, this has it up to the gauge's end.
-  digest: Digest,
-  // The lull at the first bit that hasn't been scanned.
+  // The frame and the lull that are open at the first bit that hasn't been scanned.
+  open: OpenFrame?,
   lull: Lull,
 }
   claim @heard == @window.blanked and @captured == @window.captured
-  claim is_start(@start, @window.offset, open_frame(@window.blanked, @window.blanked.size))
-  claim @lull == lull_at(@window.captured, max(@window.captured.size - partial_mark_size, 0))
-  claim 0 <= @gauge.end <= max(@window.blanked.size - partial_mark_size, 0)
-  claim if @start is some(start) {
-    can_be_read(start, @window.offset, @gauge, @digest, @largest_payload, @window.blanked)
-  }
+  claim is_open_at(@open, @window, @window.first_unscanned(), @largest_payload)
+  claim @lull == lull_at(@window.captured, @window.offset + @window.first_unscanned())
   claim @window.bits.size <= needed_bits(@window.blanked) + byte_slack
   claim if @largest_payload is some(largest) { @window.bits.size <= most_held_with(largest) }
   claim @accepts_damaged == @policy.accepts_damaged
@@ -157,9 +146,7 @@ fn fresh(policy: Policy, largest_payload: PayloadSize?) -> Deframer {
     captured: proof_only([]),
     policy,
     window: Window.new(),
-    start: none,
-    gauge: Gauge {},
-    digest: Digest.new(),
+    open: none,
     lull: :absent,
   }
 }
@@ -201,30 +188,13 @@ pub fn Deframer.push(edit self, chunk: Bits) -> List<Report> {
   reports = read_frames(
     @window,
     from,
-    edit @start,
+    edit @open,
     edit @lull,
     edit @skipped_count,
-    @gauge,
-    @digest,
     @policy,
     @largest_payload,
   )
-
-  scanned = @window.first_unscanned()
-  var needed = min(@start else scanned, scanned)
-  if @largest_payload is some(largest) and @start is some(start) and start < scanned {
-    digested = @gauge.end - @window.offset
-    @gauge = @gauge.measured(@window, start, scanned)
-    proof stuffing.padding_is_rare(@window.blanked[@window.offset + start..@gauge.end])
-    if not frame.fits(@gauge.data_size, largest) {
-      spec wire = @window.blanked[@window.offset + start..@gauge.end]
-      @digest = @digest.continued(@window.bits, start, digested, scanned, proof_only(wire))
-      needed = scanned - look_back
-    }
-  }
-
-  @window.drop_before(needed)
-  if @start is some(start) { @start = start - 8 * (needed / 8) }
+  trim(edit @window, edit @open, @largest_payload)
 
   // With a limit, a big chunk mustn't leave a big buffer behind.
   if @largest_payload is some(largest) and chunk.size / 8 > largest { @window.shrink_to_fit() }
@@ -251,15 +221,17 @@ pub fn Deframer.cut_short(edit self) -> List<Report> {
   claim @skipped_count == old @skipped_count and @window.captured == old @window.captured
   claim @held_bits() <= most_held_after_cut
 
-  proof model.long_frames_are_unfinished(@window.blanked)
-  start = @start else return []
-  if start >= 0 and is_idle_if_cut(@window.bits, start) { return [] }
-  reports: List<Report> = [
-    read_frame(@window, start, @window.bits.size, :cut, @gauge, @digest, @policy, @largest_payload),
-  ]
+  proof model.only_marks_matter(
+    @window.blanked,
+    @window.offset + @window.first_unscanned(),
+    @window.blanked.size,
+  )
+  edit open = @open else return []
+  if open.is_idle_if_cut(@window) { return [] }
+  reports: List<Report> = [open.close(@window, @window.bits.size, :cut, @policy, @largest_payload)]
 
   @window.cut()
-  (@start, @heard) = (none, @window.blanked)
+  (@open, @heard) = (none, @window.blanked)
   proof model.only_marks_matter(@window.blanked, 0, @window.blanked.size)
 
   @count_losses(reports)
@@ -280,7 +252,7 @@ pub fn Deframer.finish(edit self) -> List<Report> {
   reports = @cut_short()
   if @lull.counts_at_end(@window) { @skipped_count = add_or_panic(@skipped_count, 1) }
 
-  (@window, @start, @gauge, @digest, @lull) = (Window.new(), none, Gauge {}, Digest.new(), :absent)
+  (@window, @open, @lull) = (Window.new(), none, :absent)
   (@heard, @captured) = (@window.blanked, @window.captured)
   reports
 }
@@ -291,9 +263,14 @@ pub fn Deframer.is_overflowing(self) -> Bool {
   claim result == unfinished(@window.blanked).any(span => is_too_long(span, @largest_payload))
 
   proof model.long_frames_are_unfinished(@window.blanked)
-  largest = @largest_payload else return false
-  start = @start else return false
-  not frame.fits(@gauge.measured(@window, start, @window.bits.size).data_size, largest)
+  proof model.only_marks_matter(
+    @window.blanked,
+    @window.offset + @window.first_unscanned(),
+    @window.blanked.size,
+  )
+  @largest_payload is some(largest)
+    and @open is some(open)
+    and open.is_overflowing(@window, largest)
 }
 
 // Returns how many bits it's holding. With no limit, that grows for as long as a frame stays open,
@@ -311,11 +288,13 @@ pub fn Deframer.held_bits(self) -> Size {
   claim if @largest_payload is some(largest) { result <= most_held_with(largest) }
 
   proof model.long_frames_are_unfinished(@window.blanked)
-  proof if @start is some(start) and start < 0 {
-    stuffing.padding_adds_up(
-      @window.blanked[@window.offset + start..],
-      @gauge.end - @window.offset - start,
-    )
+  proof model.only_marks_matter(
+    @window.blanked,
+    @window.offset + @window.first_unscanned(),
+    @window.blanked.size,
+  )
+  proof if @open is some(open) {
+    stuffing.padding_adds_up(@window.blanked[open.offset..], open.measured_to - open.offset)
   }
 
   @window.bits.size
@@ -333,164 +312,87 @@ fn Deframer.count_losses(edit self, reports: [Report]) {
     add_or_panic(@too_long_count, reports.count(report => report.contents is :too_long(_)))
 }
 
-// Whether there's no frame to report if the caller gives up now, because the bits since the flag
-// could be idle ones and the start of the next. No mark starts in them, so that's whenever they
-// have no more than one zero.
-fn is_idle_if_cut(buffer: Bits, start: Size) -> Bool {
-  claim result == every i in start..buffer.size {
-    buffer.list()[i] or every later in i + 1..buffer.size { buffer.list()[later] }
-  }
-
-  zero = buffer.last_zero(start, buffer.size) else return true
-  buffer.last_zero(start, zero) is none
-}
-
-// Whether there's no frame for a mark to end at `end`, because the bits since the flag are only a
-// few idle ones. Six would have made another mark.
-inline fn is_idle_up_to_mark(buffer: Bits, start: Int, end: Size) -> Bool {
-  require end <= buffer.size
-
-  0 <= start and end - start <= 5 and buffer.last_zero(start, end) is none
-}
-
-// Reports the frames that are ended by the window's marks from `from` on, and moves `start` to the
-// frame that's open after them. It also moves `lull` on, and counts the lulls that those marks end.
-fn read_frames(
+// Reports the frames that are ended by the window's marks from `from` on. It moves `open` and
+// `lull` on past those marks, and counts the lulls that they end.
+inline fn read_frames(
   window: Window,
   from: Size,
-  edit start: Int?,
+  edit open: OpenFrame?,
   edit lull: Lull,
   edit skipped_count: Int,
-  gauge: Gauge,
-  digest: Digest,
   policy: Policy,
   limit: PayloadSize?,
 ) -> List<Report> {
   require from <= window.first_unscanned()
-  proved require is_start(start, window.offset, open_frame(window.blanked, window.offset + from))
-  proved require 0 <= gauge.end <= window.offset + from
-  proved require if start is some(first) {
-    can_be_read(first, window.offset, gauge, digest, limit, window.blanked)
-  }
-
-  proved require lull == lull_at(window.captured, window.offset + from)
-  spec earlier = ended_before(window.blanked, window.offset + from)
-  spec skipped_earlier =
-    old skipped_count - counted_before(window.captured, window.offset + from).size
-  claim is_start(start, window.offset, open_frame(window.blanked, window.blanked.size))
-  claim if start is some(first) {
-    can_be_read(first, window.offset, gauge, digest, limit, window.blanked)
-  }
-
-  claim earlier.is_prefix_of(ended(window.blanked))
-    and describe_all(result, ended(window.blanked)[earlier.size..], policy.accepts_damaged, limit)
-  claim lull == lull_at(window.captured, window.offset + window.first_unscanned())
-  claim skipped_count == skipped_earlier + counted_so_far(window.captured).size
+  spec offset = window.offset
+  spec blanked = window.blanked
+  spec captured = window.captured
+  proved require is_open_at(open, window, from, limit) and lull == lull_at(captured, offset + from)
+  spec earlier = ended_before(blanked, offset + from)
+  spec skipped_earlier = old skipped_count - counted_before(captured, offset + from).size
+  claim is_open_at(open, window, window.first_unscanned(), limit)
+  claim earlier.is_prefix_of(ended(blanked))
+    and describe_all(result, ended(blanked)[earlier.size..], policy.accepts_damaged, limit)
+  claim lull == lull_at(captured, offset + window.first_unscanned())
+  claim skipped_count == skipped_earlier + counted_so_far(captured).size
 
   var reports = List<Report>(), at = from
   spec var found: List<Span> = []
   while next_mark(window.bits, at) is some(mark) {
-    invariant at <= window.first_unscanned()
-      and is_start(start, window.offset, open_frame(window.blanked, window.offset + at))
-    invariant from <= at
-      and if start is some(first) {
-        can_be_read(first, window.offset, gauge, digest, limit, window.blanked)
-      }
-
-    invariant ended_before(window.blanked, window.offset + at) == earlier + found
+    invariant from <= at <= window.first_unscanned() and is_open_at(open, window, at, limit)
+    invariant ended_before(blanked, offset + at) == earlier + found
       and describe_all(reports, found, policy.accepts_damaged, limit)
-    invariant lull == lull_at(window.captured, window.offset + at)
-    invariant skipped_count
-      == skipped_earlier + counted_before(window.captured, window.offset + at).size
+    invariant lull == lull_at(captured, offset + at)
+    invariant skipped_count == skipped_earlier + counted_before(captured, offset + at).size
     decreases window.bits.size - at
 
-    proof model.only_marks_matter(window.blanked, window.offset + at, window.offset + mark)
-    proof lull_model.only_marks_matter(window.captured, window.offset + at, window.offset + mark)
-    spec found = found + model.ended_by(window.blanked, window.offset + mark)
+    proof model.only_marks_matter(blanked, offset + at, offset + mark)
+    proof lull_model.only_marks_matter(captured, offset + at, offset + mark)
+    spec found = found + model.ended_by(blanked, offset + mark)
 
-    is_abort = window.bits.at(mark + mark_size - 1)  // Its last bit says which it is.
+    is_abort = window.bits.at(mark + (mark_size - 1))  // Its last bit says which it is.
     end = if is_abort { mark + 1 } else { mark }
-    if start is some(first) and first < end and not is_idle_up_to_mark(window.bits, first, end) {
+    if edit open is some(ending) and not ending.is_idle_up_to_mark(window, end) {
       closer: frame.Closer = if is_abort { :abort } else { :flag }
-      reports.push(read_frame(window, first, end, closer, gauge, digest, policy, limit))
+      reports.push(ending.close(window, end, closer, policy, limit))
     }
 
     lull = lull.after_bits(window, at, mark)
-    if lull is :has_zero and not is_abort { skipped_count = add_or_panic(skipped_count, 1) }
-    lull = if is_abort { lull.after_abort() } else { :absent }
 
-    start = if is_abort { none } else { mark + mark_size }
+    // Each branch sets `open` for itself, since one assignment of either value is much slower.
+    if is_abort {
+      open = none
+      lull = lull.after_abort()
+    } else {
+      if lull is :has_zero { skipped_count = add_or_panic(skipped_count, 1) }
+      open = OpenFrame.at(window, mark + mark_size)
+      lull = :absent
+    }
+
     at = mark + 1
   }
 
-  proof model.only_marks_matter(window.blanked, window.offset + at, window.blanked.size)
-  proof lull_model.only_marks_matter(window.captured, window.offset + at, window.captured.size)
+  proof model.only_marks_matter(blanked, offset + at, offset + window.first_unscanned())
+  proof model.only_marks_matter(blanked, offset + at, blanked.size)
+  proof lull_model.only_marks_matter(captured, offset + at, captured.size)
   lull = lull.after_bits(window, at, window.first_unscanned())
   reports
 }
 
-// Reports the frame from `start` up to `end` in the window.
-// One that's too long needn't all be there.
-inline fn read_frame(
-  window: Window,
-  start: Int,
-  end: Size,
-  closer: frame.Closer,
-  gauge: Gauge,
-  digest: Digest,
-  policy: Policy,
-  limit: PayloadSize?,
-) -> Report {
-  require start <= end <= window.bits.size
-  proved require can_be_read(start, window.offset, gauge, digest, limit, window.blanked)
-    and gauge.end <= window.offset + end
-  spec span = Span {
-    offset: window.offset + start,
-    wire: window.blanked[window.offset + start..window.offset + end],
-    closer,
-  }
+// Lets go of the bits that neither the scan nor the open frame needs any more.
+inline fn trim(edit window: Window, edit open: OpenFrame?, limit: PayloadSize?) {
+  proved require is_open_at(open, window, window.first_unscanned(), limit)
+  claim is_open_at(open, window, window.first_unscanned(), limit)
+  claim window.blanked == old window.blanked and window.captured == old window.captured
+  claim window.bits.size <= min(old window.bits.size, needed_bits(window.blanked) + byte_slack)
+  claim if limit is some(largest) { window.bits.size <= most_held_with(largest) }
 
-  claim describes(result, span, policy.accepts_damaged, limit)
-
-  // A frame that was too long can't have become shorter.
-  proof if start < 0 {
-    stuffing.padding_adds_up(span.wire, gauge.end - span.offset)
-    prove span.wire[..gauge.end - span.offset] == window.blanked[span.offset..gauge.end]
-  }
-
-  frame_offset = window.offset + start
-  if limit is some(largest) {
-    whole = gauge.measured(window, start, end)
-    if not frame.fits(whole.data_size, largest) {
-      last =
-        digest.continued(window.bits, start, gauge.end - window.offset, end, proof_only(span.wire))
-      first_byte = last.first_byte(policy, proof_only(unstuffed(span.wire)))
-      return frame.too_long(frame_offset, whole.end, whole.data_size, first_byte, closer)
-    }
-  }
-
-  frame.read(window.bits, start, end, frame_offset, closer, policy)
-}
-
-// Whether enough is known to report the frame that starts at `start` in the buffer. Either it's all
-// there, or the gauge has found it too long, and it and the digest can go on with it.
-spec fn can_be_read(
-  start: Int,
-  offset: Int,
-  gauge: Gauge,
-  digest: Digest,
-  limit: Int?,
-  stream: [Bool],
-) -> Bool {
-  gauge.is_right(stream, offset + start)
-    and (start >= 0
-      or limit is some(largest)
-        and gauge.data_size / 8 > largest + 2
-        and offset + look_back <= gauge.end
-        and digest.is_of(unstuffed(stream[offset + start..gauge.end])))
-}
-
-// Whether a place in a buffer that begins at `offset` is the same as a place in the capture.
-spec fn is_start(in_buffer: Int?, offset: Int, in_capture: Int?) -> Bool {
-  if in_buffer is some(start) { in_capture == offset + start } else { in_capture is none }
+  proof model.only_marks_matter(
+    window.blanked,
+    window.offset + window.first_unscanned(),
+    window.blanked.size,
+  )
+  var needed = window.first_unscanned()
+  if edit open is some(arriving) { needed = min(needed, arriving.keep_up(window, limit)) }
+  window.drop_before(needed)
 }

@@ -4,18 +4,12 @@
 import ./bits { Bits, packed }
 import ./check { check_size, register_of }
 import ./frame { FirstByte, is_first_byte }
-import ./gauge { look_back }
 import ./policy { Policy }
-import ./stuffing { unstuff, unstuffed }
+import ./stuffing { look_back, unstuff, unstuffed }
 
 // What's left of a frame, once its padding is out. `tail` has the last two whole bytes, which could
 // be the check, and any bits after them. `register` has taken in all the bytes before those.
 pub type Digest { first: u8, register: u32, tail: Bits }
-
-// Returns a digest of no frame.
-pub fn Digest.new() -> Digest {
-  Digest { first: 0, register: check.first_register, tail: Bits.new() }
-}
 
 // Whether it's the digest of a frame that has these bits once its padding is out.
 pub spec fn Digest.is_of(self, data: [Bool]) -> Bool {
@@ -26,36 +20,40 @@ pub spec fn Digest.is_of(self, data: [Bool]) -> Bool {
     and @tail.list() == data[8 * count..]
 }
 
-// Digests the frame that starts at `start` in the buffer, up to `to`, where it has at least three
-// whole bytes. If `start` is below 0, this has to be its digest up to `from`. Otherwise the frame
-// is all there, and nothing is carried over, so the scan needn't reset a digest at each flag.
+// Digests the bits from `from` up to `to`, which begin a frame and have at least three whole bytes.
+pub fn Digest.of(buffer: Bits, from: Size, to: Size) -> Digest {
+  require from <= to <= buffer.size
+  spec wire = buffer.list()[from..to]
+  proved require unstuffed(wire).size >= 24
+  claim result.is_of(unstuffed(wire))
+
+  data = unstuff(buffer, from, to)
+  proof bits.packing_undoes_unpacking(data.bytes, data.size)
+  condensed(data.bytes[0], check.first_register, data, proof_only([]))
+}
+
+// Takes in the frame's next bits, which are those from `from` up to `to`. `wire` is the whole frame
+// up to there.
 pub fn Digest.continued(
   self,
   buffer: Bits,
-  start: Int,
-  from: Int,
+  from: Size,
   to: Size,
   wire: ProofOnly<List<Bool>>,
 ) -> Digest {
-  require start <= to <= buffer.size
-  proved require wire.size == to - start and unstuffed(wire).size >= 24
-  proved require wire[max(-start, 0)..] == buffer.list()[max(start, 0)..to]
-  proved require start >= 0 or look_back <= from <= to and @is_of(unstuffed(wire[..from - start]))
+  require look_back <= from <= to <= buffer.size
+  spec digested = wire.size - (to - from)
+  proved require look_back <= digested and @is_of(unstuffed(wire[..digested]))
+  proved require wire[digested - look_back..] == buffer.list()[from - look_back..to]
   claim result.is_of(unstuffed(wire))
-
-  if start >= 0 {
-    data = unstuff(buffer, start, to)
-    proof bits.packing_undoes_unpacking(data.bytes, data.size)
-    return condensed(data.bytes[0], check.first_register, data, proof_only([]))
-  }
 
   // The bits that it looks back at all come through, since none has five ones before it.
   more = unstuff(buffer, from - look_back, to)
-  proof stuffing.unstuffing_goes_on(wire, from - start)
+  proof stuffing.unstuffing_goes_on(wire, digested)
   var data = copy @tail
   data.extend_from(more, look_back, more.size)
 
-  spec earlier = unstuffed(wire[..from - start])
+  spec earlier = unstuffed(wire[..digested])
   spec count = earlier.size / 8 - 2
   spec taken = earlier[..8 * count]
   proof bits.packing_splits(earlier, count)

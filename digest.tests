@@ -1,8 +1,6 @@
 import ./stuffing { stuff }
 
-fn whole(wire: Bits) -> Digest {
-  Digest.new().continued(wire, 0, 0, wire.size, proof_only(wire.list()))
-}
+fn whole(wire: Bits) -> Digest { Digest.of(wire, 0, wire.size) }
 
 fn wire_of(take bytes: List<u8>) -> Bits { stuff(Bits.of(bytes)) }
 
@@ -23,11 +21,10 @@ test "a frame that fails its check gives it only as damaged" {
   expect first_byte_of(bytes, Policy.accepting()) == :damaged(bytes[0])
 }
 
-test "nothing is carried over to a frame that's all in the buffer" {
-  wire = wire_of(check.seal("Bcd"))
-  expect whole(wire_of(check.seal("Abc")))
-      .continued(wire, 0, 40, wire.size, proof_only(wire.list()))
-    == whole(wire)
+test "nothing is carried over from the frame before it in the buffer" {
+  (earlier, wire) = (wire_of(check.seal("Abc")), wire_of(check.seal("Bcd")))
+  both = Bits.parse("{earlier}{wire}")
+  expect Digest.of(both, earlier.size, both.size) == whole(wire)
 }
 
 // These bytes are mostly ones, so they need plenty of padding.
@@ -35,8 +32,7 @@ test "a frame has the same digest wherever it's split" (pairs: List<(u8, u8)>) {
   wire = wire_of([0, 0, 0] + pairs.map(((a, b)) => a | ~b))
   for at in 24..=wire.size {
     rest = wire.slice(at - look_back, wire.size)
-    digest = whole(wire.slice(0, at))
-      .continued(rest, look_back - at, look_back, rest.size, proof_only(wire.list()))
+    digest = whole(wire.slice(0, at)).continued(rest, look_back, rest.size, proof_only(wire.list()))
     expect digest == whole(wire) and 16 <= digest.tail.size < 24
   }
 }

@@ -134,10 +134,7 @@ pub fn read(
   Report { offset, end: add_or_panic(offset, to - from), ending, contents }
 }
 
-// Whether a frame fits the limit, if it has this many bits once its padding is out.
-pub fn fits(data_size: Int, limit: PayloadSize) -> Bool { data_size / 8 - check_size <= limit }
-
-// Reports a frame that doesn't fit.
+// Reports a frame that's over the limit.
 pub fn too_long(
   offset: Int,
   end: Int,

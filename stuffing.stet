@@ -3,6 +3,9 @@
 
 import ./bits { Bits, word_size }
 
+// Whether a bit is padding depends on this many bits before it.
+pub const look_back = 5
+
 // Whether the five bits just before `at` are all ones.
 pub spec fn follows_five_ones(wire: [Bool], at: Int) -> Bool {
   5 <= at <= wire.size

@@ -6,10 +6,13 @@ import ./frame { add_or_panic }
 import ./model { idled }
 import ./scanner { partial_mark_size }
 
+// A number of bits that may be too many for a Size. Its range saves tests in the scan.
+pub type BitCount = Int where it >= 0
+
 pub type Window {
   pub readonly bits: Bits,
   // Where the first of those bits is in the capture.
-  pub readonly offset: Int,
+  pub readonly offset: BitCount,
   // The capture so far, just as it came. Only the proofs keep it, to say where the lulls are.
   pub readonly captured: ProofOnly<List<Bool>>,
   // The capture so far, with ones in place of all that a cut has given up on. The proofs keep it to
@@ -17,7 +20,7 @@ pub type Window {
   pub readonly blanked: ProofOnly<List<Bool>>,
 }
   // It always holds the bits that could be the start of a mark.
-  claim 0 <= @offset <= max(@captured.size - partial_mark_size, 0)
+  claim @offset <= max(@captured.size - partial_mark_size, 0)
   claim @blanked.size == @captured.size
   claim @bits.list() == @captured[@offset..] and @bits.list() == @blanked[@offset..]
   // Every offset in it fits in an Int.
@@ -43,7 +46,7 @@ pub fn Window.extend(edit self, chunk: Bits) {
 }
 
 // Lets go of the whole bytes before a place.
-pub fn Window.drop_before(edit self, needed: Size) {
+pub inline fn Window.drop_before(edit self, needed: Size) {
   proved require needed <= @first_unscanned()
   claim @offset == old @offset + 8 * (needed / 8)
   claim @captured == old @captured and @blanked == old @blanked
