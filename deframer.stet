@@ -10,6 +10,7 @@ must terminate
 
 import ./bits
 import ./bounds { byte_slack, most_held_after_cut, most_held_with }
+import ./count_model { Counts, no_counts }
 import ./digest { Digest }
 import ./frame { Span, add_or_panic, is_too_long }
 import ./lull { Lull, lull_at }
@@ -60,13 +61,19 @@ pub data Deframed {
   too_long_count: Int,
 }
 
+internal spec fn Deframed.counts(self) -> Counts {
+  Counts {
+    dropped: @dropped_count,
+    spoiled: @spoiled_count,
+    skipped: @skipped_count,
+    too_long: @too_long_count,
+  }
+}
+
 // Reports each frame of a whole capture, in order, and counts what was lost.
 pub fn deframe(capture: Bits, largest_payload: PayloadSize? = none) -> Deframed {
   claim describe_all(result.reports, frames(capture.list()), false, largest_payload)
-  claim result.dropped_count == result.reports.count(report => report.contents is :dropped)
-  claim result.spoiled_count == result.reports.count(report => report.payload() is none)
-  claim result.too_long_count == result.reports.count(report => report.contents is :too_long(_))
-  claim result.skipped_count == counted_lulls(capture.list()).size
+  claim result.counts() == no_counts().plus(result.reports, counted_lulls(capture.list()).size)
 
   var link = Deframer.new(largest_payload)
   var reports = link.push(capture)
@@ -114,11 +121,19 @@ pub type Deframer {
   claim every method { @accepts_damaged == old @accepts_damaged }
   claim every method { @largest_payload == old @largest_payload }
 
+internal spec fn Deframer.counts(self) -> Counts {
+  Counts {
+    dropped: @dropped_count,
+    spoiled: @spoiled_count,
+    skipped: @skipped_count,
+    too_long: @too_long_count,
+  }
+}
+
 // Returns a deframer that drops the bytes of each frame that fails its check.
 pub fn Deframer.new(largest_payload: PayloadSize? = none) -> Deframer {
   claim not result.accepts_damaged and result.window.blanked == [] and result.window.captured == []
-  claim result.dropped_count == 0 and result.spoiled_count == 0 and result.skipped_count == 0
-  claim result.largest_payload == largest_payload and result.too_long_count == 0
+  claim result.largest_payload == largest_payload and result.counts() == no_counts()
 
   fresh(Policy.dropping(), largest_payload)
 }
@@ -128,8 +143,7 @@ pub fn Deframer.new(largest_payload: PayloadSize? = none) -> Deframer {
 pub restricted fn accepting_damaged(largest_payload: PayloadSize? = none) -> Deframer {
   weakens "Frames that fail their check are returned, so their bytes may not be what was sent."
   claim result.accepts_damaged and result.window.blanked == [] and result.window.captured == []
-  claim result.dropped_count == 0 and result.spoiled_count == 0 and result.skipped_count == 0
-  claim result.largest_payload == largest_payload and result.too_long_count == 0
+  claim result.largest_payload == largest_payload and result.counts() == no_counts()
 
   fresh(Policy.accepting(), largest_payload)
 }
@@ -162,14 +176,8 @@ pub fn Deframer.push(edit self, chunk: Bits) -> List<Report> {
     @accepts_damaged,
     @largest_payload,
   )
-  claim @dropped_count == old @dropped_count + result.count(report => report.contents is :dropped)
-  claim @spoiled_count == old @spoiled_count + result.count(report => report.payload() is none)
-  claim @too_long_count
-    == old @too_long_count + result.count(report => report.contents is :too_long(_))
-  claim @skipped_count
-    == old @skipped_count
-      + counted_so_far(@window.captured).size
-      - counted_so_far(old @window.captured).size
+  claim @counts() == (old self).counts()
+    .plus(result, counted_so_far(@window.captured).size - counted_so_far(old @window.captured).size)
   claim @held_bits() <= (old self).held_bits() + chunk.size
 
   from = @window.first_unscanned()
@@ -214,11 +222,8 @@ pub fn Deframer.cut_short(edit self) -> List<Report> {
     }
 
   claim describe_all(result, unfinished(old @window.blanked), @accepts_damaged, @largest_payload)
-  claim @dropped_count == old @dropped_count + result.count(report => report.contents is :dropped)
-  claim @spoiled_count == old @spoiled_count + result.count(report => report.payload() is none)
-  claim @too_long_count
-    == old @too_long_count + result.count(report => report.contents is :too_long(_))
-  claim @skipped_count == old @skipped_count and @window.captured == old @window.captured
+  claim @counts() == (old self).counts().plus(result, 0)
+    and @window.captured == old @window.captured
   claim @held_bits() <= most_held_after_cut
 
   proof model.only_marks_matter(
@@ -243,11 +248,7 @@ pub fn Deframer.cut_short(edit self) -> List<Report> {
 pub fn Deframer.finish(edit self) -> List<Report> {
   claim @window.blanked == [] and @window.captured == [] and @held_bits() == 0
   claim describe_all(result, unfinished(old @window.blanked), @accepts_damaged, @largest_payload)
-  claim @dropped_count == old @dropped_count + result.count(report => report.contents is :dropped)
-  claim @spoiled_count == old @spoiled_count + result.count(report => report.payload() is none)
-  claim @too_long_count
-    == old @too_long_count + result.count(report => report.contents is :too_long(_))
-  claim @skipped_count == old @skipped_count + counted_last(old @window.captured).size
+  claim @counts() == (old self).counts().plus(result, counted_last(old @window.captured).size)
 
   reports = @cut_short()
   if @lull.counts_at_end(@window) { @skipped_count = add_or_panic(@skipped_count, 1) }

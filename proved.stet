@@ -6,8 +6,9 @@ must be proved
 import ./bits { Bits, packed, unpacked }
 import ./cable { is_listed_error, keeps_runs }
 import ./check { is_sealed, sealed }
+import ./count_model { no_counts }
 import ./cutting
-import ./deframer { Deframer, PayloadSize, Report, deframe, encode }
+import ./deframer { Deframed, Deframer, PayloadSize, Report, deframe, encode }
 import ./errors { flips, flips_in_bytes, is_sure_to_be_caught }
 import ./frame { Span, body_of, describes, flag_bits }
 import ./idling { is_idle_from }
@@ -111,18 +112,16 @@ pub fn between_flags(
 }
 
 // Pushes each chunk in turn, and then ends the capture.
-fn deframe_chunks(edit link: Deframer, chunks: [Bits]) -> List<Report> {
+fn deframe_chunks(take link: Deframer, chunks: [Bits]) -> Deframed {
   proved require link.window.blanked == [] and link.window.captured == []
   claim describe_all(
-    result,
+    result.reports,
     frames(joined(chunks)),
     old link.accepts_damaged,
     old link.largest_payload,
   )
-  claim link.dropped_count == old link.dropped_count + dropped_in(result)
-  claim link.spoiled_count == old link.spoiled_count + spoiled_in(result)
-  claim link.too_long_count == old link.too_long_count + too_long_in(result)
-  claim link.skipped_count == old link.skipped_count + counted_lulls(joined(chunks)).size
+  claim result.counts()
+    == (old link).counts().plus(result.reports, counted_lulls(joined(chunks)).size)
 
   var reports = List<Report>()
   for i, chunk in chunks {
@@ -136,12 +135,25 @@ fn deframe_chunks(edit link: Deframer, chunks: [Bits]) -> List<Report> {
     )
     invariant link.window.captured == link.window.blanked
       and link.largest_payload == old link.largest_payload
+    invariant link.counts()
+      == (old link).counts().plus(reports, counted_so_far(link.window.captured).size)
 
     reports.append(link.push(chunk))
   }
 
+  finished(link, reports)
+}
+
+// Ends the capture, and returns all its reports with the deframer's counts.
+fn finished(take link: Deframer, take reports: List<Report>) -> Deframed {
   reports.append(link.finish())
-  reports
+  Deframed {
+    reports,
+    dropped_count: link.dropped_count,
+    spoiled_count: link.spoiled_count,
+    skipped_count: link.skipped_count,
+    too_long_count: link.too_long_count,
+  }
 }
 
 fn whole_of(chunks: [Bits]) -> Bits {
@@ -162,30 +174,19 @@ pub fn chunks_make_no_difference(
 ) -> Bool {
   claim result
 
-  var link = if accepts_damaged { deframer.accepting_damaged(limit) } else { Deframer.new(limit) }
+  link = if accepts_damaged { deframer.accepting_damaged(limit) } else { Deframer.new(limit) }
   var at_once = copy link
-  var expected = at_once.push(whole_of(chunks))
-  expected.append(at_once.finish())
+  reports = at_once.push(whole_of(chunks))
 
-  // Both lists describe the same frames, and a frame has only one right report.
-  deframe_chunks(edit link, chunks) == expected
-    and link.dropped_count == at_once.dropped_count
-    and link.spoiled_count == at_once.spoiled_count
-    and link.skipped_count == at_once.skipped_count
-    and link.too_long_count == at_once.too_long_count
+  // Both describe the same frames, and a frame has only one right report.
+  deframe_chunks(link, chunks) == finished(at_once, reports)
 }
 
 // The call for a whole capture gives the reports and the counts that any chunks of it give.
 pub fn one_call_gives_the_same(chunks: [Bits], limit: PayloadSize? = none) -> Bool {
   claim result
 
-  whole = deframe(whole_of(chunks), limit)
-  var link = Deframer.new(limit)
-  deframe_chunks(edit link, chunks) == whole.reports
-    and link.dropped_count == whole.dropped_count
-    and link.spoiled_count == whole.spoiled_count
-    and link.skipped_count == whole.skipped_count
-    and link.too_long_count == whole.too_long_count
+  deframe_chunks(Deframer.new(limit), chunks) == deframe(whole_of(chunks), limit)
 }
 
 // Returns the `skipped_count` of a capture, if `cut_short` is called after the chunks that `cuts`
@@ -214,59 +215,55 @@ pub fn skipped_with_cuts(
   link.skipped_count
 }
 
-// Deframes any chunks, and returns the reports, `spoiled_count` and `skipped_count`.
-pub fn with_counts(
-  chunks: [Bits],
-  accepts_damaged: Bool,
-  limit: PayloadSize? = none,
-) -> (List<Report>, Int, Int) {
+// Deframes any chunks, and returns the reports and the counts.
+pub fn with_counts(chunks: [Bits], accepts_damaged: Bool, limit: PayloadSize? = none) -> Deframed {
   spec stream = joined(chunks)
 
   // Nothing goes missing silently.
-  claim result.2 == counted_lulls(stream).size
+  claim result.skipped_count == counted_lulls(stream).size
   claim every at in 0..stream.size {
     if is_owed(stream, at) {
-      is_in_reports(at, result.0) or is_in_lulls(at, counted_lulls(stream))
+      is_in_reports(at, result.reports) or is_in_lulls(at, counted_lulls(stream))
     }
   }
 
   // If both counts stay at 0, all those zeros were in frames that gave their payloads.
-  claim if result.1 == 0 and result.2 == 0 {
-    (every report in result.0 { report.payload() is not none }) and every at in 0..stream.size {
-      if is_owed(stream, at) { is_in_reports(at, result.0) }
-    }
+  claim if result.spoiled_count == 0 and result.skipped_count == 0 {
+    (every report in result.reports { report.payload() is not none })
+      and every at in 0..stream.size {
+        if is_owed(stream, at) { is_in_reports(at, result.reports) }
+      }
   }
 
-  var link = if accepts_damaged { deframer.accepting_damaged(limit) } else { Deframer.new(limit) }
-  reports = deframe_chunks(edit link, chunks)
+  link = if accepts_damaged { deframer.accepting_damaged(limit) } else { Deframer.new(limit) }
+  whole = deframe_chunks(link, chunks)
   prove every at in 0..stream.size {
     if is_owed(stream, at) {
-      is_in_reports(at, reports) or is_in_lulls(at, counted_lulls(stream))
+      is_in_reports(at, whole.reports) or is_in_lulls(at, counted_lulls(stream))
     }
   } by {
     if is_owed(stream, at) { losses.no_zero_is_lost(stream, at) }
   }
 
-  (reports, link.spoiled_count, link.skipped_count)
+  whole
 }
 
 // A payload, and how many idle ones come after its frame.
 pub data Sent { payload: List<u8>, idle: Size }
 
-// Deframes a line that starts with `idle` ones and damages nothing, and returns the reports and the
-// deframer.
+// Deframes a line that starts with `idle` ones and damages nothing.
 pub fn clean_line(
   idle: Size,
   sent: [Sent],
   accepts_damaged: Bool,
   limit: PayloadSize? = none,
-) -> (List<Report>, Deframer) {
+) -> Deframed {
   require if limit is some(largest) {
     every one in sent { one.payload.size <= largest }
   }
 
   // Each payload comes, nothing else is reported, and no loss is counted.
-  claim deliver_all(result.0, sent) and counts_nothing(result.1)
+  claim deliver_all(result.reports, sent) and result.counts() == no_counts()
 
   var link = if accepts_damaged { deframer.accepting_damaged(limit) } else { Deframer.new(limit) }
   var reports = link.push(ones(idle))
@@ -276,7 +273,7 @@ pub fn clean_line(
   for i, one in sent {
     invariant link.window.captured == link.window.blanked and is_idle_from(link.window.blanked, gap)
     invariant link.largest_payload == limit and link.accepts_damaged == accepts_damaged
-    invariant deliver_all(reports, sent[..i]) and counts_nothing(link)
+    invariant deliver_all(reports, sent[..i]) and link.counts() == no_counts()
 
     var chunk = encode(one.payload)
     chunk.extend(ones(one.idle))
@@ -291,8 +288,7 @@ pub fn clean_line(
   }
 
   proof idling.stopping_loses_nothing(link.window.blanked, gap)
-  reports.append(link.finish())
-  (reports, link)
+  finished(link, reports)
 }
 
 fn ones(count: Size) -> Bits {
@@ -323,8 +319,7 @@ pub fn without_the_marked_call(chunks: [Bits], limit: PayloadSize? = none) -> Li
 
   spec stream = joined(chunks)
   proof model.spans_are_in_the_stream(stream, stream.size)
-  var link = Deframer.new(limit)
-  deframe_chunks(edit link, chunks)
+  deframe_chunks(Deframer.new(limit), chunks).reports
 }
 
 // If a frame's bytes arrive with an error of a kind that README.md lists, they fail the check.
@@ -559,13 +554,6 @@ spec fn deliver_all(reports: [Report], sent: [Sent]) -> Bool {
     and every i in 0..sent.size { is_intact(reports[i], reports[i].offset, sent[i].payload) }
 }
 
-spec fn counts_nothing(link: Deframer) -> Bool {
-  link.dropped_count == 0
-    and link.spoiled_count == 0
-    and link.skipped_count == 0
-    and link.too_long_count == 0
-}
-
 // Whether there's a report for each span, in order, and no other. It has to be the right report,
 // unless the span and its two flags come to more than `max_held` bits.
 spec fn account_for_all(reports: [Report], spans: [Span], max_held: Int) -> Bool {
@@ -587,16 +575,6 @@ spec fn has_no_mark(bits: [Bool]) -> Bool {
     bits[at] or not (follows_five_ones(bits, at + 6) and bits[at + 6])
   }
 }
-
-spec fn dropped_in(reports: [Report]) -> Int {
-  reports.count(report => report.contents is :dropped)
-}
-
-spec fn too_long_in(reports: [Report]) -> Int {
-  reports.count(report => report.contents is :too_long(_))
-}
-
-spec fn spoiled_in(reports: [Report]) -> Int { reports.count(report => report.payload() is none) }
 
 spec fn joined(chunks: [Bits]) -> List<Bool> { chunks.flat_map(chunk => chunk.list()) }
 

@@ -1,6 +1,6 @@
 // The laws are proved. Running them shows that their calls return, which a proof leaves out.
 
-import ./helpers { bad_hi_body, chunks_of, flipped, split_at }
+import ./helpers { bad_hi_body, chunks_of, counts_of_whole, flipped, split_at }
 
 test "a payload comes back from between any bits" (noise: List<u8>, payload: List<u8>, skip: u8) {
   all = Bits.of(noise + [0x7e])
@@ -117,24 +117,25 @@ test "wherever one flip loses a frame on an idle line, it raises a count" {
   for at in 0..wire.size {
     wrong = Bits.parse(if wire.at(at) { "0" } else { "1" })
     chunks = [idle, wire.slice(0, at), wrong, wire.slice(at + 1, wire.size), idle]
-    (reports, spoiled, skipped) = with_counts(chunks, accepts_damaged: false)
-    expect reports.all(report => report.payload() is none) and spoiled + skipped > 0
+    whole = with_counts(chunks, accepts_damaged: false)
+    expect whole.reports.all(report => report.payload() is none)
+    expect whole.spoiled_count + whole.skipped_count > 0
   }
 }
 
-test "a clean line raises neither count" (frames: List<(List<u8>, u8)>, accepts_damaged: Bool) {
+test "a clean line raises no count" (frames: List<(List<u8>, u8)>, accepts_damaged: Bool) {
   chunks = frames.flat_map(((payload, idle)) => [encode(payload), ones(idle)])
 
-  (reports, spoiled, skipped) = with_counts(chunks, accepts_damaged)
-  expect reports.size == frames.size and (spoiled, skipped) == (0, 0)
+  whole = with_counts(chunks, accepts_damaged)
+  expect whole.reports.size == frames.size and counts_of_whole(whole) == (0, 0, 0, 0)
 }
 
 test "a clean line gives its payloads and no count, with gaps of 0 to 15 ones" {
   sent = List.filled_by(1000, i => Sent { payload: [u8(i % 256), u8(i / 256)], idle: i % 16 })
-  (reports, link) = clean_line(each(0, 6, 7), sent, each(false, true), limit: 2)
-  expect reports.map(report => report.contents)
+  whole = clean_line(each(0, 6, 7), sent, each(false, true), limit: 2)
+  expect whole.reports.map(report => report.contents)
     == sent.map(one => frame.Contents.checked(one.payload))
-  expect (link.spoiled_count, link.skipped_count) == (0, 0)
+  expect counts_of_whole(whole) == (0, 0, 0, 0)
 }
 
 fn too_long(size: Int, first_byte: frame.FirstByte) -> frame.Contents {
