@@ -113,8 +113,8 @@ pub type Deframer {
   lull: Lull,
 }
   claim @heard == @window.blanked and @captured == @window.captured
-  claim is_open_at(@open, @window, @window.first_unscanned(), @largest_payload)
-  claim @lull == lull_at(@window.captured, @window.offset + @window.first_unscanned())
+  claim is_open_at(@open, @window, @window.scan_end(), @largest_payload)
+  claim @lull == lull_at(@window.captured, @window.scan_end())
   claim @window.bits.size <= needed_bits(@window.blanked) + byte_slack
   claim if @largest_payload is some(largest) { @window.bits.size <= most_held_with(largest) }
   claim @accepts_damaged == @policy.accepts_damaged
@@ -180,16 +180,16 @@ pub fn Deframer.push(edit self, chunk: Bits) -> List<Report> {
     .plus(result, counted_so_far(@window.captured).size - counted_so_far(old @window.captured).size)
   claim @held_bits() <= (old self).held_bits() + chunk.size
 
-  from = @window.first_unscanned()
-  proof model.only_marks_matter(@window.blanked, @window.offset + from, @window.blanked.size)
-  proof model.later_bits_change_nothing(@window.blanked, chunk.list(), @window.offset + from)
-  proof lull_model.only_marks_matter(@window.captured, @window.offset + from, @window.captured.size)
+  proof model.only_marks_matter(@window.blanked, @window.scan_end(), @window.blanked.size)
+  proof model.later_bits_change_nothing(@window.blanked, chunk.list(), @window.scan_end())
+  proof lull_model.only_marks_matter(@window.captured, @window.scan_end(), @window.captured.size)
   proof lull_model.later_bits_change_nothing(
     @window.captured,
     chunk.list(),
     @window.captured.size - partial_mark_size,
   )
 
+  from = @window.first_unscanned()
   @window.extend(chunk)
   (@heard, @captured) = (@window.blanked, @window.captured)
   if @window.offset == 0 and from == 0 { @lull = Lull.at_start(@window) }
@@ -226,11 +226,7 @@ pub fn Deframer.cut_short(edit self) -> List<Report> {
     and @window.captured == old @window.captured
   claim @held_bits() <= most_held_after_cut
 
-  proof model.only_marks_matter(
-    @window.blanked,
-    @window.offset + @window.first_unscanned(),
-    @window.blanked.size,
-  )
+  proof model.only_marks_matter(@window.blanked, @window.scan_end(), @window.blanked.size)
   edit open = @open else return []
   if open.is_idle_if_cut(@window) { return [] }
   reports: List<Report> = [open.close(@window, @window.bits.size, :cut, @policy, @largest_payload)]
@@ -264,11 +260,7 @@ pub fn Deframer.is_overflowing(self) -> Bool {
   claim result == unfinished(@window.blanked).any(span => is_too_long(span, @largest_payload))
 
   proof model.long_frames_are_unfinished(@window.blanked)
-  proof model.only_marks_matter(
-    @window.blanked,
-    @window.offset + @window.first_unscanned(),
-    @window.blanked.size,
-  )
+  proof model.only_marks_matter(@window.blanked, @window.scan_end(), @window.blanked.size)
   @largest_payload is some(largest)
     and @open is some(open)
     and open.is_overflowing(@window, largest)
@@ -289,11 +281,7 @@ pub fn Deframer.held_bits(self) -> Size {
   claim if @largest_payload is some(largest) { result <= most_held_with(largest) }
 
   proof model.long_frames_are_unfinished(@window.blanked)
-  proof model.only_marks_matter(
-    @window.blanked,
-    @window.offset + @window.first_unscanned(),
-    @window.blanked.size,
-  )
+  proof model.only_marks_matter(@window.blanked, @window.scan_end(), @window.blanked.size)
   proof if @open is some(open) {
     stuffing.padding_adds_up(@window.blanked[open.offset..], open.measured_to - open.offset)
   }
@@ -328,19 +316,21 @@ inline fn read_frames(
   spec offset = window.offset
   spec blanked = window.blanked
   spec captured = window.captured
-  proved require is_open_at(open, window, from, limit) and lull == lull_at(captured, offset + from)
+  proved require is_open_at(open, window, offset + from, limit)
+    and lull == lull_at(captured, offset + from)
   spec earlier = ended_before(blanked, offset + from)
   spec skipped_earlier = old skipped_count - counted_before(captured, offset + from).size
-  claim is_open_at(open, window, window.first_unscanned(), limit)
+  claim is_open_at(open, window, window.scan_end(), limit)
   claim earlier.is_prefix_of(ended(blanked))
     and describe_all(result, ended(blanked)[earlier.size..], policy.accepts_damaged, limit)
-  claim lull == lull_at(captured, offset + window.first_unscanned())
+  claim lull == lull_at(captured, window.scan_end())
   claim skipped_count == skipped_earlier + counted_so_far(captured).size
 
   var reports = List<Report>(), at = from
   spec var found: List<Span> = []
   while next_mark(window.bits, at) is some(mark) {
-    invariant from <= at <= window.first_unscanned() and is_open_at(open, window, at, limit)
+    invariant from <= at <= window.first_unscanned()
+      and is_open_at(open, window, offset + at, limit)
     invariant ended_before(blanked, offset + at) == earlier + found
       and describe_all(reports, found, policy.accepts_damaged, limit)
     invariant lull == lull_at(captured, offset + at)
@@ -373,7 +363,7 @@ inline fn read_frames(
     at = mark + 1
   }
 
-  proof model.only_marks_matter(blanked, offset + at, offset + window.first_unscanned())
+  proof model.only_marks_matter(blanked, offset + at, window.scan_end())
   proof model.only_marks_matter(blanked, offset + at, blanked.size)
   proof lull_model.only_marks_matter(captured, offset + at, captured.size)
   lull = lull.after_bits(window, at, window.first_unscanned())
@@ -382,17 +372,13 @@ inline fn read_frames(
 
 // Lets go of the bits that neither the scan nor the open frame needs any more.
 inline fn trim(edit window: Window, edit open: OpenFrame?, limit: PayloadSize?) {
-  proved require is_open_at(open, window, window.first_unscanned(), limit)
-  claim is_open_at(open, window, window.first_unscanned(), limit)
+  proved require is_open_at(open, window, window.scan_end(), limit)
+  claim is_open_at(open, window, window.scan_end(), limit)
   claim window.blanked == old window.blanked and window.captured == old window.captured
   claim window.bits.size <= min(old window.bits.size, needed_bits(window.blanked) + byte_slack)
   claim if limit is some(largest) { window.bits.size <= most_held_with(largest) }
 
-  proof model.only_marks_matter(
-    window.blanked,
-    window.offset + window.first_unscanned(),
-    window.blanked.size,
-  )
+  proof model.only_marks_matter(window.blanked, window.scan_end(), window.blanked.size)
   var needed = window.first_unscanned()
   if edit open is some(arriving) { needed = min(needed, arriving.keep_up(window, limit)) }
   window.drop_before(needed)

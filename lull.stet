@@ -58,7 +58,7 @@ pub fn Lull.after_abort(self) -> Lull {
 // Their last zero could be the start of a flag, so it's left out.
 pub fn Lull.counts_at_end(self, window: Window) -> Bool {
   spec stream = window.captured
-  proved require self == lull_at(stream, window.offset + window.first_unscanned())
+  proved require self == lull_at(stream, window.scan_end())
   claim counted_last(stream).size == if result { 1 } else { 0 }
 
   from = window.first_unscanned()

@@ -24,7 +24,7 @@ pub type OpenFrame {
 data Measure { data_size: BitCount, is_too_long: Bool }
 
 // Returns the frame that starts at a place in the window.
-pub inline fn OpenFrame.at(window: Window, start: Size) -> OpenFrame {
+pub fn OpenFrame.at(window: Window, start: Size) -> OpenFrame {
   proved require start <= window.bits.size
 
   offset = window.offset + start
@@ -48,20 +48,20 @@ pub spec fn OpenFrame.can_be_read(self, window: Window, limit: Int?) -> Bool {
     }
 }
 
-// Whether it's the frame that model.stet says is open, or none is, once the scan has reached a
-// place.
+// Whether it's the frame that model.stet says is open, or none is, once the scan has reached the
+// offset `at`.
 pub spec fn is_open_at(open: OpenFrame?, window: Window, at: Int, limit: Int?) -> Bool {
-  start = model.open_frame(window.blanked, window.offset + at)
+  start = model.open_frame(window.blanked, at)
   some(arriving) = open else return start is none
   start == arriving.offset
     and arriving.can_be_read(window, limit)
-    and arriving.measured_to <= max(arriving.offset, window.offset + at)
+    and arriving.measured_to <= max(arriving.offset, at)
 }
 
 // Whether there's no frame for a mark to end at `end`, because the bits since the flag are only a
 // few idle ones, if there are any. Six would have made another mark.
 pub inline fn OpenFrame.is_idle_up_to_mark(self, window: Window, end: Size) -> Bool {
-  proved require end <= window.bits.size
+  require end <= window.bits.size
 
   start = @offset - window.offset
   is_all_held = @offset >= window.offset
@@ -94,10 +94,9 @@ pub fn OpenFrame.is_overflowing(self, window: Window, limit: PayloadSize) -> Boo
 
 // Keeps up with the scan, and returns the place of the first bit that it still needs.
 pub inline fn OpenFrame.keep_up(edit self, window: Window, limit: PayloadSize?) -> Size {
-  spec scanned_to = window.offset + window.first_unscanned()
-  proved require @can_be_read(window, limit) and @measured_to <= max(@offset, scanned_to)
+  proved require @can_be_read(window, limit) and @measured_to <= max(@offset, window.scan_end())
   claim @offset == old @offset
-  claim @can_be_read(window, limit) and @measured_to <= max(@offset, scanned_to)
+  claim @can_be_read(window, limit) and @measured_to <= max(@offset, window.scan_end())
 
   scanned = window.first_unscanned()
   if limit is some(largest) and @offset < window.offset + scanned {

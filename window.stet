@@ -35,6 +35,9 @@ pub fn Window.new() -> Window {
 // A mark that starts at this place or later hasn't all arrived yet.
 pub fn Window.first_unscanned(self) -> Size { max(@bits.size - partial_mark_size, 0) }
 
+// The offset that the scan has to have reached by the end of each call.
+pub spec fn Window.scan_end(self) -> Int { max(@captured.size - partial_mark_size, 0) }
+
 pub fn Window.extend(edit self, chunk: Bits) {
   claim @captured == old @captured + chunk.list() and @blanked == old @blanked + chunk.list()
   claim @offset == old @offset and @bits.size == old @bits.size + chunk.size
@@ -46,8 +49,8 @@ pub fn Window.extend(edit self, chunk: Bits) {
 }
 
 // Lets go of the whole bytes before a place.
-pub inline fn Window.drop_before(edit self, needed: Size) {
-  proved require needed <= @first_unscanned()
+pub fn Window.drop_before(edit self, needed: Size) {
+  proved require @offset + needed <= @scan_end()
   claim @offset == old @offset + 8 * (needed / 8)
   claim @captured == old @captured and @blanked == old @blanked
 
