@@ -19,49 +19,18 @@ import ./scanner { is_mark }
 import ./stuffing { follows_five_ones, never_has_six_ones, unstuffed }
 
 // Deframes a capture that has one encoded payload between any other bits.
-pub fn round_trip(before: Bits, payload: [u8], after: Bits) -> List<Report> {
-  // The payload comes back exactly, at its offset.
-  claim any report in result { is_intact(report, before.size + 8, payload) }
-
-  // Nothing else is reported, if the capture ends there and has no earlier flag.
-  claim if after.size == 0 and has_no_mark(before.list()) { result.size == 1 }
-
-  var capture = copy before
-  capture.extend(encode(payload))
-  capture.extend(after)
-  reports = deframe(capture).reports
-
-  spec stream = capture.list()
-  spec body = body_of(payload)
-  spec index = ended_before(stream, before.size + 1).size
-  proof frame_is_found(stream, before.list(), body, after.list())
-  proof model.found_frames_stay(stream, before.size + 9 + body.size, stream.size)
-  proof body_reads_back(reports[index], before.size + 8, payload, false, none)
-  proof if after.size == 0 and has_no_mark(before.list()) {
-    frame_is_alone(stream, before.list(), body)
-  }
-
-  reports
-}
-
-// The same, with a limit.
-pub fn round_trip_with_limit(
+pub fn round_trip(
   before: Bits,
   payload: [u8],
   after: Bits,
-  limit: PayloadSize,
+  limit: PayloadSize? = none,
 ) -> List<Report> {
-  // The payload comes back exactly if it's within the limit, or else its size and first byte do.
-  claim any report in result {
-    if payload.size <= limit {
-      is_intact(report, before.size + 8, payload)
-    } else {
-      report.offset == before.size + 8
-        and report.contents is :too_long(long)
-        and long.size == payload.size + 2
-        and long.first_byte == :checked(payload[0])
-    }
-  }
+  // The payload comes back exactly, at its offset. If it's over the limit, its size and first byte
+  // do.
+  claim any report in result { gives_back(report, before.size + 8, payload, limit) }
+
+  // Nothing else is reported, if the capture ends there and has no earlier flag.
+  claim if after.size == 0 and has_no_mark(before.list()) { result.size == 1 }
 
   var capture = copy before
   capture.extend(encode(payload))
@@ -74,6 +43,10 @@ pub fn round_trip_with_limit(
   proof frame_is_found(stream, before.list(), body, after.list())
   proof model.found_frames_stay(stream, before.size + 9 + body.size, stream.size)
   proof body_reads_back(reports[index], before.size + 8, payload, false, limit)
+  proof if after.size == 0 and has_no_mark(before.list()) {
+    frame_is_alone(stream, before.list(), body)
+  }
+
   reports
 }
 
@@ -109,6 +82,11 @@ pub fn between_flags(
   }
 
   reports
+}
+
+// Starts a deframer, by the marked call or not.
+fn new_deframer(accepts_damaged: Bool, limit: PayloadSize?) -> Deframer {
+  if accepts_damaged { deframer.accepting_damaged(limit) } else { Deframer.new(limit) }
 }
 
 // Pushes each chunk in turn, and then ends the capture.
@@ -174,7 +152,7 @@ pub fn chunks_make_no_difference(
 ) -> Bool {
   claim result
 
-  link = if accepts_damaged { deframer.accepting_damaged(limit) } else { Deframer.new(limit) }
+  link = new_deframer(accepts_damaged, limit)
   var at_once = copy link
   reports = at_once.push(whole_of(chunks))
 
@@ -200,7 +178,7 @@ pub fn skipped_with_cuts(
   // It depends only on the capture's bits.
   claim result == counted_lulls(joined(chunks)).size
 
-  var link = if accepts_damaged { deframer.accepting_damaged(limit) } else { Deframer.new(limit) }
+  var link = new_deframer(accepts_damaged, limit)
   for i, chunk in chunks {
     invariant link.window.captured == joined(chunks[..i])
 
@@ -235,7 +213,7 @@ pub fn with_counts(chunks: [Bits], accepts_damaged: Bool, limit: PayloadSize? = 
       }
   }
 
-  link = if accepts_damaged { deframer.accepting_damaged(limit) } else { Deframer.new(limit) }
+  link = new_deframer(accepts_damaged, limit)
   whole = deframe_chunks(link, chunks)
   prove every at in 0..stream.size {
     if is_owed(stream, at) {
@@ -265,7 +243,7 @@ pub fn clean_line(
   // Each payload comes, nothing else is reported, and no loss is counted.
   claim deliver_all(result.reports, sent) and result.counts() == no_counts()
 
-  var link = if accepts_damaged { deframer.accepting_damaged(limit) } else { Deframer.new(limit) }
+  var link = new_deframer(accepts_damaged, limit)
   var reports = link.push(ones(idle))
   spec var gap = 0  // Where the last ones began.
   proof model.only_marks_matter(link.window.blanked, 0, link.window.blanked.size)
@@ -348,7 +326,8 @@ pub fn flipped_on_cable(before: Bits, payload: [u8], received: Bits, after: Bits
   between_flags(before, received, after)
 }
 
-// The same, with a limit of 4,093 bytes or less.
+// Deframes a capture in which `received` came in place of `payload`, with a limit of 4,093 bytes or
+// less.
 pub fn flipped_twice(
   before: Bits,
   payload: [u8],
@@ -377,7 +356,7 @@ pub fn flipped_twice(
   between_flags(before, received, after, limit)
 }
 
-// The same, with a limit that the payload is over.
+// Deframes a capture in which `received` came in place of a payload that's over the limit.
 pub fn flipped_and_too_long(
   before: Bits,
   payload: [u8],
@@ -477,8 +456,8 @@ pub fn with_and_without_limit(
     }
   }
 
-  var link = if accepts_damaged { deframer.accepting_damaged(limit) } else { Deframer.new(limit) }
-  var free = if accepts_damaged { deframer.accepting_damaged() } else { Deframer.new() }
+  var link = new_deframer(accepts_damaged, limit)
+  var free = new_deframer(accepts_damaged, none)
   for call in calls {
     invariant link.window.blanked == free.window.blanked
       and link.accepts_damaged == free.accepts_damaged
@@ -495,7 +474,7 @@ pub fn with_and_without_limit(
 pub fn held_after(calls: [Call], accepts_damaged: Bool, limit: PayloadSize) -> Size {
   claim result <= 10 * limit + 64
 
-  var link = if accepts_damaged { deframer.accepting_damaged(limit) } else { Deframer.new(limit) }
+  var link = new_deframer(accepts_damaged, limit)
   for call in calls { _ = make(edit link, call) }
 
   link.held_bits()
@@ -540,6 +519,19 @@ spec fn is_limited(report: Report, unlimited: Report, limit: Int) -> Bool {
 spec fn starts_good_frame(byte: u8, wire: [Bool]) -> Bool {
   bytes = packed(unstuffed(wire))
   is_sealed(bytes) and bytes.size > 2 and bytes[0] == byte
+}
+
+// Whether it's the report that a payload should get, if its frame starts at `offset` and arrives
+// undamaged.
+spec fn gives_back(report: Report, offset: Int, payload: [u8], limit: Int?) -> Bool {
+  if limit is some(largest) and payload.size > largest {
+    report.offset == offset
+      and report.contents is :too_long(long)
+      and long.size == payload.size + 2
+      and long.first_byte == :checked(payload[0])
+  } else {
+    is_intact(report, offset, payload)
+  }
 }
 
 spec fn is_intact(report: Report, offset: Int, payload: [u8]) -> Bool {
@@ -598,13 +590,7 @@ proof fn body_reads_back(
 
   require describes(report, span, accepts_damaged, limit)
 
-  claim if limit is some(largest) and payload.size > largest {
-    report.contents is :too_long(long)
-      and long.size == payload.size + 2
-      and long.first_byte == :checked(payload[0])
-  } else {
-    is_intact(report, offset, payload)
-  }
+  claim gives_back(report, offset, payload, limit)
 
   bytes = sealed(payload)
   stuffing.unstuffing_undoes_stuffing(unpacked(bytes, 8 * bytes.size))

@@ -144,8 +144,7 @@ fn too_long(size: Int, first_byte: frame.FirstByte) -> frame.Contents {
 
 test "a payload comes back if it's within the limit, or else its size and first byte do" {
   (payload, limit) = (List.filled(each(0..4), u8(0xff)), each(0..4))
-  expect round_trip_with_limit(Bits.parse("101"), payload, Bits.new(), limit)
-      .map(report => report.contents)
+  expect round_trip(Bits.parse("101"), payload, Bits.new(), limit).map(report => report.contents)
     == [
       if payload.size <= limit {
         :checked(payload)
