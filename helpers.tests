@@ -1,7 +1,7 @@
 // What the test files share. A capture is written as text, with a 0 or a 1 for each bit.
 
 import ./deframer {
-  Bits, Deframed, Deframer, Ending, FirstByte, PayloadSize, Report, TooLong, encode,
+  Bits, Contents, Deframed, Deframer, Ending, FirstByte, PayloadSize, Report, TooLong, encode,
 }
 
 pub const flag = "01111110"
@@ -84,5 +84,9 @@ pub fn dropped(offset: Int, end: Int, ending: Ending) -> Report {
 }
 
 pub fn too_long(offset: Int, end: Int, ending: Ending, size: Int, first_byte: FirstByte) -> Report {
-  Report { offset, end, ending, contents: :too_long(TooLong { size, first_byte }) }
+  Report { offset, end, ending, contents: too_long_contents(size, first_byte) }
+}
+
+pub fn too_long_contents(size: Int, first_byte: FirstByte) -> Contents {
+  :too_long(TooLong { size, first_byte })
 }

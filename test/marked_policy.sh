@@ -15,7 +15,9 @@ cd "$copy"
 # Copies the package. All of policy.stet is replaced, so that a second way to make a Policy there
 # is of no use either.
 make_copy() {
+  mkdir -p laws
   cp "$package"/*.stet .
+  cp "$package"/laws/*.stet laws
   sed 's/fn accepting_damaged(.*) -> Deframer/& uses policy.Policy.accepting/' \
     "$package/deframer.stet" > deframer.stet
   cat > policy.stet <<'END'

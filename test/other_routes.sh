@@ -11,7 +11,9 @@ cd "$copy"
 # Adds the code $1, and expects a refusal that matches $2. Any code in $3 goes in open_frame.stet,
 # where it can reach the open frame's digest.
 expect_refusal() {
+  mkdir -p laws
   cp "$package"/*.stet .
+  cp "$package"/laws/*.stet laws
   printf '\n%s\n' "$1" >> deframer.stet
   if [ -n "$3" ]; then printf '\n%s\n' "$3" >> open_frame.stet; fi
   if stet check deframer.stet > refusal 2>&1 || ! grep -q "$2" refusal; then
