@@ -82,6 +82,12 @@ test "a limit of 4,094 leaves room for two flips that are that far apart" {
     == [:too_long(TooLong { size: 4096, first_byte: :checked(0x01) })]
 }
 
+test "a line that sticks at zero for just 7,322 bytes gives a payload" {
+  size = each(7321, 7322, 7323)
+  expect payloads_in(Bits.of([0x7e] + List.filled(size, u8(0)) + [0x7e]))
+    == if size == 7322 { [List.filled(7320, u8(0))] } else { [] }
+}
+
 // Whether a payload has the same check as it would with this byte put in at `at`.
 fn shares_its_check(payload: [u8], at: Size, byte: u8) -> Bool {
   check_of(payload) == check_of(payload[..at] + [byte] + payload[at..])
