@@ -233,7 +233,6 @@ pub fn Deframer.cut_short(edit self) -> List<Report> {
 
   @window.cut()
   (@open, @heard) = (none, @window.blanked)
-  proof model.only_marks_matter(@window.blanked, 0, @window.blanked.size)
 
   @count_losses(reports)
   reports
@@ -333,6 +332,8 @@ inline fn read_frames(
       and is_open_at(open, window, offset + at, limit)
     invariant ended_before(blanked, offset + at) == earlier + found
       and describe_all(reports, found, policy.accepts_damaged, limit)
+
+    // The lull keeps up with the scan, so each is counted at the flag that ends it.
     invariant lull == lull_at(captured, offset + at)
     invariant skipped_count == skipped_earlier + counted_before(captured, offset + at).size
     decreases window.bits.size - at

@@ -28,7 +28,6 @@ pub fn Digest.of(buffer: Bits, from: Size, to: Size) -> Digest {
   claim result.is_of(unstuffed(wire))
 
   data = unstuff(buffer, from, to)
-  proof bits.packing_undoes_unpacking(data.bytes, data.size)
   condensed(data.bytes[0], check.first_register, data, proof_only([]))
 }
 
