@@ -7,6 +7,8 @@ import ../model { describe_all, ended, frames }
 
 // Starts a deframer, by the marked call or not.
 pub fn new_deframer(accepts_damaged: Bool, limit: PayloadSize?) -> Deframer {
+  claim result.accepts_damaged == accepts_damaged and result.largest_payload == limit
+
   if accepts_damaged { deframer.accepting_damaged(limit) } else { Deframer.new(limit) }
 }
 
